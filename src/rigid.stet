@@ -1,0 +1,91 @@
+// Rigid motions. The search works on a Pose, whose quaternion can't scale or mirror. The caller
+// gives and gets a Transform, which is a matrix.
+
+import vectors { vec3 }
+import extra/space { Mat3, Quat }
+
+pub type Vector = vectors.Vec3<F64>
+pub type Pose = space.Pose<F64>
+
+// Takes the point (x, y, z) to `x * x_axis + y * y_axis + z * z_axis + shift`. So the fields are
+// the four columns of a 4 by 4 matrix, without its last row.
+pub data Transform { x_axis: Vector, y_axis: Vector, z_axis: Vector, shift: Vector }
+
+pub fn Transform.identity() -> Transform {
+  Transform {
+    x_axis: vec3(1.0, 0.0, 0.0),
+    y_axis: vec3(0.0, 1.0, 0.0),
+    z_axis: vec3(0.0, 0.0, 1.0),
+    shift: Vector.zero(),
+  }
+}
+
+pub fn Transform.apply(self, point: Vector) -> Vector {
+  @x_axis * point.x + @y_axis * point.y + @z_axis * point.z + @shift
+}
+
+// The axes have length 1 and are at right angles, and the third is on the side that makes them
+// right-handed. So nothing is scaled, sheared or mirrored, beyond rounding.
+pub spec fn Transform.is_rigid(self) -> Bool {
+  (@x_axis.dot(@x_axis) - 1.0).abs() <= 1e-12
+    and (@y_axis.dot(@y_axis) - 1.0).abs() <= 1e-12
+    and (@z_axis.dot(@z_axis) - 1.0).abs() <= 1e-12
+    and @x_axis.dot(@y_axis).abs() <= 1e-12
+    and @y_axis.dot(@z_axis).abs() <= 1e-12
+    and @z_axis.dot(@x_axis).abs() <= 1e-12
+    and (@x_axis.cross(@y_axis).dot(@z_axis) - 1.0).abs() <= 1e-12
+}
+
+// The quaternion is normalized here, so no drift in the search can reach the scan.
+pub fn Transform.of(pose: Pose) -> Transform {
+  claim result.is_rigid()
+
+  from_unit_turn(normalized(pose.turn), pose.at)
+}
+
+spec fn is_unit(turn: Quat<F64>) -> Bool {
+  [x, y, z, w] = turn.parts
+  is_bounded = x.abs() <= 2.0 and y.abs() <= 2.0 and z.abs() <= 2.0 and w.abs() <= 2.0
+  is_bounded and (x * x + y * y + z * z + w * w - 1.0).abs() <= 1e-14
+}
+
+fn normalized(turn: Quat<F64>) -> Quat<F64> {
+  claim is_unit(result)
+
+  [x, y, z, w] = turn.parts
+  length = (x * x + y * y + z * z + w * w).sqrt()
+  is_bounded = x.abs() <= 2.0 and y.abs() <= 2.0 and z.abs() <= 2.0 and w.abs() <= 2.0
+  if not (is_bounded and length >= 0.5) { panic("a pose's quaternion has a length near 1") }
+  Quat { parts: [x / length, y / length, z / length, w / length] }
+}
+
+fn from_unit_turn(turn: Quat<F64>, shift: Vector) -> Transform {
+  proved require is_unit(turn)
+  claim result.is_rigid()
+
+  rotation = Mat3.from_quat(turn)
+  Transform { x_axis: rotation.x, y_axis: rotation.y, z_axis: rotation.z, shift }
+}
+
+// Returns the nearest rigid motion, or none if this scales, shears or mirrors by more than a
+// viewer's rounding would explain. The two agree exactly at `anchor`, which should be in the scan:
+// at survey coordinates, a correction of 1e-7 about the origin would move the scan by half a meter.
+pub fn Transform.to_pose(self, anchor: Vector) -> Pose? {
+  turn = try Quat.from_mat3(Mat3 { x: @x_axis, y: @y_axis, z: @z_axis })
+  Pose { turn, at: @apply(anchor) - turn.rotate(anchor) }
+}
+
+// What `is_rigid` means for a scan: on a site 2,000 units across, the square of the distance
+// between two points changes by at most 0.0001.
+pub proof fn keeps_distances(transform: Transform, a: Vector, b: Vector) {
+  require transform.is_rigid(), is_within(transform.shift, 1e3)
+  require is_within(a, 1e3), is_within(b, 1e3)
+
+  spec before = (a - b).length_squared()
+  spec after = (transform.apply(a) - transform.apply(b)).length_squared()
+  claim (after - before).abs() <= 1e-4
+}
+
+spec fn is_within(v: Vector, limit: F64) -> Bool {
+  v.x.abs() <= limit and v.y.abs() <= limit and v.z.abs() <= limit
+}
