@@ -1,0 +1,123 @@
+// Finds the points of a scan that are nearest to a given place.
+
+import parallel
+import sorted
+import extra/space
+
+import ./rigid { Vector }
+
+type Bounds = space.Bounds<F64>
+
+const max_leaf_size = 24
+
+// The tree is balanced, so it needs no links. The root is node 1, node k's children are 2k and
+// 2k + 1, and the nodes of each level share `points` equally, in order.
+pub type KdTree {
+  // These are in the tree's own order, which keeps neighbors together.
+  pub readonly points: List<Vector>,
+  // The smallest box around each node's points. A scan is a thin sheet, so these rule out far more
+  // than the splitting planes would.
+  boxes: List<Bounds>,
+  leaf_count: Size,
+}
+
+// `index` is a position in the tree's `points`.
+pub data Neighbor { index: Size, distance_squared: F64 }
+
+// The points have to be finite.
+pub fn KdTree.new(take points: List<Vector>) -> KdTree {
+  var boxes: List<Bounds> = [Bounds.empty()], width = 1
+  loop {
+    is_last_level = points.size <= width * max_leaf_size
+    starts = List.filled_by(width + 1, part => part_start(part, width, points.size))
+    boxes.append(parallel.map_parts(edit points, starts, (part, edit members) => {
+      box = Bounds.from_points(members)
+      if not is_last_level {
+        middle = part_start(2 * part + 1, 2 * width, starts[width]) - starts[part]
+        split(edit members, middle, box.size().dominant_axis())
+      }
+
+      box
+    }))
+
+    if is_last_level { return KdTree { points, boxes, leaf_count: width } }
+    width *= 2
+  }
+}
+
+// Returns where a part begins, when `total` points are shared among `width` parts. `width` is a
+// power of two.
+fn part_start(part: Int, width: Int, total: Int) -> Int { (part * total) >> width.trailing_zeros() }
+
+fn split(edit points: [Vector], middle: Int, axis: Int) {
+  match axis {
+    0 => sorted.select_nth(edit points, middle, (a, b) => a.x < b.x)
+    1 => sorted.select_nth(edit points, middle, (a, b) => a.y < b.y)
+    else => sorted.select_nth(edit points, middle, (a, b) => a.z < b.z)
+  }
+}
+
+// Returns the nearest point, or none if no point is closer than `reach`.
+pub fn KdTree.nearest(self, to: Vector, reach: F64 = F64.infinity()) -> Neighbor? {
+  var best: Neighbor? = none
+  @search(to, reach * reach, found => {
+    best = found
+    found.distance_squared
+  })
+
+  best
+}
+
+// Returns the `count` nearest points, or all of them if there are fewer, nearest first.
+pub fn KdTree.nearest_several(self, to: Vector, count: Size) -> List<Neighbor> {
+  require count > 0
+
+  var best = List<Neighbor>()
+  best.reserve(count)
+  @search(to, F64.infinity(), found => {
+    if best.size < count { best.push(found) }
+    var at = best.size - 1
+    while at > 0 and best[at - 1].distance_squared > found.distance_squared {
+      best[at] = best[at - 1]
+      at -= 1
+    }
+
+    best[at] = found
+    if best.size < count { F64.infinity() } else { best[count - 1].distance_squared }
+  })
+
+  best
+}
+
+// A node that's still to be searched.
+data Branch { node: Int, distance_squared: F64 }
+
+// Calls `visit` for each point whose squared distance is under the limit, and takes its result as
+// the new limit. Ties are skipped, which keeps a heap of duplicate points from slowing it down.
+inline fn KdTree.search(self, to: Vector, first_limit: F64, visit: fn(Neighbor) -> F64) {
+  // Each level leaves one branch here, and a list's size has fewer than 64 bits.
+  var pending = [@branch(1, to); 64], pending_count = 1, limit = first_limit
+  while pending_count > 0 {
+    pending_count -= 1
+    var branch = pending[pending_count]
+    while branch.distance_squared < limit and branch.node < @leaf_count {
+      left = @branch(2 * branch.node, to)
+      right = @branch(2 * branch.node + 1, to)
+      is_left_nearer = left.distance_squared <= right.distance_squared
+      (branch, pending[pending_count]) = if is_left_nearer { (left, right) } else { (right, left) }
+      pending_count += 1
+    }
+
+    if branch.distance_squared >= limit { continue }
+    leaf = branch.node - @leaf_count
+    start = part_start(leaf, @leaf_count, @points.size)
+    for index in start..part_start(leaf + 1, @leaf_count, @points.size) {
+      distance_squared = (@points[index] - to).length_squared()
+      if distance_squared < limit { limit = visit(Neighbor { index, distance_squared }) }
+    }
+  }
+}
+
+inline fn KdTree.branch(self, node: Int, to: Vector) -> Branch {
+  Branch { node, distance_squared: (@boxes[node].closest_point(to) - to).length_squared() }
+}

@@ -1,0 +1,33 @@
+import random
+import vectors { vec3 }
+
+// Whole coordinates under `spread` give many ties and duplicates when it's small.
+fn random_point(edit rng: random.Rng, spread: Int) -> Vector {
+  vec3(F64(rng.below(spread)), F64(rng.below(spread)), F64(rng.below(spread)))
+}
+
+test "the tree finds what a look at every point finds" (seed: u32) {
+  size = each(0, 1, 24, 25, 49, 700)
+  spread = each(1, 4, 1000)
+  var rng = random.new(seed)
+  points = List.filled_by(size, _ => random_point(edit rng, spread))
+  tree = KdTree.new(points)
+  expect tree.points.sorted_by(p => (p.x, p.y, p.z)) == points.sorted_by(p => (p.x, p.y, p.z))
+
+  for _ in 0..4 {
+    to = random_point(edit rng, spread + 2) - 0.5
+    squares = points.map(point => (point - to).length_squared()).sorted_by(square => square)
+    found = tree.nearest_several(to, 16)
+    expect found.map(near => (tree.points[near.index] - to).length_squared())
+      == squares.first_items(16)
+    expect Set.of(found.map(near => near.index)).size == found.size
+    expect tree.nearest(to).map(near => (tree.points[near.index] - to).length_squared())
+      == squares.first()
+  }
+}
+
+test "a point that's out of reach isn't found" {
+  tree = KdTree.new([vec3(3.0, 4.0, 0.0)])
+  expect tree.nearest(Vector.zero(), 4.9) is none
+  expect tree.nearest(Vector.zero(), 5.1) == Neighbor { index: 0, distance_squared: 25.0 }
+}
