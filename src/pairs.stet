@@ -1,0 +1,76 @@
+// Pairs places on the two scans that may be the same ground.
+
+import parallel
+
+import ./rigid { Pose, Vector }
+import ./surface { Patch, Surface }
+
+// A patch of each scan, in the older scan's coordinates. The normals point to the same side.
+pub data Pair { older: Patch, newer: Patch }
+
+pub fn Pair.normal(self) -> Vector { (@older.normal + @newer.normal) * 0.5 }
+
+// How far apart the surfaces are. Along the mean of the normals, the ground's curve between the
+// two centers cancels out.
+pub fn Pair.gap(self) -> F64 { (@newer.center - @older.center).dot(@normal()) }
+
+// The pairs that were found for a sample of one scan's patches.
+pub data Side { pairs: List<Pair>, sample_size: Size }
+
+// Each scan is sampled in turn, so that a close-up within a wide scan gets as many pairs whichever
+// of them is older.
+pub data Pairing { from_older: Side, from_newer: Side }
+
+pub fn Pairing.all(self) -> List<Pair> { @from_older.pairs + @from_newer.pairs }
+
+// `reach` is the furthest apart that two patches may be paired.
+pub type Scans { pub older: read Surface, pub newer: read Surface, pub reach: F64 }
+
+// Pairs up to `sample_size` patches of each scan with the nearest patch of the other, once `pose`
+// has moved the newer one.
+pub fn Scans.pair_up(self, pose: Pose, sample_size: Size) -> Pairing {
+  back = pose.inverse()
+  from_older = sample(@older, sample_size, older => {
+    newer = try @newer.nearest_patch(back.transform_point(older.center), @reach)
+    pair_if_alike(older, moved(newer, pose))
+  })
+
+  from_newer = sample(@newer, sample_size, patch => {
+    newer = moved(patch, pose)
+    pair_if_alike(try @older.nearest_patch(newer.center, @reach), newer)
+  })
+
+  Pairing { from_older, from_newer }
+}
+
+// The patches are in their tree's order, so even steps through them cover the scan evenly.
+inline fn sample(surface: Surface, most: Size, find_pair: pure fn(Patch) -> Pair?) -> Side {
+  total = surface.patches.size
+  sample_size = min(most, total)
+  found = parallel.filled_by(sample_size, i => find_pair(surface.patches[i * total / sample_size]))
+  Side { pairs: found.filter_map(pair => pair), sample_size }
+}
+
+fn moved(patch: Patch, pose: Pose) -> Patch {
+  Patch {
+    ..patch,
+    center: pose.transform_point(patch.center),
+    normal: pose.turn.rotate(patch.normal),
+  }
+}
+
+// The cosine of 45 degrees. It leaves room for a rough start, but not for a new pit's wall.
+const min_normal_agreement = 0.707
+
+// Returns none unless the patches face each other. Ground that only one scan saw is nearest to the
+// other's edge, and pairing it with that would drag the scans further over each other.
+fn pair_if_alike(older: Patch, newer: Patch) -> Pair? {
+  agreement = older.normal.dot(newer.normal)
+  if older.radius == 0.0 or newer.radius == 0.0 or agreement.abs() < min_normal_agreement {
+    return none
+  }
+
+  pair = Pair { older, newer: Patch { ..newer, normal: newer.normal * agreement.sign() } }
+  offset = (newer.center - older.center).cross(pair.normal()).length()
+  if offset <= max(older.radius, newer.radius) + 0.5 * pair.gap().abs() { pair } else { none }
+}
