@@ -1,0 +1,87 @@
+// Works out the small rigid motion that best closes the gaps of a set of pairs.
+
+import math
+import vectors { vec3 }
+import extra/space { Quat }
+
+import ./pairs { Pair }
+import ./rigid { Pose, Vector }
+import ./symmetric { Matrix }
+
+// Six independent ways for a set of pairs to move: three shifts, and three turns about its
+// principal axes. Each is scaled to move the pairs by 1, as a root mean square, so that they can be
+// compared even in a long narrow trench.
+type Motions { center: Vector, turns: [Vector; 3] }
+
+// Returns none if the pairs lie along a line, about which they could spin freely.
+fn Motions.of(pairs: [Pair]) -> Motions? {
+  origin = (try pairs.first()).newer.center
+  share = 1.0 / F64(pairs.size)
+  var mean = Vector.zero(), spread = Matrix<3>.zero()
+  for pair in pairs {
+    away = pair.newer.center - origin
+    mean += away * share
+    spread.add_outer([away.x, away.y, away.z], share)
+  }
+
+  spread.add_outer([mean.x, mean.y, mean.z], -1.0)
+  [a, b, c] = spread.eigenpairs()
+  if b.value <= 1e-12 * c.value { return none }
+
+  turns = [
+    turn_about(a.direction, b.value + c.value),
+    turn_about(b.direction, a.value + c.value),
+    turn_about(c.direction, a.value + b.value),
+  ]
+
+  Motions { center: origin + mean, turns }
+}
+
+fn turn_about(axis: [F64; 3], inertia: F64) -> Vector {
+  vec3(axis[0], axis[1], axis[2]) / inertia.sqrt()
+}
+
+// Returns how far each of the six motions takes `point` along `normal`.
+fn Motions.effects(self, point: Vector, normal: Vector) -> [F64; 6] {
+  lever = (point - @center).cross(normal)
+  [normal.x, normal.y, normal.z, lever.dot(@turns[0]), lever.dot(@turns[1]), lever.dot(@turns[2])]
+}
+
+fn Motions.combine(self, amounts: [F64; 6]) -> Pose {
+  rotation = @turns[0] * amounts[3] + @turns[1] * amounts[4] + @turns[2] * amounts[5]
+  turn = Quat.from_rotation_vector(rotation)
+  Pose { turn, at: @center - turn.rotate(@center) + vec3(amounts[0], amounts[1], amounts[2]) }
+}
+
+// `size` is how far `motion` takes the pairs, as a root mean square.
+pub data Step { motion: Pose, size: F64 }
+
+// Keeps a step from running off in a direction that the surfaces hardly constrain. It only slows
+// the approach, and doesn't change where the steps end.
+const damping = 1e-4
+
+// Returns the motion of the newer scan that best closes the gaps, by weighted least squares. Pairs
+// whose gap is `cutoff` or more are discarded as changed ground. Returns none if too few are left.
+pub fn best_step(pairs: [Pair], cutoff: F64) -> Step? {
+  kept = pairs.filter(pair => pair.gap().abs() < cutoff)
+  motions = try Motions.of(kept)
+
+  var stiffness = Matrix<6>.zero(), pull = [0.0; 6], total_weight = 0.0
+  for pair in kept {
+    // Tukey's weight fades to 0 at the cutoff, so a pair that crosses it doesn't jolt the fit.
+    gap = pair.gap()
+    weight = (1.0 - (gap / cutoff).powi(2)).powi(2)
+    effects = motions.effects(pair.newer.center, pair.normal())
+    stiffness.add_outer(effects, weight)
+    for k in 0..6 { pull[k] -= weight * gap * effects[k] }
+    total_weight += weight
+  }
+
+  var amounts = [0.0; 6]
+  for mode in stiffness.eigenpairs() {
+    amount = math.dot(mode.direction, pull) / (mode.value + damping * total_weight)
+    for k in 0..6 { amounts[k] += amount * mode.direction[k] }
+  }
+
+  Step { motion: motions.combine(amounts), size: math.dot(amounts, amounts).sqrt() }
+}
