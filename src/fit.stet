@@ -53,16 +53,13 @@ fn Motions.combine(self, amounts: [F64; 6]) -> Pose {
   Pose { turn, at: @center - turn.rotate(@center) + vec3(amounts[0], amounts[1], amounts[2]) }
 }
 
-// `size` is how far `motion` takes the pairs, as a root mean square.
-pub data Step { motion: Pose, size: F64 }
-
 // Keeps a step from running off in a direction that the surfaces hardly constrain. It only slows
 // the approach, and doesn't change where the steps end.
 const damping = 1e-4
 
 // Returns the motion of the newer scan that best closes the gaps, by weighted least squares. Pairs
 // whose gap is `cutoff` or more are discarded as changed ground. Returns none if too few are left.
-pub fn best_step(pairs: [Pair], cutoff: F64) -> Step? {
+pub fn best_motion(pairs: [Pair], cutoff: F64) -> Pose? {
   kept = pairs.filter(pair => pair.gap().abs() < cutoff)
   motions = try Motions.of(kept)
 
@@ -83,5 +80,5 @@ pub fn best_step(pairs: [Pair], cutoff: F64) -> Step? {
     for k in 0..6 { amounts[k] += amount * mode.direction[k] }
   }
 
-  Step { motion: motions.combine(amounts), size: math.dot(amounts, amounts).sqrt() }
+  motions.combine(amounts)
 }

@@ -15,23 +15,22 @@ fn small_error() -> Pose {
   Pose { turn: Quat.from_rotation_vector(vec3(0.001, -0.002, 0.001)), at: vec3(0.01, 0.02, -0.01) }
 }
 
-fn undoes(step: Step, error: Pose) -> Bool {
+fn undoes(motion: Pose, error: Pose) -> Bool {
   point = vec3(4.0, 4.0, 4.0)
-  (step.motion.times(error).transform_point(point) - point).length() < 1e-4
+  (motion.times(error).transform_point(point) - point).length() < 1e-4
 }
 
 test "one step undoes a small turn and shift" {
-  step = best_step(corner(small_error()), 1.0) else panic("a corner fixes the position")
-  expect undoes(step, small_error())
-  expect 0.02 < step.size < 0.03
+  motion = best_motion(corner(small_error()), 1.0) else panic("a corner fixes the position")
+  expect undoes(motion, small_error())
 }
 
 test "pairs beyond the cutoff have no pull" {
   dug = corner(Pose { turn: Quat.identity(), at: vec3(-1.0, -1.0, -1.0) })
-  step = best_step(corner(small_error()) + dug, 1.0) else panic("a corner fixes the position")
-  expect undoes(step, small_error())
+  motion = best_motion(corner(small_error()) + dug, 1.0) else panic("a corner fixes the position")
+  expect undoes(motion, small_error())
 }
 
 test "there's no step for fewer than three pairs" {
-  expect best_step(corner(small_error()).first_items(each(0..3)), 1.0) is none
+  expect best_motion(corner(small_error()).first_items(each(0..3)), 1.0) is none
 }

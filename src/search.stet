@@ -1,0 +1,118 @@
+// Refines a rough alignment by trimmed closest-point matching.
+
+import parallel
+import sorted
+
+import ./fit
+import ./pairs { Pair, Scans }
+import ./rigid { Pose }
+
+// At first a wide gap may be changed ground, or may be just the feature that would pull the scans
+// together. Keeping many pairs finds the features, and keeping few ignores a large dig. So the
+// search makes a run from each of these shares, down through the rest, and takes the best.
+const kept_shares = [1.0, 0.75, 0.5, 0.25, 0.0]
+
+// These are the patches sampled from each scan, for those runs and then for the final one.
+const rough_sample = 2000
+const fine_sample = 50_000
+
+// `is_settled` is false if the scan was still moving when the rounds ran out.
+pub data Found { pose: Pose, is_settled: Bool }
+
+// Returns the pose near `start` at which the most ground agrees to within `tolerance`.
+pub fn best_pose(scans: Scans, start: Pose, tolerance: F64, max_rounds: Size) -> Found {
+  rough = Stage { sample_size: rough_sample, tolerance, precision: 0.05 * tolerance, max_rounds }
+  var candidates = List<Pose>()
+  for first in 0..kept_shares.size {
+    var pose = start
+    for kept_share in kept_shares[first..] {
+      pose = Stage { ..rough, kept_share }.run(scans, pose).pose
+    }
+
+    candidates.push(pose)
+    candidates.push(rough.run(scans, best_regional_fit(scans, pose, tolerance)).pose)
+  }
+
+  best = candidates.max_by(
+    pose => agreement(scans.pair_up(pose, rough_sample).all(), Pose.identity(), tolerance)
+  ) else panic("there are candidates")
+  Stage { ..rough, sample_size: fine_sample, precision: 0.005 * tolerance }.run(scans, best)
+}
+
+// Counts the pairs that would agree if `motion` moved the newer scan. A close one counts for far
+// more, so that half of the ground matching well beats all of it matching loosely.
+fn agreement(found: [Pair], motion: Pose, tolerance: F64) -> F64 {
+  var total = 0.0
+  for pair in found {
+    gap = (motion.transform_point(pair.newer.center) - pair.older.center).dot(pair.normal())
+    total += 1.0 / (1.0 + (gap / (0.2 * tolerance)).powi(2))
+  }
+
+  total
+}
+
+const region_count = 32
+
+// Trimming can settle on a tilt that splits the difference between dug and untouched ground. But
+// a small region is likely to be all one or the other. So this fits regions of an eighth of the
+// pairs each, and returns the pose that suits the whole scan best.
+fn best_regional_fit(scans: Scans, pose: Pose, tolerance: F64) -> Pose {
+  found = scans.pair_up(pose, rough_sample).all()
+  if found.is_empty() { return pose }
+
+  motions = parallel.filled_by(region_count, region => {
+    middle = found[region * found.size / region_count].newer.center
+    var nearby = copy found
+    sorted.select_nth(edit nearby, found.size / 8, (a, b) => {
+      (a.newer.center - middle).length_squared() < (b.newer.center - middle).length_squared()
+    })
+
+    fit.best_motion(nearby[..found.size / 8], scans.reach)
+  })
+
+  best = motions.filter_map(motion => motion).max_by(motion => agreement(found, motion, tolerance))
+  (best else return pose).times(pose)
+}
+
+// Rounds of pairing and fitting that all trim in the same way.
+data Stage {
+  sample_size: Size,
+  // At 0, only the pairs within the tolerance are kept.
+  kept_share: F64 = 0.0,
+  tolerance: F64,
+  // Two poses that are closer than this count as the same.
+  precision: F64,
+  max_rounds: Size,
+}
+
+fn Stage.run(self, scans: Scans, start: Pose) -> Found {
+  var pose = start, earlier = List<Pose>()
+  for _ in 0..@max_rounds {
+    found = scans.pair_up(pose, @sample_size).all()
+    motion = fit.best_motion(found, @cutoff(found)) else break
+    earlier.push(pose)
+    pose = motion.times(pose)
+
+    // A few pairs may swap partners forever, so coming back to any earlier pose is an end too.
+    if earlier.any(other => is_small(other.times(pose.inverse()), found, @precision)) {
+      return Found { pose, is_settled: true }
+    }
+  }
+
+  Found { pose, is_settled: false }
+}
+
+// Returns the gap at which a pair is discarded.
+fn Stage.cutoff(self, found: [Pair]) -> F64 {
+  rank = (@kept_share * F64(found.size)).to_int() else panic("a share is from 0 to 1")
+  if rank == 0 { return @tolerance }
+  var gaps = found.map(pair => pair.gap().abs())
+  sorted.select_nth(edit gaps, rank - 1, (a, b) => a < b)
+  gaps[rank - 1] + @tolerance
+}
+
+fn is_small(motion: Pose, found: [Pair], limit: F64) -> Bool {
+  found.all(
+    pair => (motion.transform_point(pair.newer.center) - pair.newer.center).length() < limit
+  )
+}
