@@ -21,7 +21,11 @@ pub data Side { pairs: List<Pair>, sample_size: Size }
 // of them is older.
 pub data Pairing { from_older: Side, from_newer: Side }
 
-pub fn Pairing.all(self) -> List<Pair> { @from_older.pairs + @from_newer.pairs }
+pub fn Pairing.all(take self) -> List<Pair> {
+  var pairs = take @from_older.pairs
+  pairs.append(take @from_newer.pairs)
+  pairs
+}
 
 // `reach` is the furthest apart that two patches may be paired.
 pub type Scans { pub older: read Surface, pub newer: read Surface, pub reach: F64 }

@@ -14,7 +14,7 @@ const kept_shares = [1.0, 0.75, 0.5, 0.25, 0.0]
 
 // These are the patches sampled from each scan, for those runs and then for the final one.
 const rough_sample = 2000
-const fine_sample = 50_000
+pub const fine_sample = 50_000
 
 // `is_settled` is false if the scan was still moving when the rounds ran out.
 pub data Found { pose: Pose, is_settled: Bool }
