@@ -1,9 +1,118 @@
 // Aligns a newer scan of an excavation with an older one.
 
+import parallel
+
+import ./src/evidence { Evidence }
+import ./src/pairs { Scans }
 import ./src/rigid
+import ./src/search
+import ./src/surface { Surface }
 
 pub type Vector = rigid.Vector
 pub type Transform = rigid.Transform
 
+pub data Color { red: u8, green: u8, blue: u8, alpha: u8 }
+pub data Point { position: Vector, color: Color }
+
+// Lengths are in the scans' own unit. The defaults suit meters.
+pub data Options {
+  // How far apart two scans of untouched ground may be. About four times the scanner's noise is
+  // best. Shapes that are narrower than about ten times this don't help to align the scans.
+  tolerance: F64 = 0.005,
+  // How far the start may leave a point from its true place. It's at least the tolerance.
+  reach: F64 = 0.3,
+  // The least overlap and firmness to accept. Each is over 0, and at most 1.
+  min_overlap: F64 = 0.3,
+  min_firmness: F64 = 0.02,
+}
+
+pub data Alignment {
+  // The whole motion that was applied to the newer scan, including the start.
+  transform: Transform,
+  evidence: Evidence,
+}
+
+pub type Problem =
+  // This has the overlap that was found.
+  | too_little_overlap(F64)
+  // The ground that agrees doesn't fix the position. This has the firmness that was found.
+  | could_slide(F64)
+  // The scan was still moving when the search ended.
+  | unsettled
+  // The start scales, shears or mirrors, or has a number that's out of range.
+  | bad_start
+
+// A start that's within reach settles in ten rounds or so.
+const max_rounds = 50
+
 // Returns the transform that leaves every point where it is.
 export fn identity() -> Transform { Transform.identity() }
+
+export fn default_options() -> Options { Options {} }
+
+// Moves `newer` onto `older`. `start` has to take the newer scan's points to roughly their places
+// in the older scan's coordinates. If this fails, nothing has changed.
+export fn align(
+  older: [Point],
+  edit newer: [Point],
+  start: Transform,
+  options: Options,
+) -> Alignment fails Problem {
+  claim if fails { identical(newer, old newer) }
+  claim if succeeds {
+    result.transform.is_rigid() and is_moved(newer, old newer, result.transform)
+  }
+
+  claim if succeeds {
+    result.evidence.overlap >= options.min_overlap
+      and result.evidence.firmness >= options.min_firmness
+  }
+
+  (older_surface, newer_surface) =
+    parallel.both_complete(() => surface_of(older, options), () => surface_of(newer, options))
+
+  scans = Scans { older: older_surface, newer: newer_surface, reach: options.reach }
+  alignment = locate(scans, start, options)
+  move(edit newer, alignment.transform)
+  alignment
+}
+
+fn surface_of(points: [Point], options: Options) -> Surface {
+  Surface.new(points.map(point => point.position), 2.0 * options.tolerance)
+}
+
+fn locate(scans: Scans, start: Transform, options: Options) -> Alignment fails Problem {
+  claim if succeeds {
+    result.transform.is_rigid()
+      and result.evidence.overlap >= options.min_overlap
+      and result.evidence.firmness >= options.min_firmness
+  }
+
+  middle = scans.newer.patches.get(scans.newer.patches.size / 2) else fail :too_little_overlap(0.0)
+  first_pose = start.to_pose(middle.center) else fail :bad_start
+  found = search.best_pose(scans, first_pose, options.tolerance, max_rounds)
+  support = Evidence.of(scans.pair_up(found.pose, search.fine_sample), options.tolerance)
+  if refusal(support, found.is_settled, options) is some(problem) { fail problem }
+  Alignment { transform: Transform.of(found.pose), evidence: support }
+}
+
+// A scan that can slide seldom settles, so that's reported first, as the cause.
+fn refusal(support: Evidence, is_settled: Bool, options: Options) -> Problem? {
+  if not support.overlap >= options.min_overlap { return :too_little_overlap(support.overlap) }
+  if not support.firmness >= options.min_firmness { return :could_slide(support.firmness) }
+  if is_settled { none } else { :unsettled }
+}
+
+// Each point has kept its index and its color, and the one transform has moved them all.
+spec fn is_moved(after: [Point], before: [Point], transform: Transform) -> Bool {
+  after.size == before.size and every i in 0..after.size {
+    after[i].color == before[i].color
+      and identical(after[i].position, transform.apply(before[i].position))
+  }
+}
+
+fn move(edit points: [Point], transform: Transform) {
+  claim is_moved(points, old points, transform)
+
+  for edit point in points { point.position = transform.apply(point.position) }
+}

@@ -39,3 +39,21 @@ test "a few bones on a level floor aren't trimmed away" {
   newer = View {}.scan(edit rng, (x, y) => floor.height(x, y))
   expect remaining_error(older, newer, dig_site.error(edit rng, 3.0, 0.07)) < 0.003
 }
+
+test "a search that runs out of rounds says so" {
+  var rng = random.new(1)
+  bed = dig_site.bed(edit rng)
+  ground = Surface.new(View {}.scan(edit rng, (x, y) => bed.height(x, y)), 0.02)
+  scans = Scans { older: ground, newer: ground, reach: 0.3 }
+  stage = Stage {
+    sample_size: 500,
+    kept_share: 1.0,
+    tolerance: 0.01,
+    precision: 1e-4,
+    max_rounds: 1,
+  }
+
+  start = dig_site.error(edit rng, 5.0, 0.08)
+  expect not stage.run(scans, start).is_settled
+  expect Stage { ..stage, max_rounds: 50 }.run(scans, start).is_settled
+}
