@@ -2,6 +2,7 @@
 
 import parallel
 
+import ./src/distances { Gauge }
 import ./src/evidence { Evidence }
 import ./src/pairs { Scans }
 import ./src/rigid
@@ -41,6 +42,8 @@ pub type Problem =
   | unsettled
   // The start scales, shears or mirrors, or has a number that's out of range.
   | bad_start
+  // There has to be one distance for each newer point.
+  | wrong_distance_count
 
 // A start that's within reach settles in ten rounds or so.
 const max_rounds = 50
@@ -50,15 +53,20 @@ export fn identity() -> Transform { Transform.identity() }
 
 export fn default_options() -> Options { Options {} }
 
-// Moves `newer` onto `older`. `start` has to take the newer scan's points to roughly their places
-// in the older scan's coordinates. If this fails, nothing has changed.
+// Moves `newer` onto `older`, and sets `distances[i]` to how far `newer[i]` then is from the older
+// surface. `start` has to take the newer scan's points to roughly their places in the older scan's
+// coordinates. If this fails, nothing has changed.
 export fn align(
   older: [Point],
   edit newer: [Point],
+  edit distances: [F64],
   start: Transform,
   options: Options,
 ) -> Alignment fails Problem {
-  claim if fails { identical(newer, old newer) }
+  claim if fails {
+    identical(newer, old newer) and identical(distances, old distances)
+  }
+
   claim if succeeds {
     result.transform.is_rigid() and is_moved(newer, old newer, result.transform)
   }
@@ -68,17 +76,25 @@ export fn align(
       and result.evidence.firmness >= options.min_firmness
   }
 
+  if distances.size != newer.size { fail :wrong_distance_count }
+
   (older_surface, newer_surface) =
     parallel.both_complete(() => surface_of(older, options), () => surface_of(newer, options))
 
   scans = Scans { older: older_surface, newer: newer_surface, reach: options.reach }
   alignment = locate(scans, start, options)
+  gauge = Gauge.new(older_surface, positions_of(older))
+
+  // The lists are all made by now, so running out of memory for one leaves the scan unmoved.
   move(edit newer, alignment.transform)
+  distances.parallel_each((i, edit distance) => { distance = gauge.distance_to(newer[i].position) })
   alignment
 }
 
+fn positions_of(points: [Point]) -> List<Vector> { points.map(point => point.position) }
+
 fn surface_of(points: [Point], options: Options) -> Surface {
-  Surface.new(points.map(point => point.position), 2.0 * options.tolerance)
+  Surface.new(positions_of(points), 2.0 * options.tolerance)
 }
 
 fn locate(scans: Scans, start: Transform, options: Options) -> Alignment fails Problem {

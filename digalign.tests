@@ -6,7 +6,13 @@ import ./src/dig_site { View }
 import ./src/rigid { Pose }
 
 // Two scans, and the places where the newer one's points belong.
-data Job { older: List<Point>, newer: List<Point>, truth: List<Vector>, start: Transform }
+data Job {
+  older: List<Point>,
+  newer: List<Point>,
+  distances: List<F64>,
+  truth: List<Vector>,
+  start: Transform,
+}
 
 fn colored(positions: [Vector]) -> List<Point> {
   List.filled_by(positions.size, i => Point {
@@ -21,6 +27,7 @@ fn Job.new(edit rng: random.Rng, older: [Vector], take truth: List<Vector>) -> J
   Job {
     older: colored(older),
     newer: colored(truth.map(place => scanner.inverse().transform_point(place))),
+    distances: List.filled(truth.size, -1.0),
     truth,
     start: Transform.of(dig_site.error(edit rng, 3.0, 0.05).times(scanner)),
   }
@@ -40,7 +47,7 @@ fn dug_bed(seed: Int, view: View = View {}) -> Job {
 }
 
 fn Job.run(edit self, options: Options = Options {}) -> Alignment {
-  align(@older, edit @newer, @start, options)
+  align(@older, edit @newer, edit @distances, @start, options)
 }
 
 fn Job.worst_error(self) -> F64 {
@@ -70,6 +77,52 @@ test "a dug bed is aligned, and keeps its order and colors" {
   expect alignment.evidence.overlap.is_near(0.6, 0.04)
 }
 
+// The distance to the bed itself, by trying a fine grid of places on it.
+fn true_distance(bed: dig_site.Ground, point: Vector) -> F64 {
+  var nearest = F64.infinity()
+  for i in 0..41 * 41 {
+    (x, y) = (point.x + 0.005 * F64(i % 41 - 20), point.y + 0.005 * F64(i / 41 - 20))
+    nearest = min(nearest, (vec3(x, y, bed.height(x, y)) - point).length())
+  }
+
+  nearest
+}
+
+test "the distances show the pit's depth, and next to nothing on untouched ground" {
+  var job = dug_bed(1), rng = random.new(1)
+  bed = dig_site.bed(edit rng)
+  _ = job.run()
+
+  var untouched = List<F64>()
+  for i, place in job.truth {
+    if depth_dug(place.x, place.y) == 0.0 {
+      untouched.push(job.distances[i])
+    } else if i % 10 == 0 and place.x < 1.4 and 0.1 < place.y < 1.4 {
+      expect job.distances[i].is_near(true_distance(bed, place), 0.01)
+    }
+  }
+
+  expect untouched.all(distance => 0.0 <= distance < 0.015)
+  expect untouched.count(distance => distance < 0.003) > untouched.size * 3 / 4
+}
+
+test "a copy of a scan goes back onto it" {
+  var rng = random.new(1)
+  positions = positions_of(dug_bed(1).older)
+  var job = Job(edit rng, positions, positions)
+  _ = job.run()
+
+  // It isn't exact, because the two scans' cells group a few close points differently.
+  expect job.worst_error() < 1e-5
+  expect job.distances.all(distance => 0.0 <= distance < 1e-5)
+}
+
+test "there has to be room for exactly one distance a point" {
+  job = dug_bed(1)
+  distances = List.filled(job.newer.size + each(-1, 1), -1.0)
+  expect problem_of(Job { ..job, distances }) == :wrong_distance_count
+}
+
 test "a start that's slightly stretched doesn't stretch the scan" {
   var job = dug_bed(1)
   job.start.x_axis *= 1.0005
@@ -95,7 +148,7 @@ test "a sliver of overlap, or none, is too little" {
 test "an empty scan has no overlap" {
   job = dug_bed(1)
   expect problem_of(Job { ..job, older: [] }) == :too_little_overlap(0.0)
-  expect problem_of(Job { ..job, newer: [] }) == :too_little_overlap(0.0)
+  expect problem_of(Job { ..job, newer: [], distances: [] }) == :too_little_overlap(0.0)
 }
 
 test "a flat floor could slide, even with a new pit in it" {

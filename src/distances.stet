@@ -20,5 +20,10 @@ pub fn Gauge.distance_to(self, point: Vector) -> F64 {
   near = @all_points.nearest(point) else panic("the scan has a point at a finite distance")
   center = @all_points.points[near.index]
   patch = @surface.nearest_patch(center) else panic("the point's cell has a patch")
-  Patch { ..patch, center }.distance_to(point)
+  disc = Patch { ..patch, center }
+
+  // From further away the gaps matter less, and a flat disc on curved ground does more harm. Half
+  // of the radius still covers the gaps of an even grid.
+  (height, _) = disc.height_and_offset(point)
+  Patch { ..disc, radius: max(disc.radius - height, disc.radius / 2.0) }.distance_to(point)
 }
