@@ -17,8 +17,9 @@ pub data Point { position: Vector, color: Color }
 
 // Lengths are in the scans' own unit. The defaults suit meters.
 pub data Options {
-  // How far apart two scans of untouched ground may be. About four times the scanner's noise is
-  // best. Shapes that are narrower than about ten times this don't help to align the scans.
+  // How far apart two scans of untouched ground may be. It's over 0, and about four times the
+  // scanner's noise is best. Shapes that are narrower than about ten times this don't help to align
+  // the scans.
   tolerance: F64 = 0.005,
   // How far the start may leave a point from its true place. It's at least the tolerance.
   reach: F64 = 0.3,
@@ -40,10 +41,32 @@ pub type Problem =
   | could_slide(F64)
   // The scan was still moving when the search ended.
   | unsettled
-  // The start scales, shears or mirrors, or has a number that's out of range.
+  // The start scales, shears or mirrors, or has a NaN, or a shift past max_length.
   | bad_start
   // There has to be one distance for each newer point.
   | wrong_distance_count
+  | bad_options
+  // These have the index of the first point with a coordinate that's NaN or past max_length.
+  | bad_older_point(Size)
+  | bad_newer_point(Size)
+
+Problem is Shown {
+  fn text(self) -> Text {
+    match self {
+      :too_little_overlap(share) => "too little overlap: {(share * 100.0).to_fixed(1)}% agrees"
+      :could_slide(firmness) => "the scan could slide: its firmness is {firmness.to_fixed(3)}"
+      :unsettled => "the alignment didn't settle"
+      :bad_start => "the starting alignment isn't a rotation and a shift"
+      :wrong_distance_count => "there has to be one distance for each newer point"
+      :bad_options => "an option is out of range"
+      :bad_older_point(index) => "older point {index} has a coordinate that's NaN or too large"
+      :bad_newer_point(index) => "newer point {index} has a coordinate that's NaN or too large"
+    }
+  }
+}
+
+// The largest coordinate, shift or reach. Past this, a double can't hold a tenth of a unit.
+export const max_length = 1e15
 
 // A start that's within reach settles in ten rounds or so.
 const max_rounds = 50
@@ -52,6 +75,9 @@ const max_rounds = 50
 export fn identity() -> Transform { Transform.identity() }
 
 export fn default_options() -> Options { Options {} }
+
+// Returns a sentence for the user.
+export fn describe(problem: Problem) -> Text { problem.text() }
 
 // Moves `newer` onto `older`, and sets `distances[i]` to how far `newer[i]` then is from the older
 // surface. `start` has to take the newer scan's points to roughly their places in the older scan's
@@ -77,6 +103,10 @@ export fn align(
   }
 
   if distances.size != newer.size { fail :wrong_distance_count }
+  if not options.are_valid() { fail :bad_options }
+  if not is_in_range(start.shift) { fail :bad_start }
+  if find_bad_point(older) is some(index) { fail :bad_older_point(index) }
+  if find_bad_point(newer) is some(index) { fail :bad_newer_point(index) }
 
   (older_surface, newer_surface) =
     parallel.both_complete(() => surface_of(older, options), () => surface_of(newer, options))
@@ -89,6 +119,20 @@ export fn align(
   move(edit newer, alignment.transform)
   distances.parallel_each((i, edit distance) => { distance = gauge.distance_to(newer[i].position) })
   alignment
+}
+
+fn Options.are_valid(self) -> Bool {
+  0.0 < @tolerance <= @reach <= max_length
+    and 0.0 < @min_overlap <= 1.0
+    and 0.0 < @min_firmness <= 1.0
+}
+
+fn is_in_range(v: Vector) -> Bool {
+  v.x.abs() <= max_length and v.y.abs() <= max_length and v.z.abs() <= max_length
+}
+
+fn find_bad_point(points: [Point]) -> Size? {
+  points.find_where(point => not is_in_range(point.position))
 }
 
 fn positions_of(points: [Point]) -> List<Vector> { points.map(point => point.position) }

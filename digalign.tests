@@ -56,11 +56,17 @@ fn Job.worst_error(self) -> F64 {
   worst
 }
 
+// Bits can be compared even where there's a NaN.
+fn Job.changeable_bits(self) -> (List<(u64, u64, u64, Color)>, List<u64>) {
+  points = @newer.map(p => (p.position.x.bits(), p.position.y.bits(), p.position.z.bits(), p.color))
+  (points, @distances.map(distance => distance.bits()))
+}
+
 // Runs a job that has to be refused, and to change nothing.
 fn problem_of(job: Job, options: Options = Options {}) -> Problem {
   var tried = copy job
   _ = tried.run(options) catch problem {
-    expect tried == job
+    expect tried.changeable_bits() == job.changeable_bits()
     return problem
   }
 
@@ -176,4 +182,57 @@ test "evidence at the limits is enough, and the first cause is the one that's re
   expect refusal(enough, false, Options {}) == :unsettled
   expect refusal(loose, false, Options {}) == :could_slide(0.01)
   expect refusal(Evidence { ..loose, overlap: 0.2 }, false, Options {}) == :too_little_overlap(0.2)
+}
+
+test "a point that isn't a usable number is named" {
+  bad = each(F64.nan(), F64.infinity(), -2e15)
+  var job = dug_bed(1)
+  job.newer[5].position.z = bad
+  expect problem_of(job) == :bad_newer_point(5)
+  job.older[9].position.x = bad
+  expect problem_of(job) == :bad_older_point(9)
+}
+
+test "a start that isn't finite is refused" {
+  bad = each(F64.nan(), F64.infinity())
+  job = dug_bed(1)
+  expect problem_of(Job { ..job, start: Transform { ..job.start, shift: vec3(0.0, bad, 0.0) } })
+    == :bad_start
+  expect problem_of(Job { ..job, start: Transform { ..job.start, x_axis: vec3(bad, 0.0, 0.0) } })
+    == :bad_start
+}
+
+test "options that are out of range are refused" {
+  bad = each(0.0, -1.0, F64.nan(), F64.infinity())
+  job = dug_bed(1)
+  expect problem_of(job, Options { tolerance: bad }) == :bad_options
+  expect problem_of(job, Options { reach: bad }) == :bad_options
+  expect problem_of(job, Options { min_overlap: bad }) == :bad_options
+  expect problem_of(job, Options { min_firmness: bad }) == :bad_options
+}
+
+test "a problem is described in words" {
+  expect describe(:too_little_overlap(0.125)) == "too little overlap: 12.5% agrees"
+  expect describe(:could_slide(0.004)) == "the scan could slide: its firmness is 0.004"
+}
+
+test "any small scans, at any scale, are refused or get finite distances" (
+  older: List<(i8, i8, i8)>,
+  newer: List<(i8, i8, i8)>,
+) {
+  unit = each(1e-300, 1e-160, 0.001, 1.0, 7e12)
+  place = positions_in(unit, older)
+  var points = colored(place + positions_in(unit, newer))
+  var distances = List.filled(points.size, -1.0)
+  options = Options { tolerance: unit, reach: max_length, min_overlap: 1e-9, min_firmness: 1e-9 }
+  _ = align(colored(place), edit points, edit distances, identity(), options) catch problem {
+    expect problem is :too_little_overlap(_) | :could_slide(_) | :unsettled
+    return
+  }
+
+  expect distances.all(distance => distance.is_finite() and distance >= 0.0)
+}
+
+fn positions_in(unit: F64, steps: [(i8, i8, i8)]) -> List<Vector> {
+  steps.map(((x, y, z)) => vec3(F64(x), F64(y), F64(z) / 8.0) * unit)
 }

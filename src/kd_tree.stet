@@ -108,7 +108,8 @@ inline fn KdTree.search(self, to: Vector, first_limit: F64, visit: fn(Neighbor) 
       pending_count += 1
     }
 
-    if branch.distance_squared >= limit { continue }
+    // This is written so that a NaN finds nothing.
+    if not branch.distance_squared < limit { continue }
     leaf = branch.node - @leaf_count
     start = part_start(leaf, @leaf_count, @points.size)
     for index in start..part_start(leaf + 1, @leaf_count, @points.size) {
