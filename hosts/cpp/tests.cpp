@@ -1,0 +1,157 @@
+// Tests the built library from C++. With a number, it aligns scans of about that many points.
+#include <chrono>
+#include <cstdio>
+#include <cstdlib>
+#include <cstring>
+#include <thread>
+
+#include "digalign.h"
+#include "simulated_dig.hpp"
+
+#define EXPECT(condition) \
+  ((condition) ? void() : (std::printf("tests.cpp:%d: %s\n", __LINE__, #condition), std::exit(1)))
+
+struct Job {
+  Scan older, newer;
+  std::vector<double> distances;
+  digalign_Transform start, truth;
+
+  digalign_AlignmentOrProblem run() {
+    digalign_Options options = digalign_default_options();
+    return digalign_align({older.data(), older.size()}, {newer.data(), newer.size()},
+                          {distances.data(), distances.size()}, &start, &options);
+  }
+};
+
+// `origin` is where the middle of the bed is, in the older scan's coordinates.
+static Job make_job(Ground before, Ground after, double angle_step, Vector origin = {0, 0, 0}) {
+  auto at = [&](double x, double y, double z) { return Vector{origin.x + x, origin.y + y, origin.z + z}; };
+  Job job;
+  job.older = placed(scan(before, tripod({-2, 0, 1.8}, 0), angle_step, 1), tripod(at(-2, 0, 1.8), 0));
+  job.newer = scan(after, tripod({0.2, -2, 1.7}, 1.6), angle_step, 2);
+  job.distances.assign(job.newer.size(), -1);
+  job.start = tripod(at(0.26, -2.05, 1.74), 1.635);
+  job.truth = tripod(at(0.2, -2, 1.7), 1.6);
+  return job;
+}
+
+static Job small_dig() { return make_job(bed_before, bed_after, 0.01); }
+
+static Vector minus(Vector a, Vector b) { return {a.x - b.x, a.y - b.y, a.z - b.z}; }
+static double span(Vector a, Vector b) { return std::hypot(a.x - b.x, a.y - b.y, a.z - b.z); }
+
+// The signed volume of a box on four of the points. A mirror would change its sign.
+static double volume(const Scan &s) {
+  Vector a = minus(s[s.size() / 3].position, s[0].position);
+  Vector b = minus(s[s.size() / 2].position, s[0].position);
+  Vector c = minus(s.back().position, s[0].position);
+  return a.x * (b.y * c.z - b.z * c.y) + a.y * (b.z * c.x - b.x * c.z) + a.z * (b.x * c.y - b.y * c.x);
+}
+
+template <class T> static bool same_bytes(const std::vector<T> &a, const std::vector<T> &b) {
+  return a.size() == b.size() && std::memcmp(a.data(), b.data(), a.size() * sizeof(T)) == 0;
+}
+
+static bool same_scans(const Scan &a, const Scan &b) {
+  return std::equal(a.begin(), a.end(), b.begin(), b.end(), [](const auto &p, const auto &q) {
+    return std::memcmp(&p.position, &q.position, sizeof p.position) == 0 &&
+           std::memcmp(&p.color, &q.color, sizeof p.color) == 0;
+  });
+}
+
+static bool same_data(const Job &a, const Job &b) {
+  return same_scans(a.older, b.older) && same_scans(a.newer, b.newer) && same_bytes(a.distances, b.distances);
+}
+
+// Aligns a dug bed, checks every point, and returns the seconds that the call took.
+static double expect_aligned(const Job &before, Vector origin = {0, 0, 0}) {
+  Job job = before;
+  auto began = std::chrono::steady_clock::now();
+  EXPECT(job.run().kind == digalign_AlignmentOrProblem_ok);
+  std::chrono::duration<double> took = std::chrono::steady_clock::now() - began;
+
+  EXPECT(same_scans(job.older, before.older));
+  EXPECT(std::abs(volume(job.newer) / volume(before.newer) - 1) < 1e-5);
+  size_t untouched = 0, quiet = 0;
+  for (size_t i = 0; i < job.newer.size(); i++) {
+    const digalign_Point &point = job.newer[i], &was = before.newer[i];
+    EXPECT(std::memcmp(&point.color, &was.color, sizeof was.color) == 0);
+    EXPECT(span(point.position, transformed(job.truth, was.position)) < 0.001);
+    EXPECT(std::abs(span(point.position, job.newer[0].position) - span(was.position, before.newer[0].position)) < 1e-8);
+
+    // The depth is measured straight down, and the nearest old ground may be on a slope.
+    double depth = depth_dug(point.position.x - origin.x, point.position.y - origin.y);
+    EXPECT(job.distances[i] >= 0);
+    if (depth > 0.05) EXPECT(0.8 * depth - 0.01 < job.distances[i] && job.distances[i] < depth + 0.02);
+    if (depth == 0) untouched++, quiet += job.distances[i] < 0.005;
+  }
+  EXPECT(quiet > 0.95 * untouched);
+  return took.count();
+}
+
+static void expect_refused(const Job &before, uint8_t problem) {
+  Job job = before;
+  digalign_AlignmentOrProblem result = job.run();
+  EXPECT(result.kind == digalign_AlignmentOrProblem_failed && result.failed.kind == problem);
+  EXPECT(same_data(job, before));
+}
+
+static void survey_coordinates_lose_nothing() {
+  Vector origin = {512345.678, 4187654.321, 1520};
+  expect_aligned(make_job(bed_before, bed_after, 0.01, origin), origin);
+}
+
+static void refusals_change_nothing() {
+  expect_refused(make_job(concrete_slab, concrete_slab, 0.01), digalign_Problem_could_slide);
+
+  Job apart = small_dig();
+  apart.start.shift.x += 10;
+  expect_refused(apart, digalign_Problem_too_little_overlap);
+
+  Job mirrored = small_dig();
+  mirrored.start.z_axis.z = -1;
+  expect_refused(mirrored, digalign_Problem_bad_start);
+
+  expect_refused({{}, {}, {}, digalign_identity(), digalign_identity()}, digalign_Problem_too_little_overlap);
+}
+
+static void calls_at_once_give_the_same_bits_on_any_number_of_threads() {
+  std::vector<Job> jobs(3, small_dig());
+  std::vector<std::thread> threads;
+  for (size_t i = 0; i < jobs.size(); i++) {
+    threads.emplace_back([&jobs, i] {
+      digalign_limit_threads(i + 1);
+      EXPECT(jobs[i].run().kind == digalign_AlignmentOrProblem_ok);
+    });
+  }
+  for (std::thread &thread : threads) thread.join();
+  EXPECT(same_data(jobs[0], jobs[1]) && same_data(jobs[0], jobs[2]));
+}
+
+static void running_out_of_memory_changes_nothing() {
+  const Job before = small_dig();
+  for (size_t limit = 100'000;; limit += limit / 2) {
+    Job job = before;
+    digalign_Heap heap = {};
+    heap.limit = limit;
+    digalign_TryStatus status = digalign_TRY(&heap, job.run());
+    digalign_free_heap(&heap);
+    if (status == digalign_RETURNED) return EXPECT(limit > 100'000 && !same_data(job, before));
+    EXPECT(status == digalign_OUT_OF_MEMORY && same_data(job, before));
+  }
+}
+
+int main(int argc, char **argv) {
+  if (argc == 2) {
+    Job job = make_job(bed_before, bed_after, std::sqrt(1.4 / std::atof(argv[1])));
+    std::printf("Aligned %zu points in %.1f s.\n", job.newer.size(), expect_aligned(job));
+    return 0;
+  }
+
+  expect_aligned(small_dig());
+  survey_coordinates_lose_nothing();
+  refusals_change_nothing();
+  calls_at_once_give_the_same_bits_on_any_number_of_threads();
+  running_out_of_memory_changes_nothing();
+  std::puts("The C++ tests passed.");
+}
