@@ -23,9 +23,10 @@ pub data Options {
   tolerance: F64 = 0.005,
   // How far the start may leave a point from its true place. It's at least the tolerance.
   reach: F64 = 0.3,
-  // The least overlap and firmness to accept. Each is over 0, and at most 1.
+  // The limits on an alignment's Evidence. Each is over 0, and at most 1.
   min_overlap: F64 = 0.3,
   min_firmness: F64 = 0.02,
+  max_misfit: F64 = 0.2,
 }
 
 pub data Alignment {
@@ -39,6 +40,8 @@ pub type Problem =
   | too_little_overlap(F64)
   // The ground that agrees doesn't fix the position. This has the firmness that was found.
   | could_slide(F64)
+  // The surfaces lie close together, but aren't the same shape. This has the misfit that was found.
+  | shapes_differ(F64)
   // The scan was still moving when the search ended.
   | unsettled
   // The start scales, shears or mirrors, or has a NaN, or a shift past max_length.
@@ -55,6 +58,7 @@ Problem is Shown {
     match self {
       :too_little_overlap(share) => "too little overlap: {(share * 100.0).to_fixed(1)}% agrees"
       :could_slide(firmness) => "the scan could slide: its firmness is {firmness.to_fixed(3)}"
+      :shapes_differ(misfit) => "the surfaces differ in shape: their misfit is {misfit.to_fixed(2)}"
       :unsettled => "the alignment didn't settle"
       :bad_start => "the starting alignment isn't a rotation and a shift"
       :wrong_distance_count => "there has to be one distance for each newer point"
@@ -100,6 +104,7 @@ export fn align(
   claim if succeeds {
     result.evidence.overlap >= options.min_overlap
       and result.evidence.firmness >= options.min_firmness
+      and result.evidence.misfit <= options.max_misfit
   }
 
   if distances.size != newer.size { fail :wrong_distance_count }
@@ -125,6 +130,7 @@ fn Options.are_valid(self) -> Bool {
   0.0 < @tolerance <= @reach <= max_length
     and 0.0 < @min_overlap <= 1.0
     and 0.0 < @min_firmness <= 1.0
+    and 0.0 < @max_misfit <= 1.0
 }
 
 fn is_in_range(v: Vector) -> Bool {
@@ -146,6 +152,7 @@ fn locate(scans: Scans, start: Transform, options: Options) -> Alignment fails P
     result.transform.is_rigid()
       and result.evidence.overlap >= options.min_overlap
       and result.evidence.firmness >= options.min_firmness
+      and result.evidence.misfit <= options.max_misfit
   }
 
   middle = scans.newer.patches.get(scans.newer.patches.size / 2) else fail :too_little_overlap(0.0)
@@ -160,6 +167,7 @@ fn locate(scans: Scans, start: Transform, options: Options) -> Alignment fails P
 fn refusal(support: Evidence, is_settled: Bool, options: Options) -> Problem? {
   if not support.overlap >= options.min_overlap { return :too_little_overlap(support.overlap) }
   if not support.firmness >= options.min_firmness { return :could_slide(support.firmness) }
+  if not support.misfit <= options.max_misfit { return :shapes_differ(support.misfit) }
   if is_settled { none } else { :unsettled }
 }
 

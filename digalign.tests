@@ -170,16 +170,47 @@ test "scans of different beds aren't aligned" {
   expect problem_of(job) is :too_little_overlap(_)
 }
 
+// Two such small, smooth scans can often be laid over each other to within the tolerance.
+fn unrelated_mounds(seed: Int) -> Job {
+  var rng = random.new(seed)
+  view = View { width: 0.4, depth: 0.4, spacing: 0.015 }
+  first = dig_site.Ground.new(edit rng, 6, 0.4, 0.2, 0.04)
+  second = dig_site.Ground.new(edit rng, 6, 0.4, 0.2, 0.04)
+  older = view.scan(edit rng, (x, y) => first.height(x, y))
+  newer = view.scan(edit rng, (x, y) => second.height(x, y))
+  Job(edit rng, older, newer)
+}
+
+test "mounds that are alike by chance aren't aligned" {
+  problems = List.filled_by(10, seed => problem_of(unrelated_mounds(seed)))
+  expect problems.any(problem => problem is :shapes_differ(_))
+}
+
+test "a thin layer that was brushed away doesn't tilt the scan unnoticed" {
+  var rng = random.new(1)
+  bed = dig_site.bed(edit rng)
+  view = View { spacing: 0.02, noise: 0.0005 }
+  older = view.scan(edit rng, (x, y) => bed.height(x, y))
+  newer = view.scan(edit rng, (x, y) => bed.height(x, y) - if x > 0.9 { 0.007 } else { 0.0 })
+  var job = Job(edit rng, older, newer)
+  expect problem_of(job) is :shapes_differ(_)
+
+  // A tolerance that suits this scanner tells the layer from the untouched ground.
+  _ = job.run(Options { tolerance: 0.002 })
+  expect job.worst_error() < 0.003
+}
+
 test "the caller's own limits are applied" {
   expect problem_of(dug_bed(1), Options { min_overlap: 0.7 }) is :too_little_overlap(_)
   expect problem_of(dug_bed(1), Options { min_firmness: 0.4 }) is :could_slide(_)
 }
 
 test "evidence at the limits is enough, and the first cause is the one that's reported" {
-  enough = Evidence { overlap: 0.3, firmness: 0.02 }
+  enough = Evidence { overlap: 0.3, firmness: 0.02, misfit: 0.2 }
   loose = Evidence { ..enough, firmness: 0.01 }
   expect refusal(enough, true, Options {}) is none
   expect refusal(enough, false, Options {}) == :unsettled
+  expect refusal(Evidence { ..enough, misfit: 0.3 }, false, Options {}) == :shapes_differ(0.3)
   expect refusal(loose, false, Options {}) == :could_slide(0.01)
   expect refusal(Evidence { ..loose, overlap: 0.2 }, false, Options {}) == :too_little_overlap(0.2)
 }
@@ -209,6 +240,7 @@ test "options that are out of range are refused" {
   expect problem_of(job, Options { reach: bad }) == :bad_options
   expect problem_of(job, Options { min_overlap: bad }) == :bad_options
   expect problem_of(job, Options { min_firmness: bad }) == :bad_options
+  expect problem_of(job, Options { max_misfit: bad }) == :bad_options
 }
 
 test "a problem is described in words" {
@@ -224,7 +256,14 @@ test "any small scans, at any scale, are refused or get finite distances" (
   place = positions_in(unit, older)
   var points = colored(place + positions_in(unit, newer))
   var distances = List.filled(points.size, -1.0)
-  options = Options { tolerance: unit, reach: max_length, min_overlap: 1e-9, min_firmness: 1e-9 }
+  options = Options {
+    tolerance: unit,
+    reach: max_length,
+    min_overlap: 1e-9,
+    min_firmness: 1e-9,
+    max_misfit: 1.0,
+  }
+
   _ = align(colored(place), edit points, edit distances, identity(), options) catch problem {
     expect problem is :too_little_overlap(_) | :could_slide(_) | :unsettled
     return

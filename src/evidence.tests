@@ -27,7 +27,7 @@ test "the overlap is the share that both scans saw, and that wasn't dug" {
 
   dug = View {}.scan(edit rng, (x, y) => ripples(x, y) - if x > 0.6 { 0.02 } else { 0.0 })
   expect evidence(older, dug).overlap.is_near(0.4, 0.03)
-  expect evidence(older, []) == Evidence { overlap: 0.0, firmness: 0.0 }
+  expect evidence(older, []) == Evidence { overlap: 0.0, firmness: 0.0, misfit: 0.0 }
 }
 
 test "a close-up overlaps a wide scan fully, whichever is older" {
@@ -51,4 +51,14 @@ test "a plane, a trough, a bowl and a round mound aren't firm, however noisy" {
 test "rippled ground is firm, even in a long narrow trench" {
   expect firmness_of(View {}, ripples) > 0.15
   expect firmness_of(View { width: 12.0, depth: 0.5 }, ripples) > 0.15
+}
+
+test "noise is no misfit, and a change of shape within the tolerance is" {
+  var rng = random.new(1)
+  view = View { noise: 0.002 }
+  older = view.scan(edit rng, ripples)
+  expect evidence(older, view.scan(edit rng, ripples)).misfit < 0.1
+
+  warped = view.scan(edit rng, (x, y) => ripples(x, y) + 0.004 * (5.0 * x).sin())
+  expect evidence(older, warped).misfit > 0.25
 }
