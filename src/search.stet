@@ -5,7 +5,7 @@ import sorted
 
 import ./fit
 import ./pairs { Pair, Scans }
-import ./rigid { Pose }
+import ./rigid { Pose, Vector }
 
 // At first a wide gap may be changed ground, or may be just the feature that would pull the scans
 // together. Keeping many pairs finds the features, and keeping few ignores a large dig. So the
@@ -62,16 +62,17 @@ fn best_regional_fit(scans: Scans, pose: Pose, tolerance: F64) -> Pose {
 
   motions = parallel.filled_by(region_count, region => {
     middle = found[region * found.size / region_count].newer.center
-    var nearby = copy found
-    sorted.select_nth(edit nearby, found.size / 8, (a, b) => {
-      (a.newer.center - middle).length_squared() < (b.newer.center - middle).length_squared()
-    })
-
-    fit.best_motion(nearby[..found.size / 8], scans.reach)
+    fit.best_motion(nearest_pairs(found, middle, found.size / 8), scans.reach)
   })
 
   best = motions.filter_map(motion => motion).max_by(motion => agreement(found, motion, tolerance))
   (best else return pose).times(pose)
+}
+
+fn nearest_pairs(found: [Pair], to: Vector, count: Size) -> List<Pair> {
+  var ranked = List.filled_by(found.size, i => ((found[i].newer.center - to).length_squared(), i))
+  sorted.select_nth(edit ranked, count, (a, b) => a.0 < b.0)
+  ranked[..count].map(((_, i)) => found[i])
 }
 
 // Rounds of pairing and fitting that all trim in the same way.

@@ -1,7 +1,6 @@
 import random
 
 import ./dig_site { Ground, View }
-import ./rigid { Vector }
 import ./surface { Surface }
 
 // Both scans are in their true places, so whatever the search's pose moves them by is an error.
