@@ -275,3 +275,98 @@ test "any small scans, at any scale, are refused or get finite distances" (
 fn positions_in(unit: F64, steps: [(i8, i8, i8)]) -> List<Vector> {
   steps.map(((x, y, z)) => vec3(F64(x), F64(y), F64(z) / 8.0) * unit)
 }
+
+// How far a place is from (1, 1), in whole centimeters squared, so that a rim is exact.
+fn square_from_middle(x: F64, y: F64) -> F64 {
+  (100.0 * x - 100.0).round().powi(2) + (100.0 * y - 100.0).round().powi(2)
+}
+
+fn is_in_middle(place: Vector) -> Bool { square_from_middle(place.x, place.y) <= 1600.0 }
+
+// A 2 m bed with a point at every centimeter. It's level within 0.7 of (1, 1), and there it keeps
+// only one row and column in `thinning`.
+fn grid_bed(thinning: Int = 1) -> List<Vector> {
+  var points = List<Vector>()
+  for i in 0..=200 {
+    for j in 0..=200 {
+      (x, y) = (F64(i) / 100.0, F64(j) / 100.0)
+      if square_from_middle(x, y) > 4900.0 {
+        points.push(vec3(x, y, 0.03 * (9.0 * x).sin() * (7.0 * y).sin()))
+      } else if i % thinning == 0 and j % thinning == 0 {
+        points.push(vec3(x, y, 0.0))
+      }
+    }
+  }
+
+  points
+}
+
+fn grid_bed_with_middle_at(height: F64) -> List<Vector> {
+  grid_bed().map(place => if is_in_middle(place) { vec3(place.x, place.y, height) } else { place })
+}
+
+// Aligns two scans that are already in place.
+fn aligned(older: [Vector], newer: [Vector]) -> Job {
+  var job = Job {
+    older: colored(older),
+    newer: colored(newer),
+    distances: List.filled(newer.size, -1.0),
+    truth: newer,
+    start: identity(),
+  }
+
+  _ = job.run()
+  job
+}
+
+// Counts the points of a middle at `height` that don't read their distance from the level bed.
+fn misread_in_middle(older: [Vector], height: F64) -> Int {
+  job = aligned(older, grid_bed_with_middle_at(height))
+  var readings = List<F64>()
+  for i, place in job.truth {
+    if is_in_middle(place) { readings.push(job.distances[i]) }
+  }
+
+  expect readings.size == 5025
+  readings.count(distance => not distance.is_near(height.abs(), 0.003))
+}
+
+test "a stray under the older ground doesn't hide a pit's depth" {
+  expect misread_in_middle(grid_bed() + [vec3(1.0, 1.0, -0.19)], -0.2) == 0
+}
+
+test "twenty strays at different depths don't hide a pit's depth" {
+  spiral = List.filled_by(20, k => {
+    (radius, angle) = (0.02 * F64(k), 2.4 * F64(k))
+    vec3(1.0 + radius * angle.cos(), 1.0 + radius * angle.sin(), -0.06 - 0.012 * F64(7 * k % 20))
+  })
+
+  expect misread_in_middle(grid_bed() + spiral, -0.2) == 0
+}
+
+test "a tiny clump of strays doesn't hide a pit's depth" {
+  clump = [vec3(1.0, 1.0, -0.19), vec3(1.002, 1.0, -0.19), vec3(1.0, 0.998, -0.191)]
+  expect misread_in_middle(grid_bed() + clump, -0.2) == 0
+}
+
+test "a stray over the older ground doesn't hide a heap's height" {
+  expect misread_in_middle(grid_bed() + [vec3(1.0, 1.0, 0.21)], 0.2) == 0
+}
+
+test "thinly scanned ground is surface" {
+  expect misread_in_middle(grid_bed(thinning: 10), each(0.0, -0.2)) == 0
+}
+
+test "a peg is surface" {
+  scan = grid_bed() + List.filled_by(75, k => vec3(1.0, 1.0, 0.002 * F64(k + 1)))
+  expect aligned(scan, scan).distances.last_items(75).all(distance => distance <= 0.003)
+}
+
+test "a stray in the newer scan keeps its index and color, and gets its distance" {
+  newer = grid_bed() + [vec3(1.0, 1.0, 0.3)]
+  job = aligned(grid_bed(), newer)
+  last = newer.size - 1
+  expect (job.newer[last].position - newer[last]).length() <= 0.003
+  expect job.newer[last].color == colored(newer)[last].color
+  expect job.distances[last].is_near(0.3, 0.003)
+}
