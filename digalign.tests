@@ -370,3 +370,88 @@ test "a stray in the newer scan keeps its index and color, and gets its distance
   expect job.newer[last].color == colored(newer)[last].color
   expect job.distances[last].is_near(0.3, 0.003)
 }
+
+// Lone points and clumps of up to four, from 0.16 to about 0.3 clear of a scan of the bed. They lie
+// above it, below it and past its edges.
+fn strays_around(
+  edit rng: random.Rng,
+  bed: dig_site.Ground,
+  scan: [Vector],
+  count: Size,
+) -> List<Vector> {
+  var points = List<Vector>()
+  while points.size < count {
+    (x, y) = (2.1 * rng.float() - 0.3, 2.1 * rng.float() - 0.3)
+    place = vec3(x, y, bed.height(x, y) + 0.6 * rng.float() - 0.3)
+    if scan.any(point => (point - place).length() < 0.17) { continue }
+    clump_size = if rng.chance(0.75) { 1 } else { 2 + rng.below(3) }
+    for _ in 0..clump_size {
+      points.push(place + vec3(rng.float(), rng.float(), rng.float()) * 0.005)
+    }
+  }
+
+  points
+}
+
+test "strays that are well clear of the older ground change no distance" {
+  var rng = random.new(each(0..4))
+  bed = dig_site.bed(edit rng)
+  older = View { spacing: each(0.015, 0.035) }.scan(edit rng, (x, y) => bed.height(x, y))
+
+  // The newer scan is wider, and has both a pit and a heap.
+  newer = View { left: -0.3, width: 2.1 }.scan(edit rng, (x, y) => {
+    bed.height(x, y) + if x < 0.9 { 0.0 } else if y < 0.75 { -0.2 } else { 0.2 }
+  })
+
+  var mixed = older + strays_around(edit rng, bed, older, each(10, 500))
+  rng.shuffle(edit mixed)
+  (clean, dusty) = (aligned(older, newer).distances, aligned(mixed, newer).distances)
+  changes = List.filled_by(newer.size, i => (dusty[i] - clean[i]).abs())
+  expect changes.count(change => change > Options {}.tolerance) == 0
+}
+
+// A peg and a ridge of bone, which stand on the ground near (x, y).
+fn detail_on(bed: dig_site.Ground, x: F64, y: F64) -> List<Vector> {
+  peg = List.filled_by(15, k => vec3(x, y, bed.height(x, y) + 0.01 * F64(k)))
+  ridge = List.filled_by(200, k => {
+    along = x + 0.005 * F64(k / 10)
+    vec3(along, y + 0.2, bed.height(along, y + 0.2) + 0.005 * F64(k % 10))
+  })
+
+  peg + ridge
+}
+
+// Scans a bed densely on one side and at `spacing` on the other, with fine detail on both, and
+// aligns that to a copy with strays in it. For each point that doesn't read as untouched, returns
+// how far it is from the dense side or the detail.
+fn misread_as_dug(edit rng: random.Rng, bed: dig_site.Ground, spacing: F64) -> List<F64> {
+  near = View { width: 0.6, spacing: 0.015 }.scan(edit rng, (x, y) => bed.height(x, y))
+  thin = View { left: 0.6, width: 0.9, spacing }.scan(edit rng, (x, y) => bed.height(x, y))
+  dense = near + detail_on(bed, 0.2, rng.float()) + detail_on(bed, 1.1, rng.float())
+  scan = dense + thin
+  job = aligned(scan + strays_around(edit rng, bed, scan, 10), scan)
+
+  var gaps = List<F64>()
+  for i, distance in job.distances {
+    if distance <= Options {}.tolerance { continue }
+    gaps.push(dense.map(point => (point - scan[i]).length()).min() else panic("there are points"))
+  }
+
+  gaps
+}
+
+// A thin point that's right beside dense ones can stand to them just as a stray would.
+test "thin ground, and detail that joins the ground, read as untouched among strays" {
+  var rng = random.new(each(0..4))
+  spacing = each(0.03, 0.06, 0.1)
+  gentle_bed = dig_site.Ground.new(edit rng, 60, 1.5, 0.12, 0.02)
+  gaps = misread_as_dug(edit rng, gentle_bed, spacing)
+  expect gaps.size <= 1 and gaps.all(gap => 0.0 < gap < spacing)
+}
+
+test "where steep ground suddenly thins out, nine tenths of its 135 points read as untouched" {
+  var rng = random.new(each(0..8))
+  bed = dig_site.bed(edit rng)
+  gaps = misread_as_dug(edit rng, bed, 0.1)
+  expect gaps.size <= 13 and gaps.all(gap => gap > 0.0)
+}
