@@ -3,6 +3,7 @@
 import parallel
 import vectors { vec3 }
 
+import ./cells { Cells }
 import ./kd_tree { KdTree }
 import ./rigid { Vector }
 import ./symmetric { Matrix }
@@ -21,10 +22,14 @@ pub const patch_points = 16
 // needs this many points to reach the next line.
 const wide_patch_points = 64
 
-// Makes one patch for each cube of side `cell_size` that has any points. That averages out noise,
-// and keeps the dense ground beside the scanner from outvoting the rest.
+// Makes one patch for each cube of side `cell_size` that has any points.
 pub fn Surface.new(points: [Vector], cell_size: F64) -> Surface {
-  tree = KdTree.new(cell_means(points, cell_size))
+  Surface.around(Cells.new(points, cell_size).means())
+}
+
+// Makes one patch around each of `centers`, which are the means of a scan's cells.
+pub fn Surface.around(take centers: List<Vector>) -> Surface {
+  tree = KdTree.new(centers)
   patches = parallel.map(tree.points, center => {
     fit_patch(tree, center, patch_points)
       else fit_patch(tree, center, wide_patch_points)
@@ -50,22 +55,6 @@ pub fn Patch.distance_to(self, point: Vector) -> F64 {
   (height, offset) = @height_and_offset(point)
   past_rim = max(offset - @radius, 0.0)
   (height * height + past_rim * past_rim).sqrt()
-}
-
-data Cell { sum: Vector, count: F64 }
-
-fn cell_means(points: [Vector], cell_size: F64) -> List<Vector> {
-  var cells = Map<(u64, u64, u64), Cell>()
-  for point in points {
-    // A float's bits make a key that can't overflow. Adding 0 turns -0 into 0.
-    corner = (point / cell_size).map(F64.floor) + 0.0
-    key = (corner.x.bits(), corner.y.bits(), corner.z.bits())
-    edit cell = cells.get_or_insert(key, Cell { sum: Vector.zero(), count: 0.0 })
-    cell.sum += point
-    cell.count += 1.0
-  }
-
-  cells.map((_, cell) => cell.sum / cell.count)
 }
 
 // Fits a plane to the `count` points around `center`. Returns none unless they form a sheet.
