@@ -68,13 +68,18 @@ pub fn KdTree.nearest(self, to: Vector, reach: F64 = F64.infinity()) -> Neighbor
   best
 }
 
-// Returns the `count` nearest points, or all of them if there are fewer, nearest first.
-pub fn KdTree.nearest_several(self, to: Vector, count: Size) -> List<Neighbor> {
+// Returns the `count` nearest points, nearest first, or fewer if no more are closer than `reach`.
+pub fn KdTree.nearest_several(
+  self,
+  to: Vector,
+  count: Size,
+  reach: F64 = F64.infinity(),
+) -> List<Neighbor> {
   require count > 0
 
   var best = List<Neighbor>()
   best.reserve(count)
-  @search(to, F64.infinity(), found => {
+  @search(to, reach * reach, found => {
     if best.size < count { best.push(found) }
     var at = best.size - 1
     while at > 0 and best[at - 1].distance_squared > found.distance_squared {
@@ -83,7 +88,7 @@ pub fn KdTree.nearest_several(self, to: Vector, count: Size) -> List<Neighbor> {
     }
 
     best[at] = found
-    if best.size < count { F64.infinity() } else { best[count - 1].distance_squared }
+    if best.size < count { reach * reach } else { best[count - 1].distance_squared }
   })
 
   best

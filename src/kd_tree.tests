@@ -32,6 +32,12 @@ test "a point that's out of reach isn't found" {
   expect tree.nearest(Vector.zero(), 5.1) == Neighbor { index: 0, distance_squared: 25.0 }
 }
 
+test "of several points, only those within reach are found" {
+  tree = KdTree.new(List.filled_by(100, i => vec3(F64(i), 0.0, 0.0)))
+  found = tree.nearest_several(Vector.zero(), 16, 2.5)
+  expect found.map(near => near.distance_squared) == [0.0, 1.0, 4.0]
+}
+
 test "nothing is near a place that isn't finite" {
   tree = KdTree.new(List.filled_by(100, i => vec3(F64(i), 0.0, 0.0)))
   expect tree.nearest(vec3(each(F64.nan(), F64.infinity()), 0.0, 0.0)) is none

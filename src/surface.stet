@@ -4,7 +4,7 @@ import parallel
 import vectors { vec3 }
 
 import ./cells { Cells }
-import ./kd_tree { KdTree }
+import ./kd_tree { KdTree, Neighbor }
 import ./rigid { Vector }
 import ./symmetric { Matrix }
 
@@ -31,8 +31,8 @@ pub fn Surface.new(points: [Vector], cell_size: F64) -> Surface {
 pub fn Surface.around(take centers: List<Vector>) -> Surface {
   tree = KdTree.new(centers)
   patches = parallel.map(tree.points, center => {
-    fit_patch(tree, center, patch_points)
-      else fit_patch(tree, center, wide_patch_points)
+    fit_patch(tree, center, tree.nearest_several(center, patch_points))
+      else fit_patch(tree, center, tree.nearest_several(center, wide_patch_points))
       else Patch { center, normal: vec3(0.0, 0.0, 1.0), radius: 0.0 }
   })
 
@@ -57,9 +57,8 @@ pub fn Patch.distance_to(self, point: Vector) -> F64 {
   (height * height + past_rim * past_rim).sqrt()
 }
 
-// Fits a plane to the `count` points around `center`. Returns none unless they form a sheet.
-fn fit_patch(tree: KdTree, center: Vector, count: Size) -> Patch? {
-  neighbors = tree.nearest_several(center, count)
+// Returns a patch at `center` that lies as the `neighbors` do, or none unless they form a sheet.
+pub fn fit_patch(tree: KdTree, center: Vector, neighbors: [Neighbor]) -> Patch? {
   share = 1.0 / F64(neighbors.size)
   var mean = Vector.zero(), spread = Matrix<3>.zero()
   for near in neighbors {
