@@ -2,11 +2,13 @@
 
 import parallel
 
+import ./src/cells { Cells }
 import ./src/distances { Gauge }
 import ./src/evidence { Evidence }
 import ./src/pairs { Scans }
 import ./src/rigid
 import ./src/search
+import ./src/strays
 import ./src/surface { Surface }
 
 pub type Vector = rigid.Vector
@@ -19,7 +21,7 @@ pub data Point { position: Vector, color: Color }
 pub data Options {
   // How far apart two scans of untouched ground may be. It's over 0, and about four times the
   // scanner's noise is best. Shapes that are narrower than about ten times this don't help to align
-  // the scans.
+  // the scans. An older point may be a stray if it's over five times this from the ground.
   tolerance: F64 = 0.005,
   // How far the start may leave a point from its true place. It's at least the tolerance.
   reach: F64 = 0.3,
@@ -84,8 +86,8 @@ export fn default_options() -> Options { Options {} }
 export fn describe(problem: Problem) -> Text { problem.text() }
 
 // Moves `newer` onto `older`, and sets `distances[i]` to how far `newer[i]` then is from the older
-// surface. `start` has to take the newer scan's points to roughly their places in the older scan's
-// coordinates. If this fails, nothing has changed.
+// surface, which leaves out stray points such as dust. `start` has to take the newer scan's points
+// to roughly their places in the older scan's coordinates. If this fails, nothing has changed.
 export fn align(
   older: [Point],
   edit newer: [Point],
@@ -113,12 +115,12 @@ export fn align(
   if find_bad_point(older) is some(index) { fail :bad_older_point(index) }
   if find_bad_point(newer) is some(index) { fail :bad_newer_point(index) }
 
-  (older_surface, newer_surface) =
-    parallel.both_complete(() => surface_of(older, options), () => surface_of(newer, options))
+  ((older_surface, older_points), newer_surface) =
+    parallel.both_complete(() => without_strays(older, options), () => surface_of(newer, options))
 
   scans = Scans { older: older_surface, newer: newer_surface, reach: options.reach }
   alignment = locate(scans, start, options)
-  gauge = Gauge.new(older_surface, positions_of(older))
+  gauge = Gauge.new(older_surface, older_points)
 
   // The lists are all made by now, so running out of memory for one leaves the scan unmoved.
   move(edit newer, alignment.transform)
@@ -133,6 +135,8 @@ fn Options.are_valid(self) -> Bool {
     and 0.0 < @max_misfit <= 1.0
 }
 
+fn Options.cell_size(self) -> F64 { 2.0 * @tolerance }
+
 fn is_in_range(v: Vector) -> Bool {
   v.x.abs() <= max_length and v.y.abs() <= max_length and v.z.abs() <= max_length
 }
@@ -144,7 +148,16 @@ fn find_bad_point(points: [Point]) -> Size? {
 fn positions_of(points: [Point]) -> List<Vector> { points.map(point => point.position) }
 
 fn surface_of(points: [Point], options: Options) -> Surface {
-  Surface.new(positions_of(points), 2.0 * options.tolerance)
+  Surface.new(positions_of(points), options.cell_size())
+}
+
+// Returns a scan's surface and its points, as if the strays had never been scanned. They go before
+// any patch is fitted, so that they don't tilt the ground beside them either.
+fn without_strays(points: [Point], options: Options) -> (Surface, List<Vector>) {
+  var cells = Cells.new(positions_of(points), options.cell_size())
+  cells.remove(strays.find(cells.means(), options.tolerance))
+  kept = parallel.filter(positions_of(points), position => cells.covers(position))
+  (Surface.around(cells.means()), kept)
 }
 
 fn locate(scans: Scans, start: Transform, options: Options) -> Alignment fails Problem {

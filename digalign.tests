@@ -371,6 +371,22 @@ test "a stray in the newer scan keeps its index and color, and gets its distance
   expect job.distances[last].is_near(0.3, 0.003)
 }
 
+test "every point of the thin ground is surface, right up to the dense ground" {
+  scan = grid_bed(thinning: each(5, 10))
+  expect aligned(scan, scan).distances.all(distance => distance <= 0.003)
+}
+
+test "a stray under thinly scanned ground doesn't hide a pit's depth" {
+  expect misread_in_middle(grid_bed(thinning: 10) + [vec3(1.0, 1.0, -0.19)], -0.2) == 0
+}
+
+test "an older scan of nothing but strays has no overlap, even with itself" {
+  var rng = random.new(1)
+  dust = List.filled_by(each(1, 16, 17, 2000), _ => vec3(rng.float(), rng.float(), rng.float()))
+  job = Job { ..Job(edit rng, dust, dust), newer: colored(dust), start: identity() }
+  expect problem_of(job) == :too_little_overlap(0.0)
+}
+
 // Lone points and clumps of up to four, from 0.16 to about 0.3 clear of a scan of the bed. They lie
 // above it, below it and past its edges.
 fn strays_around(

@@ -7,7 +7,7 @@ import ./surface { Patch, Surface }
 // A Surface has averaged the scan's points, so this keeps them all, for the sake of fine detail.
 pub type Gauge { surface: read Surface, all_points: KdTree }
 
-// `surface` has to be made from `points`.
+// `surface` has to be made from `points`. Every point is measured to, so leave out any strays.
 pub fn Gauge.new(surface: Surface, take points: List<Vector>) -> Gauge {
   require not points.is_empty()
 

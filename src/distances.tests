@@ -24,8 +24,8 @@ test "detail that's finer than a cell is kept" {
   expect distance(floor_points() + [ridge], 2.0, ridge) == 0.0
 }
 
-test "a speck of dust isn't taken for a sheet of ground" {
-  with_dust = floor_points() + [vec3(10.0, 10.0, 40.0)]
+test "a lone point that's given as surface isn't taken for a sheet of ground" {
+  with_point = floor_points() + [vec3(10.0, 10.0, 40.0)]
   aside = each(vec3(6.0, 0.0, 0.0), vec3(0.0, 6.0, 0.0), vec3(0.0, 0.0, 6.0))
-  expect distance(with_dust, 0.5, vec3(10.0, 10.0, 40.0) + aside).is_near(6.0, 1e-12)
+  expect distance(with_point, 0.5, vec3(10.0, 10.0, 40.0) + aside).is_near(6.0, 1e-12)
 }
