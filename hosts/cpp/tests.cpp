@@ -37,6 +37,17 @@ static Job make_job(Ground before, Ground after, double angle_step, Vector origi
 
 static Job small_dig() { return make_job(bed_before, bed_after, 0.01); }
 
+// Adds one stray for every thousand older points, 0.1 to 0.3 above or below the ground.
+static Job with_strays(Job job) {
+  std::mt19937 random(3);
+  std::uniform_real_distribution<double> across(-1.2, 1.2), clearance(0.1, 0.3);
+  for (size_t left = job.older.size() / 1000; left > 0; left--) {
+    double x = across(random), y = across(random), side = left % 2 ? 1 : -1;
+    job.older.push_back({{x, y, bed_before(x, y) + side * clearance(random)}, {}});
+  }
+  return job;
+}
+
 static Vector minus(Vector a, Vector b) { return {a.x - b.x, a.y - b.y, a.z - b.z}; }
 static double span(Vector a, Vector b) { return std::hypot(a.x - b.x, a.y - b.y, a.z - b.z); }
 
@@ -145,10 +156,12 @@ int main(int argc, char **argv) {
   if (argc == 2) {
     Job job = make_job(bed_before, bed_after, std::sqrt(1.4 / std::atof(argv[1])));
     std::printf("Aligned %zu points in %.1f s.\n", job.newer.size(), expect_aligned(job));
+    std::printf("With strays, it took %.1f s.\n", expect_aligned(with_strays(job)));
     return 0;
   }
 
   expect_aligned(small_dig());
+  expect_aligned(with_strays(small_dig()));
   survey_coordinates_lose_nothing();
   refusals_change_nothing();
   calls_at_once_give_the_same_bits_on_any_number_of_threads();
