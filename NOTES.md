@@ -1,11 +1,7 @@
 # Notes
 
 ## Open questions about the spec
-- **What is a point?** The spec gives no layout. It's three doubles and four color bytes, since floats can't hold survey coordinates to a millimeter.
-- **Does "unmoved" include the rough alignment?** Taken as yes: a refusal doesn't apply it, and writes no distances either.
-- **How little overlap is too little, and how flat is too flat?** The spec gives no numbers, so both are options with defaults.
-- **Which way is up?** The spec doesn't say, so the largest part that matches is taken as untouched. With an up direction, ground that was lowered evenly could be told from it (README.md, What it can't tell).
-- **Should a distance say above or below?** For the same reason, it has no sign.
+None.
 
 ## Rules that must always hold
 1. My scan moves as one rigid body. It's never stretched, shrunk or mirrored.
@@ -14,12 +10,16 @@
 4. Too little overlap, or a surface that could slide, is never passed off as an alignment.
 5. The earth that we removed doesn't pull the scan out of place.
 6. Each distance says how far that point, where it now lies, is from the older surface.
+7. Adding lone points to the older scan, well clear of its ground, doesn't change my distances by more than the tolerance.
+8. Thinly scanned ground, and detail that joins the ground, still count as surface, within the limit that README.md gives.
 
 ## Other rules
+- A refusal doesn't apply the rough alignment either.
+- No direction is up. So the largest part that matches is taken as untouched, and a distance has no sign.
 - A point with a NaN, or a coordinate past 1e15, is refused with its index. So the viewer has to leave out the rays that hit nothing.
 - A start within about 0.001 of a rotation is corrected to one, about a point in the scan. One that scales or mirrors by more is refused.
 - An empty scan has too little overlap.
-- Overlap counts cubes of twice the tolerance, and not points, so dense ground beside the scanner counts for no more than its area. Dug ground isn't overlap.
+- Overlap counts cubes of twice the tolerance, and not points, so dense ground beside the scanner counts for no more than its area. Dug ground isn't overlap, and the older scan's strays aren't part of its area.
 - If several problems apply, a bad argument comes first, then overlap, sliding, shape and settling. An empty newer scan is reported before a start's bad rotation.
 - A point outside the older scan gets its distance to that scan's edge, which doesn't mean that earth was removed.
 - The same input gives the same bits on any number of threads.

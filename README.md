@@ -44,7 +44,25 @@ A point is three doubles and four color bytes. A transform is the four columns o
 
 The header lists the other problems, which are a search that didn't settle, and bad arguments.
 
-On four cores, two scans of a 3 m bed take about 2 s with 2 million points each, and 7 s with 10 million. Spread over 40 m, 10 million take 30 s.
+On four cores, two scans of a 3 m bed take about 1 s with 2 million points each, and 3 s with 10 million. Spread over 40 m, 10 million take 15 s.
+
+## Stray points
+**An older point is surface if a chain of short steps joins it to the ground.** Any other is a stray, such as dust, rain or a reflection, and is left out of both the alignment and the distances. If the older scan has only strays, that's `too_little_overlap`. A stray in the newer scan is moved and measured like any other point.
+
+The lengths here are for the default `tolerance`, and scale with it. The points in one 1 cm cube count as one.
+- **Ground** is where a point's 16 nearest neighbors are within 2.5 cm of it, or lie evenly around it in a sheet or a line, however far apart.
+- **A step** is 2.5 cm, or about 1.3 times the spacing of the ground there if that's more. Scan lines that are far apart have a step of up to 5 times the spacing along them.
+- **A step to a point that's level with the ground** may be 15 cm, or two steps if that's more. Level means within 2.5 cm of a slope of 1 in 3 from the nearest ground.
+
+**Strays that still count as surface:**
+- Those within a step of the ground, or of another that counts. So on ground that's scanned every 10 cm, a stray has to be over 13 cm clear. Dust that's as closely spaced as the steps can count all the way up.
+- Those that are level with the ground and within 15 cm (or two steps) of it: past its edge, in a hole in the scan, or in line with the top of a wall.
+- Those that look like ground themselves: a clump that fills 17 cubes, or a sheet or a streak of that many points.
+
+**Real things that are lost,** so that the newer scan's points there read as changed:
+- Anything smaller than such a clump that's over a step from the rest, such as the tip of a peg whose shaft wasn't scanned.
+- Thin ground that no step reaches, if it's under five points across or too rough to be a sheet anywhere. Strays within two spacings of it make it rougher, so if there are nearly as many of them as ground points, it can all be lost.
+- A few thin points on a steep slope, or right beside dense ground or detail. Where a rough bed's spacing jumped from 1.5 cm to 10 cm, up to a tenth of a small thin patch was lost.
 
 ## What it can't tell
 - Ground that was lowered evenly, and kept its shape, looks like untouched ground. If there's more of it than of the untouched ground, the scan may be aligned to it.
@@ -59,4 +77,4 @@ On four cores, two scans of a 3 m bed take about 2 s with 2 million points each,
 
 **Checked on every call:** the measured overlap, firmness and misfit are within the options' limits before anything moves.
 
-**Only tested,** on simulated scans and no real ones: that it finds the right alignment and ignores removed earth, those three measurements, the distances, the refusal of bad arguments, and that it doesn't panic. The C++ tests in hosts/cpp add survey coordinates, calls from several threads, running out of memory, and 2 million points.
+**Only tested,** on simulated scans and no real ones: that it finds the right alignment and ignores removed earth, those three measurements, telling strays from surface, the distances, the refusal of bad arguments, and that it doesn't panic. The C++ tests in hosts/cpp add survey coordinates, calls from several threads, running out of memory, and 2 million points.
