@@ -2,7 +2,7 @@ import random
 import vectors { vec3 }
 import extra/space { Quat }
 
-import ./src/dig_site { View }
+import ./src/dig_site { Trench, View }
 import ./src/rigid { Pose }
 
 // Two scans, and the places where the newer one's points belong.
@@ -198,6 +198,16 @@ test "a thin layer that was brushed away doesn't tilt the scan unnoticed" {
   // A tolerance that suits this scanner tells the layer from the untouched ground.
   _ = job.run(Options { tolerance: 0.002 })
   expect job.worst_error() < 0.003
+}
+
+test "a corner whose rough walls were both cut back isn't aligned to them" {
+  var rng = random.new(each(0..3))
+  trench = Trench(edit rng, 0.002)
+  older = trench.scan(edit rng, 0.02).filter(point => point.x > 0.0 and point.y > 0.0)
+  newer = trench.widened(edit rng, [0.03; 4])
+    .scan(edit rng, 0.02)
+    .filter(point => point.x > 0.0 and point.y > 0.0)
+  expect problem_of(Job(edit rng, older, newer)) is :shapes_differ(_)
 }
 
 test "the caller's own limits are applied" {

@@ -1,5 +1,6 @@
 // Simulated excavations, for the tests. Lengths are in meters, and z is up.
 
+import math { tau }
 import random
 import vectors { vec3 }
 import extra/space { Quat }
@@ -53,6 +54,79 @@ pub fn View.scan(self, edit rng: random.Rng, height: fn(F64, F64) -> F64) -> Lis
     y = (F64(i / columns) + rng.float()) * @spacing
     vec3(x, y, height(x, y) + @noise * rng.normal())
   })
+}
+
+data Wave { x_rate: F64, y_rate: F64, phase: F64 }
+
+// Roughness that goes on without end.
+pub type Ripples { waves: List<Wave>, amplitude: F64 }
+
+// The waves are about `length` long, and `roughness` is the root mean square of their sum.
+pub fn Ripples.new(edit rng: random.Rng, length: F64, roughness: F64) -> Ripples {
+  waves = List.filled_by(8, _ => {
+    (heading, rate) = (tau * rng.float(), tau / length * (0.5 + rng.float()))
+    Wave { x_rate: rate * heading.cos(), y_rate: rate * heading.sin(), phase: tau * rng.float() }
+  })
+
+  Ripples { waves, amplitude: roughness / 2.0 }
+}
+
+pub fn Ripples.height(self, x: F64, y: F64) -> F64 {
+  @amplitude * @waves.sum(wave => (wave.x_rate * x + wave.y_rate * y + wave.phase).sin())
+}
+
+// `distance` is from the middle of the trench.
+data Wall { distance: F64, face: Ripples }
+
+// A trench with upright walls, in a level slab that's 2.4 m square. The walls are to the east,
+// north, west and south of the origin.
+pub type Trench { walls: List<Wall>, roughness: F64, pub depth: F64 = 0.3 }
+
+// The trench starts out 1.4 m square.
+pub fn Trench.new(edit rng: random.Rng, roughness: F64) -> Trench {
+  walls = List.filled_by(4, _ => Wall { distance: 0.7, face: Ripples(edit rng, 0.2, roughness) })
+  Trench { walls, roughness }
+}
+
+// Cuts each wall back by its amount. One that's cut gets a fresh face, as rough as the old one.
+pub fn Trench.widened(self, edit rng: random.Rng, cuts: [F64; 4]) -> Trench {
+  walls = List.filled_by(4, side => {
+    if cuts[side] == 0.0 { return @walls[side] }
+    Wall { distance: @walls[side].distance + cuts[side], face: Ripples(edit rng, 0.2, @roughness) }
+  })
+
+  Trench { ..self, walls }
+}
+
+// Scans the slab, the floor and all four walls evenly.
+pub fn Trench.scan(
+  self,
+  edit rng: random.Rng,
+  spacing: F64 = 0.03,
+  noise: F64 = 0.001,
+) -> List<Vector> {
+  outward = [vec3(1.0, 0.0, 0.0), vec3(0.0, 1.0, 0.0), vec3(-1.0, 0.0, 0.0), vec3(0.0, -1.0, 0.0)]
+  var points = View { width: 2.4, depth: 2.4, spacing, noise }.scan(edit rng, (_, _) => 0.0)
+  for edit point in points {
+    point -= vec3(1.2, 1.2, 0.0)
+    is_inside = every side in 0..4 { point.dot(outward[side]) < @walls[side].distance }
+    if is_inside { point.z -= @depth }
+  }
+
+  for side, wall in @walls {
+    (left, right) = (@walls[(side + 3) % 4].distance, @walls[(side + 1) % 4].distance)
+    view = View { left: -left, width: left + right, depth: @depth, spacing, noise }
+    for spot in view.scan(
+      edit rng,
+      (along, down) => wall.distance + wall.face.height(along, down),
+    ) {
+      points.push(
+        outward[side] * spot.z + outward[(side + 1) % 4] * spot.x - vec3(0.0, 0.0, spot.y)
+      )
+    }
+  }
+
+  points
 }
 
 fn direction(edit rng: random.Rng) -> Vector {

@@ -1,6 +1,9 @@
 // Weighs how well the scans support an alignment.
 
+import parallel
+
 import ./fit
+import ./kd_tree { KdTree }
 import ./pairs { Pair, Pairing, Side }
 
 pub data Evidence {
@@ -11,7 +14,8 @@ pub data Evidence {
   // direction. It's 0 for a plane, a trough or a bowl, and around 0.2 for a rough bed.
   firmness: F64,
   // The part of the agreeing ground's gap that isn't noise, as a share of the tolerance. It's under
-  // 0.1 for a true match, and more where different shapes only happen to lie close together.
+  // 0.1 for a true match, and more where different shapes only happen to lie close together. Walls
+  // are also measured by themselves, and the worst misfit counts.
   misfit: F64,
 }
 
@@ -20,7 +24,7 @@ pub fn Evidence.of(pairing: Pairing, tolerance: F64) -> Evidence {
   from_newer = agreeing(pairing.from_newer, tolerance)
   overlap = max(share(from_older, pairing.from_older), share(from_newer, pairing.from_newer))
   both = from_older + from_newer
-  Evidence { overlap, firmness: fit.firmness(both), misfit: misfit(both) / tolerance }
+  Evidence { overlap, firmness: fit.firmness(both), misfit: worst_misfit(both) / tolerance }
 }
 
 fn agreeing(side: Side, tolerance: F64) -> List<Pair> {
@@ -29,6 +33,17 @@ fn agreeing(side: Side, tolerance: F64) -> List<Pair> {
 
 fn share(some_pairs: [Pair], side: Side) -> F64 {
   if some_pairs.is_empty() { 0.0 } else { F64(some_pairs.size) / F64(side.sample_size) }
+}
+
+// A few walls may be all that holds the scan, and a wide floor would average their misfit away.
+fn worst_misfit(found: [Pair]) -> F64 {
+  [across, along, _] = pairs.facing_axes(found)
+  var worst = misfit(found)
+  for axis in [across, along] {
+    worst = max(worst, wall_misfit(found.filter(pair => pair.normal().dot(axis).abs() > 0.5)))
+  }
+
+  worst
 }
 
 // Noise is independent from one pair to the next, so it averages out of the product of their gaps.
@@ -41,4 +56,37 @@ fn misfit(found: [Pair]) -> F64 {
   }
 
   max(mean, 0.0).sqrt()
+}
+
+// Each of a wall's gaps is compared with this many around it.
+const neighbor_count = 8
+
+// Noise doesn't average out of a few pairs, so this many standard errors are put down to chance.
+// It's more than the usual 3, because neighbors count each other twice.
+const chance_margin = 4.0
+
+// Like `misfit`, but for a small part of a scan, where noise could more easily pass for shape. It
+// can't go by the pairs' order: a tree may split a wall down the middle, and so sort it by noise.
+fn wall_misfit(found: [Pair]) -> F64 {
+  tree = KdTree.new(found.map(pair => pair.older.center))
+
+  // This is in the tree's order, and has one pair for each older patch.
+  var by_index = List<Pair?>.filled(found.size, none)
+  for pair in found {
+    by_index[(tree.nearest(pair.older.center) else panic("the pair is in the tree")).index] = pair
+  }
+
+  products = parallel.map(by_index.filter_map(pair => pair), pair => {
+    nearest = tree.nearest_several(pair.older.center, neighbor_count + 1)
+    pair.gap() * mean_gap_around(pair, nearest.filter_map(near => by_index[near.index]))
+  })
+
+  beyond_chance = products.sum() - chance_margin * products.sum(product => product * product).sqrt()
+  if beyond_chance > 0.0 { (beyond_chance / F64(products.size)).sqrt() } else { 0.0 }
+}
+
+// A neighbor that shares the pair's newer patch shares its noise, so it's left out.
+fn mean_gap_around(pair: Pair, neighbors: [Pair]) -> F64 {
+  others = neighbors.filter(other => other.newer.center != pair.newer.center)
+  others.sum(other => other.gap() * other.normal().dot(pair.normal()) / F64(others.size))
 }

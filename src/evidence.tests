@@ -1,15 +1,15 @@
 import random
 
-import ./dig_site { View }
+import ./dig_site { Trench, View }
 import ./pairs { Scans }
 import ./rigid { Pose, Vector }
 import ./surface { Surface }
 
 // The evidence for two scans that are in their true places.
-fn evidence(older: [Vector], newer: [Vector]) -> Evidence {
+fn evidence(older: [Vector], newer: [Vector], sample_size: Size = 2000) -> Evidence {
   (before, after) = (Surface.new(older, 0.01), Surface.new(newer, 0.01))
   scans = Scans { older: before, newer: after, reach: 0.3 }
-  Evidence.of(scans.pair_up(Pose.identity(), 2000), 0.005)
+  Evidence.of(scans.pair_up(Pose.identity(), sample_size), 0.005)
 }
 
 fn firmness_of(view: View, height: fn(F64, F64) -> F64) -> F64 {
@@ -61,4 +61,21 @@ test "noise is no misfit, and a change of shape within the tolerance is" {
 
   warped = view.scan(edit rng, (x, y) => ripples(x, y) + 0.004 * (5.0 * x).sin())
   expect evidence(older, warped).misfit > 0.25
+}
+
+test "walls that differ in shape are a misfit, however well the slab around them fits" {
+  var rng = random.new(each(0..3))
+  (first, second) = (Trench(edit rng, 0.002), Trench(edit rng, 0.002))
+  older = first.scan(edit rng)
+  expect evidence(older, first.scan(edit rng), 50_000).misfit < 0.1
+  expect evidence(older, second.scan(edit rng), 50_000).misfit > 0.2
+}
+
+test "noise on smooth walls is no misfit, even if one scan is far thinner there" {
+  var rng = random.new(1)
+  trench = Trench(edit rng, 0.0)
+  older = trench.scan(edit rng, 0.02, 0.002)
+  slab = trench.scan(edit rng, 0.02, 0.002).filter(point => point.z > -0.01)
+  inside = trench.scan(edit rng, each(0.02, 0.05), 0.002).filter(point => point.z <= -0.01)
+  expect evidence(older, slab + inside, 50_000).misfit < 0.17
 }

@@ -1,9 +1,12 @@
 // Pairs places on the two scans that may be the same ground.
 
+import arrays
 import parallel
+import vectors { vec3 }
 
 import ./rigid { Pose, Vector }
 import ./surface { Patch, Surface }
+import ./symmetric { Matrix }
 
 // A patch of each scan, in the older scan's coordinates. The normals point to the same side.
 pub data Pair { older: Patch, newer: Patch }
@@ -13,6 +16,20 @@ pub fn Pair.normal(self) -> Vector { (@older.normal + @newer.normal) * 0.5 }
 // How far apart the surfaces are. Along the mean of the normals, the ground's curve between the
 // two centers cancels out.
 pub fn Pair.gap(self) -> F64 { (@newer.center - @older.center).dot(@normal()) }
+
+// Returns three directions at right angles. The pairs face the first one least, and the last most.
+pub fn facing_axes(found: [Pair]) -> [Vector; 3] {
+  var spread = Matrix<3>.zero()
+  for pair in found {
+    normal = pair.normal()
+    spread.add_outer([normal.x, normal.y, normal.z], 1.0)
+  }
+
+  arrays.map(
+    spread.eigenpairs(),
+    axis => vec3(axis.direction[0], axis.direction[1], axis.direction[2]),
+  )
+}
 
 // The pairs that were found for a sample of one scan's patches.
 pub data Side { pairs: List<Pair>, sample_size: Size }
