@@ -6,7 +6,8 @@ import ./src/cells { Cells }
 import ./src/distances { Gauge }
 import ./src/evidence { Evidence }
 import ./src/pairs { Scans }
-import ./src/rigid
+import ./src/rigid { Pose }
+import ./src/rivals
 import ./src/search
 import ./src/strays
 import ./src/surface { Surface }
@@ -171,9 +172,17 @@ fn locate(scans: Scans, start: Transform, options: Options) -> Alignment fails P
   middle = scans.newer.patches.get(scans.newer.patches.size / 2) else fail :too_little_overlap(0.0)
   first_pose = start.to_pose(middle.center) else fail :bad_start
   found = search.best_pose(scans, first_pose, options.tolerance, max_rounds)
-  support = Evidence.of(scans.pair_up(found.pose, search.fine_sample), options.tolerance)
+  support = weigh(scans, found.pose, options)
   if refusal(support, found.is_settled, options) is some(problem) { fail problem }
   Alignment { transform: Transform.of(found.pose), evidence: support }
+}
+
+// If the scan could slide until other walls match, nothing holds it.
+fn weigh(scans: Scans, pose: Pose, options: Options) -> Evidence {
+  pairing = scans.pair_up(pose, search.fine_sample)
+  support = Evidence.of(pairing, options.tolerance)
+  others = rivals.find(scans, pose, pairing.from_older, options.tolerance, options.max_misfit)
+  if others.is_empty() { support } else { Evidence { ..support, firmness: 0.0 } }
 }
 
 // A scan that can slide seldom settles, so that's reported first, as the cause.

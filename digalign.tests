@@ -3,7 +3,6 @@ import vectors { vec3 }
 import extra/space { Quat }
 
 import ./src/dig_site { Trench, View }
-import ./src/rigid { Pose }
 
 // Two scans, and the places where the newer one's points belong.
 data Job {
@@ -197,6 +196,67 @@ test "a thin layer that was brushed away doesn't tilt the scan unnoticed" {
 
   // A tolerance that suits this scanner tells the layer from the untouched ground.
   _ = job.run(Options { tolerance: 0.002 })
+  expect job.worst_error() < 0.003
+}
+
+// Scans a trench, and again once it's been cut back and made 10 cm deeper. The older scan's axes
+// are turned by `turn`, since no direction is up.
+fn dug_trench(seed: Int, roughness: F64, cuts: [F64; 4], turn: Vector = Vector.zero()) -> Job {
+  var rng = random.new(seed)
+  before = Trench(edit rng, roughness)
+  var after = before.widened(edit rng, cuts)
+  after.depth += 0.1
+  axes = Quat.from_rotation_vector(turn)
+  older = before.scan(edit rng).map(point => axes.rotate(point))
+  Job(edit rng, older, after.scan(edit rng).map(point => axes.rotate(point)))
+}
+
+test "a trench in a level slab that was widened by 5 cm all round could slide" {
+  var rng = random.new(each(0..6))
+  trench = Trench(edit rng, 0.001)
+  older = trench.scan(edit rng)
+  newer = trench.widened(edit rng, [0.05; 4]).scan(edit rng)
+  job = Job { ..Job(edit rng, older, newer), newer: colored(newer), start: identity() }
+  expect problem_of(job) is :could_slide(_)
+}
+
+test "a trench that was cut back on opposite sides could slide, however rough or turned" {
+  set_time_limit(120s)
+  cuts = each([0.01; 4], [0.03, 0.05, 0.08, 0.02], [0.04, 0.0, 0.04, 0.0])
+  job = dug_trench(1, each(0.0, 0.002), cuts, each(Vector.zero(), vec3(0.9, -0.4, 0.3)))
+  expect problem_of(job) is :could_slide(_)
+}
+
+test "a widened trench is aligned if the ground around it is rough" {
+  var rng = random.new(each(0..2))
+  (trench, ground) = (Trench(edit rng, 0.001), dig_site.Ripples(edit rng, 0.4, 0.01))
+  older = trench.scan(edit rng).map(point => roughened(point, ground))
+  newer = trench.widened(edit rng, [0.05; 4]).scan(edit rng).map(point => roughened(point, ground))
+  var job = Job(edit rng, older, newer)
+  _ = job.run()
+  expect job.worst_error() < 0.003
+}
+
+fn roughened(point: Vector, ground: dig_site.Ripples) -> Vector {
+  point + vec3(0.0, 0.0, ground.height(point.x, point.y))
+}
+
+test "a trench that was only deepened is held by its walls" {
+  var job = dug_trench(1, each(0.0, 0.002), [0.0; 4], each(Vector.zero(), vec3(0.9, -0.4, 0.3)))
+  _ = job.run()
+  expect job.worst_error() < 0.003
+}
+
+test "a rough wall that was left is told from the opposite one, which was cut back" {
+  var job = dug_trench(each(0..3), 0.003, [0.2, 0.0, 0.0, 0.0])
+  _ = job.run()
+  expect job.worst_error() < 0.003
+}
+
+test "a smooth wall that was left only holds the scan if the cut opposite is out of reach" {
+  var job = dug_trench(1, 0.0, [0.2, 0.0, 0.0, 0.0])
+  expect problem_of(job) == :could_slide(0.0)
+  _ = job.run(Options { reach: 0.15 })
   expect job.worst_error() < 0.003
 }
 

@@ -5,13 +5,15 @@ import parallel
 import ./fit
 import ./kd_tree { KdTree }
 import ./pairs { Pair, Pairing, Side }
+import ./rigid { Vector }
 
 pub data Evidence {
   // The share of a scan that agrees with the other to within the tolerance, from 0 to 1. It's the
   // larger of the two scans' shares, so a close-up inside a wide scan can reach 1.
   overlap: F64,
   // How far the agreeing surfaces would part for each unit that the scan moved in its loosest
-  // direction. It's 0 for a plane, a trough or a bowl, and around 0.2 for a rough bed.
+  // direction. It's 0 for a plane, a trough or a bowl, and around 0.2 for a rough bed. `align`
+  // also makes it 0 if the scan could slide to a place where other walls match instead.
   firmness: F64,
   // The part of the agreeing ground's gap that isn't noise, as a share of the tolerance. It's under
   // 0.1 for a true match, and more where different shapes only happen to lie close together. Walls
@@ -20,15 +22,11 @@ pub data Evidence {
 }
 
 pub fn Evidence.of(pairing: Pairing, tolerance: F64) -> Evidence {
-  from_older = agreeing(pairing.from_older, tolerance)
-  from_newer = agreeing(pairing.from_newer, tolerance)
+  from_older = pairing.from_older.agreeing(tolerance)
+  from_newer = pairing.from_newer.agreeing(tolerance)
   overlap = max(share(from_older, pairing.from_older), share(from_newer, pairing.from_newer))
   both = from_older + from_newer
   Evidence { overlap, firmness: fit.firmness(both), misfit: worst_misfit(both) / tolerance }
-}
-
-fn agreeing(side: Side, tolerance: F64) -> List<Pair> {
-  side.pairs.filter(pair => pair.gap().abs() < tolerance)
 }
 
 fn share(some_pairs: [Pair], side: Side) -> F64 {
@@ -38,12 +36,7 @@ fn share(some_pairs: [Pair], side: Side) -> F64 {
 // A few walls may be all that holds the scan, and a wide floor would average their misfit away.
 fn worst_misfit(found: [Pair]) -> F64 {
   [across, along, _] = pairs.facing_axes(found)
-  var worst = misfit(found)
-  for axis in [across, along] {
-    worst = max(worst, wall_misfit(found.filter(pair => pair.normal().dot(axis).abs() > 0.5)))
-  }
-
-  worst
+  max(misfit(found), max(misfit_facing(found, across), misfit_facing(found, along)))
 }
 
 // Noise is independent from one pair to the next, so it averages out of the product of their gaps.
@@ -65,9 +58,11 @@ const neighbor_count = 8
 // It's more than the usual 3, because neighbors count each other twice.
 const chance_margin = 4.0
 
-// Like `misfit`, but for a small part of a scan, where noise could more easily pass for shape. It
-// can't go by the pairs' order: a tree may split a wall down the middle, and so sort it by noise.
-fn wall_misfit(found: [Pair]) -> F64 {
+// Like `misfit`, but for the pairs that face within 60 degrees of `axis`, among which noise could
+// more easily pass for shape. It can't go by their order: a tree may split a wall down the middle,
+// and so sort it by its noise.
+pub fn misfit_facing(candidates: [Pair], axis: Vector) -> F64 {
+  found = candidates.filter(pair => pair.normal().dot(axis).abs() > 0.5)
   tree = KdTree.new(found.map(pair => pair.older.center))
 
   // This is in the tree's order, and has one pair for each older patch.

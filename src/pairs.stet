@@ -17,6 +17,8 @@ pub fn Pair.normal(self) -> Vector { (@older.normal + @newer.normal) * 0.5 }
 // two centers cancels out.
 pub fn Pair.gap(self) -> F64 { (@newer.center - @older.center).dot(@normal()) }
 
+pub fn Pair.agrees(self, tolerance: F64) -> Bool { @gap().abs() < tolerance }
+
 // Returns three directions at right angles. The pairs face the first one least, and the last most.
 pub fn facing_axes(found: [Pair]) -> [Vector; 3] {
   var spread = Matrix<3>.zero()
@@ -34,6 +36,10 @@ pub fn facing_axes(found: [Pair]) -> [Vector; 3] {
 // The pairs that were found for a sample of one scan's patches.
 pub data Side { pairs: List<Pair>, sample_size: Size }
 
+pub fn Side.agreeing(self, tolerance: F64) -> List<Pair> {
+  @pairs.filter(pair => pair.agrees(tolerance))
+}
+
 // Each scan is sampled in turn, so that a close-up within a wide scan gets as many pairs whichever
 // of them is older.
 pub data Pairing { from_older: Side, from_newer: Side }
@@ -50,18 +56,22 @@ pub type Scans { pub older: read Surface, pub newer: read Surface, pub reach: F6
 // Pairs up to `sample_size` patches of each scan with the nearest patch of the other, once `pose`
 // has moved the newer one.
 pub fn Scans.pair_up(self, pose: Pose, sample_size: Size) -> Pairing {
-  back = pose.inverse()
-  from_older = sample(@older, sample_size, older => {
-    newer = try @newer.nearest_patch(back.transform_point(older.center), @reach)
-    pair_if_alike(older, moved(newer, pose))
-  })
-
   from_newer = sample(@newer, sample_size, patch => {
     newer = moved(patch, pose)
     pair_if_alike(try @older.nearest_patch(newer.center, @reach), newer)
   })
 
-  Pairing { from_older, from_newer }
+  Pairing { from_older: @pair_older(pose, sample_size), from_newer }
+}
+
+pub fn Scans.pair_older(self, pose: Pose, sample_size: Size) -> Side {
+  sample(@older, sample_size, older => @pair_for(older, pose))
+}
+
+// Pairs one older patch with the nearest of the newer scan, once `pose` has moved that.
+pub fn Scans.pair_for(self, older: Patch, pose: Pose) -> Pair? {
+  newer = try @newer.nearest_patch(pose.inverse().transform_point(older.center), @reach)
+  pair_if_alike(older, moved(newer, pose))
 }
 
 // The patches are in their tree's order, so even steps through them cover the scan evenly.

@@ -13,7 +13,7 @@ import ./rigid { Pose, Vector }
 const kept_shares = [1.0, 0.75, 0.5, 0.25, 0.0]
 
 // These are the patches sampled from each scan, for those runs and then for the final one.
-const rough_sample = 2000
+pub const rough_sample = 2000
 pub const fine_sample = 50_000
 
 // `is_settled` is false if the scan was still moving when the rounds ran out.
@@ -21,7 +21,7 @@ pub data Found { pose: Pose, is_settled: Bool }
 
 // Returns the pose near `start` at which the most ground agrees to within `tolerance`.
 pub fn best_pose(scans: Scans, start: Pose, tolerance: F64, max_rounds: Size) -> Found {
-  rough = Stage { sample_size: rough_sample, tolerance, precision: 0.05 * tolerance, max_rounds }
+  rough = Stage.rough(tolerance, max_rounds)
   var candidates = List<Pose>()
   for first in 0..kept_shares.size {
     var pose = start
@@ -37,6 +37,11 @@ pub fn best_pose(scans: Scans, start: Pose, tolerance: F64, max_rounds: Size) ->
     pose => agreement(scans.pair_up(pose, rough_sample).all(), Pose.identity(), tolerance)
   ) else panic("there are candidates")
   Stage { ..rough, sample_size: fine_sample, precision: 0.005 * tolerance }.run(scans, best)
+}
+
+// Returns the pose that best fits the ground that already agrees at `start`.
+pub fn refine(scans: Scans, start: Pose, tolerance: F64, max_rounds: Size) -> Pose {
+  Stage.rough(tolerance, max_rounds).run(scans, start).pose
 }
 
 // Counts the pairs that would agree if `motion` moved the newer scan. A close one counts for far
@@ -84,6 +89,10 @@ data Stage {
   // Two poses that are closer than this count as the same.
   precision: F64,
   max_rounds: Size,
+}
+
+fn Stage.rough(tolerance: F64, max_rounds: Size) -> Stage {
+  Stage { sample_size: rough_sample, tolerance, precision: 0.05 * tolerance, max_rounds }
 }
 
 fn Stage.run(self, scans: Scans, start: Pose) -> Found {

@@ -1,0 +1,131 @@
+// Finds other poses that a scan could slide to. Where most of the ground is flat, a few walls may
+// be all that holds the scan, and a wall that was cut back looks much like one that wasn't touched.
+// So a trench that was widened fits against either of its old sides, and neither fit can be
+// trusted.
+
+import parallel
+import extra/space { Quat }
+
+import ./evidence
+import ./pairs { Pair, Scans, Side }
+import ./rigid { Pose, Vector }
+import ./search
+import ./surface { Patch, Surface }
+
+// The cosines of 10 and 30 degrees, from the way that most of the ground faces. That's called up
+// here, whichever way it is.
+const min_flat_cosine = 0.985
+const max_wall_cosine = 0.866
+
+// One for each side of a trench.
+const max_slides = 4
+
+// A slide begins close to where it will settle.
+const max_rounds = 10
+
+// A rival's walls need only this share of the grip, since a scanner seldom sees both sides of a
+// trench equally well.
+const min_grip_share = 0.25
+
+// Returns the poses along the flat ground at which walls match that don't match at `pose`, and the
+// shapes aren't clearly worse. `from_older` has the pairs of the older scan at `pose`.
+pub fn find(
+  scans: Scans,
+  pose: Pose,
+  from_older: Side,
+  tolerance: F64,
+  max_misfit: F64,
+) -> List<Pose> {
+  held = from_older.agreeing(tolerance)
+  up = pairs.facing_axes(held)[2]
+  flat_count = held.count(pair => pair.older.normal.dot(up).abs() > min_flat_cosine)
+  if flat_count <= held.size / 2 { return [] }
+
+  back = pose.inverse()
+  swapped = Scans { older: scans.newer, newer: scans.older, reach: scans.reach }
+  older = unmatched_walls(scans, pose, up, tolerance)
+  newer = unmatched_walls(swapped, back, back.turn.rotate(up), tolerance)
+  walls = Scans { older, newer, reach: scans.reach }
+  patches_per_pair = F64(scans.older.patches.size) / F64(from_older.sample_size)
+
+  var found = List<Pose>()
+  for slide in likeliest_slides(walls.pair_up(pose, search.rough_sample).all(), up, tolerance) {
+    start = Pose { turn: Quat.identity(), at: slide }.times(pose)
+    other = search.refine(scans, start, tolerance, max_rounds)
+    gained = walls.pair_older(other, older.patches.size).agreeing(tolerance)
+    if gained.is_empty() { continue }
+    if grip(gained, slide) < min_grip_share * patches_per_pair * grip(held, slide) { continue }
+
+    here = Misfits.of(from_older, up, slide, tolerance)
+    there = Misfits.of(scans.pair_older(other, from_older.sample_size), up, slide, tolerance)
+    if not there.are_clearly_worse(here, max_misfit) { found.push(other) }
+  }
+
+  found
+}
+
+// As shares of the tolerance. `walls` is for those that face along a slide.
+data Misfits { flat: F64, walls: F64 }
+
+// Rough faces that differ cross each other, and the parts that agree would hide how much. So this
+// takes in wider gaps too.
+fn Misfits.of(side: Side, up: Vector, slide: Vector, tolerance: F64) -> Misfits {
+  close = side.agreeing(3.0 * tolerance)
+  Misfits {
+    flat: evidence.misfit_facing(close, up) / tolerance,
+    walls: evidence.misfit_facing(close, slide.normalize_or_zero()) / tolerance,
+  }
+}
+
+// Of two wrong fits, one can have up to twice the other's misfit by chance.
+fn Misfits.are_clearly_worse(self, other: Misfits, max_misfit: F64) -> Bool {
+  @flat > 2.0 * other.flat + max_misfit or @walls > 2.0 * other.walls + max_misfit
+}
+
+fn is_wall(normal: Vector, up: Vector) -> Bool { normal.dot(up).abs() < max_wall_cosine }
+
+// Returns the older scan's walls that the newer one doesn't agree with. With the flat ground gone,
+// a wall pairs with the next wall, and not with the floor at its foot.
+fn unmatched_walls(scans: Scans, pose: Pose, up: Vector, tolerance: F64) -> Surface {
+  unmatched = parallel.filter(scans.older.patches, patch => {
+    if patch.radius == 0.0 or not is_wall(patch.normal, up) { return false }
+    pair = scans.pair_for(patch, pose) else return true
+    not pair.agrees(tolerance)
+  })
+
+  Surface.around(unmatched.map(patch => patch.center))
+}
+
+// How hard the pairs resist a slide. Noise tilts each scan's patches differently, so it cancels.
+fn grip(found: [Pair], slide: Vector) -> F64 {
+  found.sum(pair => pair.older.normal.dot(slide) * pair.newer.normal.dot(slide))
+}
+
+const trial_count = 32
+
+// Returns the shifts along the flat ground that would each close many of the pairs' gaps.
+fn likeliest_slides(found: [Pair], up: Vector, tolerance: F64) -> List<Vector> {
+  var votes = found.filter(pair => is_wall(pair.normal(), up)).map(pair => {
+    across = pair.normal() - up * pair.normal().dot(up)
+    across * (-pair.gap() / across.length_squared())
+  })
+
+  var slides = List<Vector>()
+  while slides.size < max_slides and not votes.is_empty() {
+    trials = List.filled_by(trial_count, i => votes[i * votes.size / trial_count])
+    best = trials.max_by(trial => votes.count(vote => is_like(vote, trial, tolerance)))
+      else panic("there are trials")
+    alike = votes.filter(vote => is_like(vote, best, tolerance))
+    var mean = Vector.zero()
+    for vote in alike { mean += vote / F64(alike.size) }
+    slides.push(mean)
+    votes.retain(vote => not is_like(vote, best, tolerance))
+  }
+
+  slides
+}
+
+// A rough wall's normals scatter, so its votes do too, and more so for a longer slide.
+fn is_like(vote: Vector, slide: Vector, tolerance: F64) -> Bool {
+  (vote - slide).length() <= tolerance + 0.3 * slide.length()
+}
