@@ -237,6 +237,17 @@ test "a widened trench is aligned if the ground around it is rough" {
   expect job.worst_error() < 0.003
 }
 
+test "walls that were only scraped don't count against rough ground that holds the scan" {
+  var rng = random.new(each(0..2))
+  ground = dig_site.Ripples(edit rng, 0.4, 0.01)
+  (before, after) = (Trench(edit rng, 0.0), Trench(edit rng, 0.002))
+  older = before.scan(edit rng, 0.02).map(point => roughened(point, ground))
+  newer = after.scan(edit rng, 0.02).map(point => roughened(point, ground))
+  var job = Job(edit rng, older, newer)
+  _ = job.run()
+  expect job.worst_error() < 0.003
+}
+
 fn roughened(point: Vector, ground: dig_site.Ripples) -> Vector {
   point + vec3(0.0, 0.0, ground.height(point.x, point.y))
 }

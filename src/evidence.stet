@@ -16,8 +16,8 @@ pub data Evidence {
   // also makes it 0 if the scan could slide to a place where other walls match instead.
   firmness: F64,
   // The part of the agreeing ground's gap that isn't noise, as a share of the tolerance. It's under
-  // 0.1 for a true match, and more where different shapes only happen to lie close together. Walls
-  // are also measured by themselves, and the worst misfit counts.
+  // 0.1 for a true match, and more where different shapes only happen to lie close together. Where
+  // only walls hold the scan, they're also measured by themselves, and the worst misfit counts.
   misfit: F64,
 }
 
@@ -33,9 +33,15 @@ fn share(some_pairs: [Pair], side: Side) -> F64 {
   if some_pairs.is_empty() { 0.0 } else { F64(some_pairs.size) / F64(side.sample_size) }
 }
 
+// Ground this firm holds the scan without its walls. Even a level slab has a little firmness, from
+// the patches that round off the top and the foot of a wall.
+const min_flat_firmness = 0.03
+
 // A few walls may be all that holds the scan, and a wide floor would average their misfit away.
 fn worst_misfit(found: [Pair]) -> F64 {
-  [across, along, _] = pairs.facing_axes(found)
+  [across, along, up] = pairs.facing_axes(found)
+  flat = found.filter(pair => pair.is_flat(up))
+  if fit.firmness(flat) >= min_flat_firmness { return misfit(found) }
   max(misfit(found), max(misfit_facing(found, across), misfit_facing(found, along)))
 }
 

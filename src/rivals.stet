@@ -1,7 +1,6 @@
 // Finds other poses that a scan could slide to. Where most of the ground is flat, a few walls may
 // be all that holds the scan, and a wall that was cut back looks much like one that wasn't touched.
-// So a trench that was widened fits against either of its old sides, and neither fit can be
-// trusted.
+// So a trench that was widened fits against either of its old sides, and both fits are wrong.
 
 import parallel
 import extra/space { Quat }
@@ -10,11 +9,9 @@ import ./evidence
 import ./pairs { Pair, Scans, Side }
 import ./rigid { Pose, Vector }
 import ./search
-import ./surface { Patch, Surface }
+import ./surface { Surface }
 
-// The cosines of 10 and 30 degrees, from the way that most of the ground faces. That's called up
-// here, whichever way it is.
-const min_flat_cosine = 0.985
+// The cosine of 30 degrees. A wall is at least that steep.
 const max_wall_cosine = 0.866
 
 // One for each side of a trench.
@@ -38,7 +35,7 @@ pub fn find(
 ) -> List<Pose> {
   held = from_older.agreeing(tolerance)
   up = pairs.facing_axes(held)[2]
-  flat_count = held.count(pair => pair.older.normal.dot(up).abs() > min_flat_cosine)
+  flat_count = held.count(pair => pair.is_flat(up))
   if flat_count <= held.size / 2 { return [] }
 
   back = pose.inverse()
