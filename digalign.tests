@@ -1,8 +1,9 @@
+import arrays
 import random
 import vectors { vec3 }
 import extra/space { Quat }
 
-import ./src/dig_site { Trench, View }
+import ./src/dig_site { Dig, DigShape, Trench, View }
 
 // Two scans, and the places where the newer one's points belong.
 data Job {
@@ -30,6 +31,13 @@ fn Job.new(edit rng: random.Rng, older: [Vector], take truth: List<Vector>) -> J
     truth,
     start: Transform.of(dig_site.error(edit rng, 3.0, 0.05).times(scanner)),
   }
+}
+
+// No direction is up, so this turns the older scan's axes any way at all.
+fn Job.turned(edit rng: random.Rng, older: [Vector], truth: [Vector]) -> Job {
+  axes = dig_site.error(edit rng, 180.0 * rng.float(), 0.0)
+  turned_older = older.map(place => axes.transform_point(place))
+  Job(edit rng, turned_older, truth.map(place => axes.transform_point(place)))
 }
 
 // How much was dug away: a sloping pit, over 40% of the bed.
@@ -269,6 +277,70 @@ test "a smooth wall that was left only holds the scan if the cut opposite is out
   expect problem_of(job) == :could_slide(0.0)
   _ = job.run(Options { reach: 0.15 })
   expect job.worst_error() < 0.003
+}
+
+// Each scene takes about a second. For a longer search, raise this limit.
+type Seed = Int where 0 <= it < 32
+
+test "any trench in a level slab that was widened all round could slide" (seed: Seed) {
+  var rng = random.new(seed)
+  before = Trench(edit rng, 0.003 * rng.float())
+  var after = before.widened(edit rng, arrays.map([0.01; 4], least => least + 0.09 * rng.float()))
+  after.depth += 0.1 * rng.float()
+  job = Job.turned(edit rng, before.scan(edit rng), after.scan(edit rng))
+  expect problem_of(job) is :could_slide(_)
+}
+
+test "no shape of dig pulls a rough bed out of place" (seed: Seed) {
+  var rng = random.new(seed)
+  (bed, dig) = (dig_site.bed(edit rng), Dig(edit rng, DigShape.all[seed % 4]))
+  view = View { spacing: 0.025 }
+  older = view.scan(edit rng, (x, y) => bed.height(x, y))
+  newer = view.scan(edit rng, (x, y) => bed.height(x, y) - dig.depth(x, y))
+  var job = Job.turned(edit rng, older, newer)
+  _ = job.run()
+  expect job.worst_error() < 0.003
+}
+
+type SlidingShape = plane | furrows | bowl | rings
+
+// `size` is from 1 to 2.
+fn SlidingShape.height(self, size: F64, x: F64, y: F64) -> F64 {
+  square = (x - 0.7).powi(2) + (y - 0.8).powi(2)
+  match self {
+    :plane => 0.0
+    :furrows => 0.03 * (size * (5.0 * x + 3.0 * y)).sin()
+    :bowl => (3.0 * size).sqrt() - (3.0 * size - square).sqrt()
+    :rings => 0.03 * (8.0 * size * square.sqrt()).cos()
+  }
+}
+
+test "no shape of dig holds ground that could slide or spin" (seed: Seed) {
+  var rng = random.new(seed)
+  ground = SlidingShape.all[seed / 4 % 4]
+  (size, dig) = (1.0 + rng.float(), Dig(edit rng, DigShape.all[seed % 4]))
+  view = View { noise: 0.002 * rng.float() }
+  older = view.scan(edit rng, (x, y) => ground.height(size, x, y))
+  newer = view.scan(edit rng, (x, y) => ground.height(size, x, y) - dig.depth(x, y))
+  expect problem_of(Job.turned(edit rng, older, newer)) is :could_slide(_)
+}
+
+// Two scans of a bed, which have `share` of their ground in common.
+fn overlapping(edit rng: random.Rng, share: F64) -> Job {
+  bed = dig_site.Ripples(edit rng, 0.6, 0.025)
+  older = View {}.scan(edit rng, (x, y) => bed.height(x, y))
+  newer = View { left: 1.5 * (1.0 - share) }.scan(edit rng, (x, y) => bed.height(x, y))
+  Job.turned(edit rng, older, newer)
+}
+
+test "scans that share under a quarter are refused, and over a half are aligned" (seed: Seed) {
+  var rng = random.new(seed)
+  expect problem_of(overlapping(edit rng, 0.25 * rng.float())) is :too_little_overlap(_)
+
+  share = 0.5 + 0.5 * rng.float()
+  var job = overlapping(edit rng, share)
+  expect job.run().evidence.overlap.is_near(share, 0.04)
+  expect job.worst_error() < Options {}.tolerance
 }
 
 test "a corner whose rough walls were both cut back isn't aligned to them" {

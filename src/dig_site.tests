@@ -37,6 +37,28 @@ pub fn Ground.height(self, x: F64, y: F64) -> F64 {
   total
 }
 
+pub type DigShape = one_side | bowl | strip | test_pits
+
+// The earth that's removed from up to 40% of a bed. `heading` is in radians.
+pub type Dig { shape: DigShape, heading: F64, least_depth: F64 }
+
+pub fn Dig.new(edit rng: random.Rng, shape: DigShape) -> Dig {
+  Dig { shape, heading: tau * rng.float(), least_depth: 0.02 + 0.15 * rng.float() }
+}
+
+pub fn Dig.depth(self, x: F64, y: F64) -> F64 {
+  along = (x - 0.75) * @heading.cos() + (y - 0.75) * @heading.sin()
+  across = (y - 0.75) * @heading.cos() - (x - 0.75) * @heading.sin()
+  sloping = @least_depth * (1.6 + 0.5 * across)
+  match @shape {
+    :one_side if along > 0.15 => sloping
+    :bowl => 2.0 * @least_depth * max(1.0 - ((along - 0.2).powi(2) + across.powi(2)) / 0.25, 0.0)
+    :strip if along.abs() < 0.2 => @least_depth
+    :test_pits if (8.0 * along).sin() > 0.0 and (8.0 * across).sin() > 0.0 => sloping
+    else => 0.0
+  }
+}
+
 // What a scanner sees: a rectangle, with about one point for each `spacing`.
 pub data View {
   left: F64 = 0.0,
