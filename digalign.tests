@@ -90,17 +90,51 @@ test "a dug bed is aligned, and keeps its order and colors" {
   expect alignment.evidence.overlap.is_near(0.6, 0.04)
 }
 
-// The distance to the bed itself, by trying a fine grid of places on it.
+// The distance to the bed itself. This tries a grid of places that spans the height over it, and
+// then finer grids around the best.
 fn true_distance(bed: dig_site.Ground, point: Vector) -> F64 {
-  var nearest = F64.infinity()
-  for i in 0..41 * 41 {
-    (x, y) = (point.x + 0.005 * F64(i % 41 - 20), point.y + 0.005 * F64(i / 41 - 20))
-    nearest = min(nearest, (vec3(x, y, bed.height(x, y)) - point).length())
+  var nearest = vec3(point.x, point.y, bed.height(point.x, point.y))
+  var step = (nearest - point).length() / 8.0
+  while step > 1e-4 {
+    middle = nearest
+    for i in 0..17 * 17 {
+      (x, y) = (middle.x + step * F64(i % 17 - 8), middle.y + step * F64(i / 17 - 8))
+      place = vec3(x, y, bed.height(x, y))
+      if (place - point).length() < (nearest - point).length() { nearest = place }
+    }
+
+    step /= 8.0
   }
 
-  nearest
+  (nearest - point).length()
 }
 
+test "on a bed scanned every centimeter, every distance is true to within the tolerance" {
+  set_time_limit(120s)
+  seed = each(0..8)
+  var rng = random.new(seed)
+  (bed, dig) = (dig_site.bed(edit rng), Dig(edit rng, DigShape.all[seed % 4]))
+  older = View { spacing: 0.01 }.scan(edit rng, (x, y) => bed.height(x, y))
+  var newer = View {}.scan(edit rng, (x, y) => bed.height(x, y) - dig.depth(x, y))
+
+  // Neighbors have much the same distance, which would hide one that went to the wrong index.
+  rng.shuffle(edit newer)
+  var job = Job(edit rng, older, newer)
+  _ = job.run()
+
+  var errors = List<F64>()
+  for i, place in positions_of(job.newer) {
+    // Near the edge, the nearest part of the bed may be one that wasn't scanned.
+    if 0.15 < place.x < 1.35 and 0.15 < place.y < 1.35 {
+      errors.push((job.distances[i] - true_distance(bed, place)).abs())
+    }
+  }
+
+  expect errors.size > 1000 and errors.all(error => error < Options {}.tolerance)
+  expect errors.sum() / F64(errors.size) < 0.001
+}
+
+// This scan has a point every 3.5 cm, and the bed curves by more than the tolerance between them.
 test "the distances show the pit's depth, and next to nothing on untouched ground" {
   var job = dug_bed(1), rng = random.new(1)
   bed = dig_site.bed(edit rng)
