@@ -3,7 +3,7 @@ import random
 import vectors { vec3 }
 import extra/space { Quat }
 
-import ./src/dig_site { Dig, DigShape, Trench, View }
+import ./src/dig_site { Dig, DigShape, Ripples, Trench, View }
 
 // Two scans, and the places where the newer one's points belong.
 data Job {
@@ -271,7 +271,7 @@ test "a trench that was cut back on opposite sides could slide, however rough or
 
 test "a widened trench is aligned if the ground around it is rough" {
   var rng = random.new(each(0..2))
-  (trench, ground) = (Trench(edit rng, 0.001), dig_site.Ripples(edit rng, 0.4, 0.01))
+  (trench, ground) = (Trench(edit rng, 0.001), Ripples(edit rng, 0.4, 0.01))
   older = trench.scan(edit rng).map(point => roughened(point, ground))
   newer = trench.widened(edit rng, [0.05; 4]).scan(edit rng).map(point => roughened(point, ground))
   var job = Job(edit rng, older, newer)
@@ -281,7 +281,7 @@ test "a widened trench is aligned if the ground around it is rough" {
 
 test "walls that were only scraped don't count against rough ground that holds the scan" {
   var rng = random.new(each(0..2))
-  ground = dig_site.Ripples(edit rng, 0.4, 0.01)
+  ground = Ripples(edit rng, 0.4, 0.01)
   (before, after) = (Trench(edit rng, 0.0), Trench(edit rng, 0.002))
   older = before.scan(edit rng, 0.02).map(point => roughened(point, ground))
   newer = after.scan(edit rng, 0.02).map(point => roughened(point, ground))
@@ -290,7 +290,7 @@ test "walls that were only scraped don't count against rough ground that holds t
   expect job.worst_error() < 0.003
 }
 
-fn roughened(point: Vector, ground: dig_site.Ripples) -> Vector {
+fn roughened(point: Vector, ground: Ripples) -> Vector {
   point + vec3(0.0, 0.0, ground.height(point.x, point.y))
 }
 
@@ -361,7 +361,7 @@ test "no shape of dig holds ground that could slide or spin" (seed: Seed) {
 
 // Two scans of a bed, which have `share` of their ground in common.
 fn overlapping(edit rng: random.Rng, share: F64) -> Job {
-  bed = dig_site.Ripples(edit rng, 0.6, 0.025)
+  bed = Ripples(edit rng, 0.6, 0.025)
   older = View {}.scan(edit rng, (x, y) => bed.height(x, y))
   newer = View { left: 1.5 * (1.0 - share) }.scan(edit rng, (x, y) => bed.height(x, y))
   Job.turned(edit rng, older, newer)
@@ -657,4 +657,46 @@ test "where steep ground suddenly thins out, nine tenths of its 135 points read 
   bed = dig_site.bed(edit rng)
   gaps = misread_as_dug(edit rng, bed, 0.1)
   expect gaps.size <= 13 and gaps.all(gap => gap > 0.0)
+}
+
+// Aligns a scan from a tripod with itself, and returns the distances that read as changed.
+fn misread_from_tripod(seed: Int, roughness: F64, angle_step: F64) -> List<F64> {
+  var rng = random.new(seed)
+  scan = Ripples(edit rng, 0.7, roughness).scan_from_tripod(edit rng, angle_step)
+  aligned(scan, scan).distances.filter(distance => distance > Options {}.tolerance)
+}
+
+// A crest that only just shows over a shadow can be taken for strays. The limits in these tests are
+// just over what's lost today, so that they notice if it grows.
+test "scans of 52,300 points from a tripod lose only a few, on the roughest ground" {
+  set_time_limit(120s)
+  (roughness, most_lost) = each((0.02, 0), (0.03, 8), (0.04, 50))
+  misread = [0, 1, 2, 3].flat_map(seed => misread_from_tripod(seed, roughness, 0.012))
+  expect misread.size <= most_lost
+  expect misread.all(distance => distance < 0.1)
+}
+
+test "a scan of 209,400 points from a tripod loses under one in a thousand" {
+  set_time_limit(120s)
+  (roughness, most_lost) = each((0.02, 7), (0.03, 62), (0.04, 198))
+  misread = misread_from_tripod(3, roughness, 0.006)
+  expect misread.size <= most_lost
+  expect misread.all(distance => distance < 0.1)
+}
+
+test "strays among a tripod's rings and shadows change no distance" {
+  set_time_limit(120s)
+  var rng = random.new(each(0..3))
+  ground = Ripples(edit rng, 0.7, 0.03)
+  scan = ground.scan_from_tripod(edit rng, 0.012)
+  dust = List.filled_by(50, i => {
+    (x, y) = (6.0 * rng.float() - 3.0, 6.0 * rng.float() - 3.0)
+    clearance = (0.2 + 0.1 * rng.float()) * if i % 2 == 0 { 1.0 } else { -1.0 }
+    vec3(x, y, ground.height(x, y) + clearance)
+  })
+
+  // The newer scan has a point at each stray, where that would do the most harm.
+  newer = scan + dust
+  (clean, dusty) = (aligned(scan, newer).distances, aligned(scan + dust, newer).distances)
+  expect every i in 0..newer.size { dusty[i].is_near(clean[i], Options {}.tolerance) }
 }

@@ -97,6 +97,31 @@ pub fn Ripples.height(self, x: F64, y: F64) -> F64 {
   @amplitude * @waves.sum(wave => (wave.x_rate * x + wave.y_rate * y + wave.phase).sin())
 }
 
+// Scans the ground for about 15 m around a tripod at the origin, with a ray every `angle_step`
+// radians. The points lie in rings that thin out with distance, and each rise casts a shadow.
+pub fn Ripples.scan_from_tripod(self, edit rng: random.Rng, angle_step: F64) -> List<Vector> {
+  scanner = vec3(0.0, 0.0, 1.6)
+  rings = (1.2 / angle_step).to_int() else panic("the step is over 0")
+  rays = (tau / angle_step).to_int() else panic("the step is over 0")
+  List.filled_by(rings * rays, i => {
+    (dip, bearing) = (0.1 + angle_step * F64(i / rays), angle_step * F64(i % rays))
+    ray = vec3(dip.cos() * bearing.cos(), dip.cos() * bearing.sin(), -dip.sin())
+    @first_hit(scanner, ray) + ray * (0.001 * rng.normal())
+  })
+}
+
+// `ray` has a length of 1, and points downward.
+fn Ripples.first_hit(self, from: Vector, ray: Vector) -> Vector {
+  highest = @amplitude * F64(@waves.size)
+  var place = from + ray * ((highest - from.z) / ray.z), step = 0.04
+  while step > 1e-4 {
+    next = place + ray * step
+    if next.z > @height(next.x, next.y) { place = next } else { step /= 2.0 }
+  }
+
+  place
+}
+
 // `distance` is from the middle of the trench.
 data Wall { distance: F64, face: Ripples }
 
