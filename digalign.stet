@@ -110,17 +110,34 @@ export fn align(
       and result.evidence.misfit <= options.max_misfit
   }
 
+  // A bad argument is always reported, and first.
+  spec fault = argument_fault(older, old newer, distances.size, start, options)
+  claim if fault is some(expected) { fails problem and identical(problem, expected) }
+
+  // Any other call is decided by what was measured, so nothing is refused without cause.
+  claim if fault is none and fails problem {
+    is_first_cause(problem, attempt_for(older, old newer, start, options), options)
+  }
+
+  claim if succeeds {
+    is_report_of(result, attempt_for(older, old newer, start, options))
+  }
+
   if distances.size != newer.size { fail :wrong_distance_count }
   if not options.are_valid() { fail :bad_options }
   if not is_in_range(start.shift) { fail :bad_start }
   if find_bad_point(older) is some(index) { fail :bad_older_point(index) }
   if find_bad_point(newer) is some(index) { fail :bad_newer_point(index) }
+  if newer.is_empty() { fail :too_little_overlap(0.0) }
+  if not start.is_nearly_rigid() { fail :bad_start }
 
   ((older_surface, older_points), newer_surface) =
     parallel.both_complete(() => without_strays(older, options), () => surface_of(newer, options))
 
   scans = Scans { older: older_surface, newer: newer_surface, reach: options.reach }
-  alignment = locate(scans, start, options)
+  attempt = locate(scans, start, options)
+  if refusal(attempt.evidence, attempt.is_settled, options) is some(problem) { fail problem }
+  alignment = Alignment { transform: Transform.of(attempt.pose), evidence: attempt.evidence }
   gauge = Gauge.new(older_surface, older_points)
 
   // The lists are all made by now, so running out of memory for one leaves the scan unmoved.
@@ -161,20 +178,18 @@ fn without_strays(points: [Point], options: Options) -> (Surface, List<Vector>) 
   (Surface.around(cells.means()), kept)
 }
 
-fn locate(scans: Scans, start: Transform, options: Options) -> Alignment fails Problem {
-  claim if succeeds {
-    result.transform.is_rigid()
-      and result.evidence.overlap >= options.min_overlap
-      and result.evidence.firmness >= options.min_firmness
-      and result.evidence.misfit <= options.max_misfit
-  }
+// The best pose that the search found, and what was measured there.
+data Attempt { pose: Pose, evidence: Evidence, is_settled: Bool }
 
-  middle = scans.newer.patches.get(scans.newer.patches.size / 2) else fail :too_little_overlap(0.0)
-  first_pose = start.to_pose(middle.center) else fail :bad_start
+fn locate(scans: Scans, start: Transform, options: Options) -> Attempt {
+  middle = scans.newer.patches[scans.newer.patches.size / 2]
+  first_pose = start.to_pose(middle.center) else panic("the start is nearly rigid")
   found = search.best_pose(scans, first_pose, options.tolerance, max_rounds)
-  support = weigh(scans, found.pose, options)
-  if refusal(support, found.is_settled, options) is some(problem) { fail problem }
-  Alignment { transform: Transform.of(found.pose), evidence: support }
+  Attempt {
+    pose: found.pose,
+    evidence: weigh(scans, found.pose, options),
+    is_settled: found.is_settled,
+  }
 }
 
 // If the scan could slide until other walls match, nothing holds it.
@@ -205,4 +220,71 @@ fn move(edit points: [Point], transform: Transform) {
   claim is_moved(points, old points, transform)
 
   for edit point in points { point.position = transform.apply(point.position) }
+}
+
+// The first thing that's wrong with a call's arguments, if anything is.
+spec fn argument_fault(
+  older: [Point],
+  newer: [Point],
+  distance_count: Int,
+  start: Transform,
+  options: Options,
+) -> Problem? {
+  if distance_count != newer.size { return :wrong_distance_count }
+  if not are_as_documented(options) { return :bad_options }
+  if not is_usable(start.shift) { return :bad_start }
+  if older.find_where(point => not is_usable(point.position)) is some(index) {
+    return :bad_older_point(index)
+  }
+
+  if newer.find_where(point => not is_usable(point.position)) is some(index) {
+    return :bad_newer_point(index)
+  }
+
+  if newer.size == 0 { return :too_little_overlap(0.0) }
+  if start.is_nearly_rigid() { none } else { :bad_start }
+}
+
+spec fn are_as_documented(options: Options) -> Bool {
+  options.tolerance > 0.0
+    and options.reach >= options.tolerance
+    and options.reach <= 1e15
+    and is_share(options.min_overlap)
+    and is_share(options.min_firmness)
+    and is_share(options.max_misfit)
+}
+
+spec fn is_share(limit: F64) -> Bool { 0.0 < limit <= 1.0 }
+
+// This is false for a NaN.
+spec fn is_usable(v: Vector) -> Bool {
+  -1e15 <= v.x <= 1e15 and -1e15 <= v.y <= 1e15 and -1e15 <= v.z <= 1e15
+}
+
+spec fn attempt_for(older: [Point], newer: [Point], start: Transform, options: Options) -> Attempt {
+  (older_surface, _) = without_strays(older, options)
+  newer_surface = surface_of(newer, options)
+  locate(Scans { older: older_surface, newer: newer_surface, reach: options.reach }, start, options)
+}
+
+// The problem is true of the attempt and has its measurement, and none that comes before it is
+// true.
+spec fn is_first_cause(problem: Problem, attempt: Attempt, options: Options) -> Bool {
+  Evidence { overlap, firmness, misfit } = attempt.evidence
+  overlaps = overlap >= options.min_overlap
+  is_firm = firmness >= options.min_firmness
+  is_alike = misfit <= options.max_misfit
+  match problem {
+    :too_little_overlap(found) => not overlaps and identical(found, overlap)
+    :could_slide(found) => overlaps and not is_firm and identical(found, firmness)
+    :shapes_differ(found) => overlaps and is_firm and not is_alike and identical(found, misfit)
+    :unsettled => overlaps and is_firm and is_alike and not attempt.is_settled
+    else => false
+  }
+}
+
+spec fn is_report_of(alignment: Alignment, attempt: Attempt) -> Bool {
+  attempt.is_settled
+    and identical(alignment.evidence, attempt.evidence)
+    and identical(alignment.transform, Transform.of(attempt.pose))
 }

@@ -198,6 +198,13 @@ test "an empty scan has no overlap" {
   expect problem_of(Job { ..job, newer: [], distances: [] }) == :too_little_overlap(0.0)
 }
 
+test "a start's bad rotation comes after an empty newer scan, and before an empty older one" {
+  var job = dug_bed(1)
+  job.start.z_axis *= -1.0
+  expect problem_of(Job { ..job, newer: [], distances: [] }) == :too_little_overlap(0.0)
+  expect problem_of(Job { ..job, older: [] }) == :bad_start
+}
+
 test "a flat floor could slide, even with a new pit in it" {
   var rng = random.new(1)
   view = View { spacing: 0.05, noise: each(0.0, 0.002) }

@@ -67,11 +67,18 @@ fn from_unit_turn(turn: Quat<F64>, shift: Vector) -> Transform {
   Transform { x_axis: rotation.x, y_axis: rotation.y, z_axis: rotation.z, shift }
 }
 
-// Returns the nearest rigid motion, or none if this scales, shears or mirrors by more than a
-// viewer's rounding would explain. The two agree exactly at `anchor`, which should be in the scan:
-// at survey coordinates, a correction of 1e-7 about the origin would move the scan by half a meter.
+// This is false if it scales, shears or mirrors by more than a viewer's rounding would explain.
+pub fn Transform.is_nearly_rigid(self) -> Bool { @nearest_turn() is not none }
+
+fn Transform.nearest_turn(self) -> Quat<F64>? {
+  Quat.from_mat3(Mat3 { x: @x_axis, y: @y_axis, z: @z_axis })
+}
+
+// Returns the nearest rigid motion, or none unless this is nearly rigid. The two agree exactly at
+// `anchor`, which should be in the scan: at survey coordinates, a correction of 1e-7 about the
+// origin would move the scan by half a meter.
 pub fn Transform.to_pose(self, anchor: Vector) -> Pose? {
-  turn = try Quat.from_mat3(Mat3 { x: @x_axis, y: @y_axis, z: @z_axis })
+  turn = try @nearest_turn()
   Pose { turn, at: @apply(anchor) - turn.rotate(anchor) }
 }
 
