@@ -110,6 +110,17 @@ export fn align(
       and result.evidence.misfit <= options.max_misfit
   }
 
+  // Every distance is written, and is for the point of the same index, where that now lies.
+  claim if succeeds {
+    distances.size == newer.size and every i in 0..newer.size {
+      identical(distances[i], distance_from(older, options, newer[i].position))
+    }
+  }
+
+  claim if succeeds {
+    every distance in distances { distance.is_finite() and distance >= 0.0 }
+  }
+
   // A bad argument is always reported, and first.
   spec fault = argument_fault(older, old newer, distances.size, start, options)
   claim if fault is some(expected) { fails problem and identical(problem, expected) }
@@ -287,4 +298,9 @@ spec fn is_report_of(alignment: Alignment, attempt: Attempt) -> Bool {
   attempt.is_settled
     and identical(alignment.evidence, attempt.evidence)
     and identical(alignment.transform, Transform.of(attempt.pose))
+}
+
+spec fn distance_from(older: [Point], options: Options, place: Vector) -> F64 {
+  (older_surface, older_points) = without_strays(older, options)
+  Gauge.new(older_surface, older_points).distance_to(place)
 }

@@ -59,6 +59,10 @@ fn split(edit points: [Vector], middle: Int, axis: Int) {
 
 // Returns the nearest point, or none if no point is closer than `reach`.
 pub fn KdTree.nearest(self, to: Vector, reach: F64 = F64.infinity()) -> Neighbor? {
+  claim if result is some(near) {
+    near.distance_squared.is_finite() and near.distance_squared >= 0.0
+  }
+
   var best: Neighbor? = none
   @search(to, reach * reach, found => {
     best = found
