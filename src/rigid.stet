@@ -21,6 +21,21 @@ pub fn Transform.identity() -> Transform {
 }
 
 pub fn Transform.apply(self, point: Vector) -> Vector {
+  // This is the product that a viewer's own matrix code would give. Without it, two swapped
+  // columns would mirror the scan, and leave every other claim true.
+  claim identical(
+    result.x,
+    @x_axis.x * point.x + @y_axis.x * point.y + @z_axis.x * point.z + @shift.x,
+  )
+  claim identical(
+    result.y,
+    @x_axis.y * point.x + @y_axis.y * point.y + @z_axis.y * point.z + @shift.y,
+  )
+  claim identical(
+    result.z,
+    @x_axis.z * point.x + @y_axis.z * point.y + @z_axis.z * point.z + @shift.z,
+  )
+
   @x_axis * point.x + @y_axis * point.y + @z_axis * point.z + @shift
 }
 
