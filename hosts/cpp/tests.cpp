@@ -126,6 +126,35 @@ static void refusals_change_nothing() {
   expect_refused({{}, {}, {}, digalign_identity(), digalign_identity()}, digalign_Problem_too_little_overlap);
 }
 
+// A level slab, 3 m square, with a square trench that's 0.3 deep. `width` also sets the phase of
+// the slight ripple on its upright walls.
+static Scan trench(double width, double spacing, unsigned seed) {
+  std::mt19937 random(seed);
+  std::normal_distribution<double> noise(0, 0.001);
+  Scan points;
+  for (double x = -1.5; x < 1.5; x += spacing) {
+    for (double y = -1.5; y < 1.5; y += spacing) {
+      bool is_inside = std::max(std::abs(x), std::abs(y)) < width / 2;
+      points.push_back({{x, y, (is_inside ? -0.3 : 0) + noise(random)}, {}});
+    }
+  }
+  for (Vector out : {Vector{1, 0, 0}, Vector{0, 1, 0}, Vector{-1, 0, 0}, Vector{0, -1, 0}}) {
+    for (double along = -width / 2; along < width / 2; along += spacing) {
+      for (double z = -0.3; z < 0; z += spacing) {
+        double away = width / 2 + 0.002 * std::sin(25 * along + 40 * width) * std::sin(30 * z) + noise(random);
+        points.push_back({{out.x * away - out.y * along, out.y * away + out.x * along, z}, {}});
+      }
+    }
+  }
+  return points;
+}
+
+static void a_widened_trench_could_slide(double spacing) {
+  Job job = {trench(1.4, spacing, 1), trench(1.5, spacing, 2), {}, digalign_identity(), digalign_identity()};
+  job.distances.assign(job.newer.size(), -1);
+  expect_refused(job, digalign_Problem_could_slide);
+}
+
 static void calls_at_once_give_the_same_bits_on_any_number_of_threads() {
   std::vector<Job> jobs(3, small_dig());
   std::vector<std::thread> threads;
@@ -157,6 +186,7 @@ int main(int argc, char **argv) {
     Job job = make_job(bed_before, bed_after, std::sqrt(1.4 / std::atof(argv[1])));
     std::printf("Aligned %zu points in %.1f s.\n", job.newer.size(), expect_aligned(job));
     std::printf("With strays, it took %.1f s.\n", expect_aligned(with_strays(job)));
+    a_widened_trench_could_slide(3 / std::sqrt(std::atof(argv[1])));
     return 0;
   }
 
@@ -164,6 +194,8 @@ int main(int argc, char **argv) {
   expect_aligned(with_strays(small_dig()));
   survey_coordinates_lose_nothing();
   refusals_change_nothing();
+  a_widened_trench_could_slide(0.02);
+  a_widened_trench_could_slide(0.01);
   calls_at_once_give_the_same_bits_on_any_number_of_threads();
   running_out_of_memory_changes_nothing();
   std::puts("The C++ tests passed.");
