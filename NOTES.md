@@ -1,7 +1,7 @@
 # Notes
 
 ## Open questions about the spec
-None.
+- In flat ground, a smooth wall that was cut back can't be told from an untouched one if the opposite wall wasn't scanned, so rules 4 and 5 can fail there (README.md, "What it can't tell"). Should every scan that only smooth walls hold be refused? That would also refuse a smooth trench that was only deepened, so for now they're accepted.
 
 ## Rules that must always hold
 1. My scan moves as one rigid body. It's never stretched, shrunk or mirrored.
@@ -21,6 +21,6 @@ None.
 - A start within about 0.001 of a rotation is corrected to one, about a point in the scan. One that scales or mirrors by more is refused.
 - An empty scan has too little overlap.
 - Overlap counts cubes of twice the tolerance, and not points, so dense ground beside the scanner counts for no more than its area. Dug ground isn't overlap, and the older scan's strays aren't part of its area.
-- If several problems apply, a bad argument comes first, then overlap, sliding, shape and settling. An empty newer scan is reported before a start's bad rotation.
+- If several problems apply, a bad argument comes first, then overlap, sliding, shape and settling. The arguments go in this order: the number of distances, the options, the start's shift, the older points, the newer points, an empty newer scan, and the start's rotation.
 - A point outside the older scan gets its distance to that scan's edge, which doesn't mean that earth was removed.
 - The same input gives the same bits on any number of threads.

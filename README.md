@@ -37,7 +37,7 @@ A point is three doubles and four color bytes. A transform is the four columns o
 | Option | Default, for meters | Meaning |
 |-|-|-|
 | `tolerance` | 0.005 | How far apart two scans of untouched ground may be. Use about four times the scanner's noise. |
-| `reach` | 0.3 | The furthest apart that points are paired. The start should be well within it. |
+| `reach` | 0.3 | The furthest apart that points are paired. The start should be well within it. It also limits the search for other walls, below. |
 | `min_overlap` | 0.3 | The share of one scan or the other that has to agree. Under it, the problem is `too_little_overlap`. |
 | `min_firmness` | 0.02 | How far the surfaces have to part for each unit that the scan slides or turns. Under it, the problem is `could_slide`. A plane, a trough or a bowl has 0, and a rough bed about 0.2. |
 | `max_misfit` | 0.2 | How much of the tolerance may go to gaps that aren't noise. Over it, the problem is `shapes_differ`. |
@@ -45,6 +45,11 @@ A point is three doubles and four color bytes. A transform is the four columns o
 The header lists the other problems, which are a search that didn't settle, and bad arguments.
 
 On four cores, two scans of a 3 m bed take about 1 s with 2 million points each, and 3 s with 10 million. Spread over 40 m, 10 million take 15 s.
+
+## Trenches in flat ground
+Flat ground can slide, so there only the walls hold the scan, and a wall that was cut back looks much like one that was left. Two more checks apply:
+- If a slide of up to `reach` would make other walls match about as well, the problem is `could_slide`. That's so for a trench that was widened all round. It's also so if one wall was cut back and the opposite one is too smooth to tell from it. If you trust the start, set `reach` under the depth of the cut.
+- The walls' misfit is measured apart from the flat ground's. If it's over `max_misfit`, the problem is `shapes_differ`.
 
 ## Stray points
 **An older point is surface if a chain of short steps joins it to the ground.** Any other is a stray, such as dust, rain or a reflection, and is left out of both the alignment and the distances. If the older scan has only strays, that's `too_little_overlap`. A stray in the newer scan is moved and measured like any other point.
@@ -63,9 +68,13 @@ The lengths here are for the default `tolerance`, and scale with it. The points 
 - Anything smaller than such a clump that's over a step from the rest, such as the tip of a peg whose shaft wasn't scanned.
 - Thin ground that no step reaches, if it's under five points across or too rough to be a sheet anywhere. Strays within two spacings of it make it rougher, so if there are nearly as many of them as ground points, it can all be lost.
 - A few thin points on a steep slope, or right beside dense ground or detail. Where a rough bed's spacing jumped from 1.5 cm to 10 cm, up to a tenth of a small thin patch was lost.
+- A few points among the shadows of a scan from a tripod. That's next to none on gentle ground, and up to one in a thousand on very rough ground. Far from the scanner, one can read as much as 0.8 m.
 
 ## What it can't tell
 - Ground that was lowered evenly, and kept its shape, looks like untouched ground. If there's more of it than of the untouched ground, the scan may be aligned to it.
+- A wall that was cut back evenly looks like an untouched one, if it's smooth or kept its shape. Smooth means within about 1 mm on a scan every 2 cm, or 2 mm on one every 3.5 cm. In flat ground the scan is then aligned to it, and is out by the depth of the cut, unless both scans have a good view of the opposite wall and the two cuts together are within `reach`. A tripod outside a trench doesn't see the near wall, so include some rough ground that isn't dug.
+- A scan that's thin for the ground's shape can be accepted more than the tolerance out of place. A few small bones on a level floor, scanned every 3.5 cm, left it up to 2 cm out, and a sharp bed scanned every 6 cm, up to 4 cm. Scanned every 1.5 cm, both were within the tolerance.
+- Between the older points, the surface is taken as flat. On a rough bed, distances were true to 5 mm with a point every centimeter, and to 15 mm with one every 3.5 cm.
 - A layer that's thinner than the tolerance may pull the scan by about its own depth.
 - Small, smooth scans of different ground can match by chance. In simulation, about 1 in 600 such pairs was accepted.
 
@@ -74,7 +83,17 @@ The lengths here are for the default `tolerance`, and scale with it. The points 
 - If it reports a problem, the points and the distances are unchanged.
 - Otherwise each point keeps its index and its color bytes, and is moved by the one transform that's returned.
 - That transform neither scales, shears nor mirrors, to within 1e-12. With coordinates and a shift of up to 1,000, the square of the distance between two points changes by at most 0.0001.
+- After a success, every distance has been written, is finite and isn't negative. It's the library's measurement from the older scan to the point of the same index, where that now lies.
+- A bad argument is always reported, in the order that NOTES.md gives, and a good one is never blamed. A bad point's index is that of the first.
+- Any other call is refused exactly when the newer scan is empty, a measurement misses its limit, or the search didn't settle. The problem is the first of overlap, sliding, shape and settling that applies, and has the value that was measured.
 
-**Checked on every call:** the measured overlap, firmness and misfit are within the options' limits before anything moves.
+**Where the proofs stop:** they tie the outcome and the distances to the library's own search and measurements, and don't say that those are right. Whether a start is nearly a rotation is left to Stet's geometry library.
 
-**Only tested,** on simulated scans and no real ones: that it finds the right alignment and ignores removed earth, those three measurements, telling strays from surface, the distances, the refusal of bad arguments, and that it doesn't panic. The C++ tests in hosts/cpp add survey coordinates, calls from several threads, running out of memory, and 2 million points.
+**Checked on every call:** the arguments, and that the measured overlap, firmness and misfit are within the options' limits, before anything moves.
+
+**Only tested,** on simulated scans and no real ones:
+- That it finds the right alignment and ignores removed earth, and the three measurements. The tests draw beds, digs, overlaps, trenches and shapes that could slide, and turn them any way.
+- That a distance is the true one, against the simulated bed's own formula.
+- Telling strays from surface, on even scans and on scans from a tripod.
+- Which starts count as nearly a rotation, and that it doesn't panic.
+- In hosts/cpp: survey coordinates, calls from several threads, running out of memory, and 2 million points.
