@@ -25,3 +25,11 @@ test "one side of a narrow trench is no rival to the other" {
   narrow = Trench(edit rng, 0.0).widened(edit rng, [-0.6, 0.0, -0.6, 0.0])
   expect rivals_of(narrow.scan(edit rng), narrow.scan(edit rng)).is_empty()
 }
+
+test "a wall is a rival even if under half of it was scanned" {
+  var rng = random.new(1)
+  trench = Trench(edit rng, 0.0)
+  older = trench.scan(edit rng).filter(point => point.x < 0.65 or point.y.abs() < 0.28)
+  newer = trench.widened(edit rng, [0.1, 0.0, 0.0, 0.0]).scan(edit rng)
+  expect not rivals_of(older, newer).is_empty()
+}
