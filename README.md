@@ -48,7 +48,7 @@ On four cores, two scans of a 3 m bed take about 1 s with 2 million points each,
 
 ## Trenches in flat ground
 Flat ground can slide, so there only the walls hold the scan, and a wall that was cut back looks much like one that was left. Two more checks apply:
-- If a slide of up to `reach` would make other walls match about as well, the problem is `could_slide`. That's so for a trench that was widened all round. It's also so if one wall was cut back and the opposite one is too smooth to tell from it. If you trust the start, set `reach` under the depth of the cut.
+- If a slide of up to `reach` would make other walls match about as well, the problem is `could_slide`. That's so for a trench that was widened all round. It's also so if one wall was cut back and the opposite one is too smooth to tell from it. If you know that one was left, and trust the start, set `reach` under the depth of the cut.
 - The walls' misfit is measured apart from the flat ground's. If it's over `max_misfit`, the problem is `shapes_differ`.
 
 ## Stray points
@@ -84,7 +84,7 @@ The lengths here are for the default `tolerance`, and scale with it. The points 
 - Otherwise each point keeps its index and its color bytes, and is moved by the one transform that's returned.
 - That transform neither scales, shears nor mirrors, to within 1e-12. With coordinates and a shift of up to 1,000, the square of the distance between two points changes by at most 0.0001.
 - After a success, every distance has been written, is finite and isn't negative. It's the library's measurement from the older scan to the point of the same index, where that now lies.
-- A bad argument is always reported, in the order that NOTES.md gives, and a good one is never blamed. A bad point's index is that of the first.
+- A call with a bad argument is always refused, for the first fault in the order that NOTES.md gives, and a good argument is never blamed. A bad point's index is that of the first.
 - Any other call is refused exactly when the newer scan is empty, a measurement misses its limit, or the search didn't settle. The problem is the first of overlap, sliding, shape and settling that applies, and has the value that was measured.
 
 **Where the proofs stop:** they tie the outcome and the distances to the library's own search and measurements, and don't say that those are right. Whether a start is nearly a rotation is left to Stet's geometry library.
