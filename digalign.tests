@@ -1,4 +1,3 @@
-import arrays
 import random
 import vectors { vec3 }
 import extra/space { Quat }
@@ -326,7 +325,9 @@ type Seed = Int where 0 <= it < 32
 test "any trench in a level slab that was widened all round could slide" (seed: Seed) {
   var rng = random.new(seed)
   before = Trench(edit rng, 0.003 * rng.float())
-  var after = before.widened(edit rng, arrays.map([0.01; 4], least => least + 0.09 * rng.float()))
+  var cuts = [0.01; 4]
+  for edit cut in cuts { cut += 0.09 * rng.float() }
+  var after = before.widened(edit rng, cuts)
   after.depth += 0.1 * rng.float()
   job = Job.turned(edit rng, before.scan(edit rng), after.scan(edit rng))
   expect problem_of(job) is :could_slide(_)

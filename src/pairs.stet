@@ -1,6 +1,5 @@
 // Pairs places on the two scans that may be the same ground.
 
-import arrays
 import parallel
 import vectors { vec3 }
 
@@ -31,11 +30,11 @@ pub fn facing_axes(found: [Pair]) -> [Vector; 3] {
     spread.add_outer([normal.x, normal.y, normal.z], 1.0)
   }
 
-  arrays.map(
-    spread.eigenpairs(),
-    axis => vec3(axis.direction[0], axis.direction[1], axis.direction[2]),
-  )
+  [least, middle, most] = spread.eigenpairs()
+  [vector_of(least.direction), vector_of(middle.direction), vector_of(most.direction)]
 }
+
+fn vector_of(parts: [F64; 3]) -> Vector { vec3(parts[0], parts[1], parts[2]) }
 
 // The pairs that were found for a sample of one scan's patches.
 pub data Side { pairs: List<Pair>, sample_size: Size }
