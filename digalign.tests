@@ -275,6 +275,37 @@ test "a trench that was cut back on opposite sides could slide, however rough or
   expect problem_of(job) is :could_slide(_)
 }
 
+// Scans a trench, and again once it's been cut back by 5 cm all round.
+fn widened_by_5_cm(edit rng: random.Rng, trench: Trench, furrow_height: F64 = 0.0) -> Job {
+  older = furrowed(trench.scan(edit rng), furrow_height)
+  newer = furrowed(trench.widened(edit rng, [0.05; 4]).scan(edit rng), furrow_height)
+  Job(edit rng, older, newer)
+}
+
+fn furrowed(points: [Vector], height: F64) -> List<Vector> {
+  points.map(point => point + vec3(0.0, 0.0, height * (12.0 * point.x).sin()))
+}
+
+test "a widened shaft, with more wall than ground, could slide" {
+  var rng = random.new(1)
+  var shaft = Trench(edit rng, 0.0005)
+  shaft.depth = 2.5
+  expect problem_of(widened_by_5_cm(edit rng, shaft)) is :could_slide(_)
+}
+
+test "a widened trench in furrowed ground could slide" {
+  var rng = random.new(1)
+  trench = Trench(edit rng, 0.0005)
+  expect problem_of(widened_by_5_cm(edit rng, trench, furrow_height: 0.04)) is :could_slide(_)
+}
+
+test "a widened pit whose sides slope at 1 in 2 could slide" {
+  var rng = random.new(1)
+  var pit = Trench(edit rng, 0.002)
+  (pit.depth, pit.batter) = (0.25, 2.0)
+  expect problem_of(widened_by_5_cm(edit rng, pit)) is :could_slide(_)
+}
+
 test "a widened trench is aligned if the ground around it is rough" {
   var rng = random.new(each(0..2))
   (trench, ground) = (Trench(edit rng, 0.001), Ripples(edit rng, 0.4, 0.01))
@@ -390,6 +421,17 @@ test "a corner whose rough walls were both cut back isn't aligned to them" {
   trench = Trench(edit rng, 0.002)
   older = trench.scan(edit rng, 0.02).filter(point => point.x > 0.0 and point.y > 0.0)
   newer = trench.widened(edit rng, [0.03; 4])
+    .scan(edit rng, 0.02)
+    .filter(point => point.x > 0.0 and point.y > 0.0)
+  expect problem_of(Job(edit rng, older, newer)) is :shapes_differ(_)
+}
+
+test "a corner whose rough, gentle sides were both cut back isn't aligned to them" {
+  var rng = random.new(1)
+  var pit = Trench(edit rng, 0.002)
+  (pit.depth, pit.batter) = (0.2, 2.5)
+  older = pit.scan(edit rng, 0.02).filter(point => point.x > 0.0 and point.y > 0.0)
+  newer = pit.widened(edit rng, [0.05; 4])
     .scan(edit rng, 0.02)
     .filter(point => point.x > 0.0 and point.y > 0.0)
   expect problem_of(Job(edit rng, older, newer)) is :shapes_differ(_)

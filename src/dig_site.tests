@@ -122,12 +122,12 @@ fn Ripples.first_hit(self, from: Vector, ray: Vector) -> Vector {
   place
 }
 
-// `distance` is from the middle of the trench.
+// `distance` is from the middle of the trench to the top of the wall.
 data Wall { distance: F64, face: Ripples }
 
-// A trench with upright walls, in a level slab that's 2.4 m square. The walls are to the east,
-// north, west and south of the origin.
-pub type Trench { walls: List<Wall>, roughness: F64, pub depth: F64 = 0.3 }
+// A trench in a level slab that's 2.4 m square. The walls are to the east, north, west and south of
+// the origin, and each comes in by `batter` for every unit that it goes down.
+pub type Trench { walls: List<Wall>, roughness: F64, pub depth: F64 = 0.3, pub batter: F64 = 0.0 }
 
 // The trench starts out 1.4 m square.
 pub fn Trench.new(edit rng: random.Rng, roughness: F64) -> Trench {
@@ -153,23 +153,25 @@ pub fn Trench.scan(
   noise: F64 = 0.001,
 ) -> List<Vector> {
   outward = [vec3(1.0, 0.0, 0.0), vec3(0.0, 1.0, 0.0), vec3(-1.0, 0.0, 0.0), vec3(0.0, -1.0, 0.0)]
-  var points = View { width: 2.4, depth: 2.4, spacing, noise }.scan(edit rng, (_, _) => 0.0)
-  for edit point in points {
-    point -= vec3(1.2, 1.2, 0.0)
-    is_inside = every side in 0..4 { point.dot(outward[side]) < @walls[side].distance }
-    if is_inside { point.z -= @depth }
+  var points = List<Vector>()
+  for spot in View { width: 2.4, depth: 2.4, spacing, noise }.scan(edit rng, (_, _) => 0.0) {
+    point = spot - vec3(1.2, 1.2, 0.0)
+    inset = [0, 1, 2, 3].map(side => @walls[side].distance - point.dot(outward[side])).min()
+      else panic("there are walls")
+    if inset <= 0.0 { points.push(point) }
+    if inset > @batter * @depth { points.push(point - vec3(0.0, 0.0, @depth)) }
   }
 
+  slant = (1.0 + @batter * @batter).sqrt()
   for side, wall in @walls {
     (left, right) = (@walls[(side + 3) % 4].distance, @walls[(side + 1) % 4].distance)
-    view = View { left: -left, width: left + right, depth: @depth, spacing, noise }
-    for spot in view.scan(
-      edit rng,
-      (along, down) => wall.distance + wall.face.height(along, down),
-    ) {
-      points.push(
-        outward[side] * spot.z + outward[(side + 1) % 4] * spot.x - vec3(0.0, 0.0, spot.y)
-      )
+    view = View { left: -left, width: left + right, depth: @depth * slant, spacing, noise }
+    for spot in view.scan(edit rng, (along, down) => wall.face.height(along, down)) {
+      inset = (@batter * spot.y - spot.z) / slant
+      down = (spot.y + @batter * spot.z) / slant
+      if min(left + spot.x, right - spot.x) < @batter * down { continue }
+      across = outward[side] * (wall.distance - inset) + outward[(side + 1) % 4] * spot.x
+      points.push(across - vec3(0.0, 0.0, down))
     }
   }
 
