@@ -364,6 +364,52 @@ test "any trench in a level slab that was widened all round could slide" (seed: 
   expect problem_of(job) is :could_slide(_)
 }
 
+type PitShape = trench | shaft | battered | shallow_sided
+
+// The walls are left to hold the scan, since the ground around them is level or furrowed.
+data Site { pit: Trench, furrow_height: F64 }
+
+// Each eight seeds have every shape of pit in both kinds of ground. The gentlest sides are 1 in 4.
+fn Site.new(edit rng: random.Rng, seed: Seed, roughness: F64) -> Site {
+  var pit = Trench(edit rng, roughness)
+  size = rng.float()
+  (pit.depth, pit.batter) = match PitShape.all[seed % 4] {
+    :trench => (0.2 + 0.6 * size, 0.0)
+    :shaft => (0.8 + 1.7 * size, 0.0)
+    :battered => (0.3, 0.2 + 1.3 * size)
+    :shallow_sided => (0.5 / (1.5 + 2.5 * size), 1.5 + 2.5 * size)
+  }
+
+  Site { pit, furrow_height: if seed / 4 % 2 == 0 { 0.0 } else { 0.01 + 0.03 * rng.float() } }
+}
+
+fn Site.dug_to(self, edit rng: random.Rng, after: Trench) -> Job {
+  older = furrowed(@pit.scan(edit rng), @furrow_height)
+  Job.turned(edit rng, older, furrowed(after.scan(edit rng), @furrow_height))
+}
+
+test "no shape of pit pulls the scan to walls that were cut back" (seed: Seed) {
+  set_time_limit(120s)
+  var rng = random.new(seed)
+  site = Site(edit rng, seed, 0.002 * rng.float().powi(2))
+  var cuts = [0.04; 4]
+  for edit cut in cuts { cut += 0.06 * rng.float() }
+  var after = site.pit.widened(edit rng, cuts)
+  after.depth += 0.04 * rng.float()
+  expect problem_of(site.dug_to(edit rng, after)) is :could_slide(_) | :shapes_differ(_)
+}
+
+test "any shape of pit that was only deepened is held by its walls" (seed: Seed) {
+  set_time_limit(120s)
+  var rng = random.new(seed)
+  site = Site(edit rng, seed, 0.002 * rng.float().powi(2))
+  var after = copy site.pit
+  after.depth += 0.02 + 0.02 * rng.float()
+  var job = site.dug_to(edit rng, after)
+  _ = job.run()
+  expect job.worst_error() < Options {}.tolerance
+}
+
 test "no shape of dig pulls a rough bed out of place" (seed: Seed) {
   var rng = random.new(seed)
   (bed, dig) = (dig_site.bed(edit rng), Dig(edit rng, DigShape.all[seed % 4]))
