@@ -16,7 +16,7 @@
 ## Other rules
 - A refusal doesn't apply the rough alignment either.
 - No direction is up. So the largest part that matches is taken as untouched, and a distance has no sign.
-- Where most of the agreeing ground is flat, and a slide of up to `reach` along it would make other walls match about as well, the problem is `could_slide`, with a firmness of 0. A wall that's nearer to the start isn't preferred.
+- Where the agreeing ground is mostly flat, or too smooth to hold the scan without its walls, and a slide of up to `reach` along it would make other walls match about as well, the problem is `could_slide`, with a firmness of 0. A wall that's nearer to the start isn't preferred. Walls are told from the ground by standing opposite each other.
 - A point with a NaN, or a coordinate past 1e15, is refused with its index. So the viewer has to leave out the rays that hit nothing.
 - A start within about 0.001 of a rotation is corrected to one, about a point in the scan. One that scales or mirrors by more is refused.
 - An empty scan has too little overlap.

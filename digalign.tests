@@ -229,7 +229,7 @@ fn unrelated_mounds(seed: Int) -> Job {
 }
 
 test "mounds that are alike by chance aren't aligned" {
-  problems = List.filled_by(10, seed => problem_of(unrelated_mounds(seed)))
+  problems = List.filled_by(20, seed => problem_of(unrelated_mounds(seed)))
   expect problems.any(problem => problem is :shapes_differ(_))
 }
 

@@ -33,15 +33,11 @@ fn share(some_pairs: [Pair], side: Side) -> F64 {
   if some_pairs.is_empty() { 0.0 } else { F64(some_pairs.size) / F64(side.sample_size) }
 }
 
-// Ground this firm holds the scan without its walls. Even a level slab has a little firmness, from
-// the patches that round off the top and the foot of a wall.
-const min_flat_firmness = 0.03
-
 // A few walls may be all that holds the scan, and a wide floor would average their misfit away.
 fn worst_misfit(found: [Pair]) -> F64 {
   [across, along, up] = pairs.facing_axes(found)
   flat = found.filter(pair => pair.is_flat(up))
-  if fit.firmness(flat) >= min_flat_firmness { return misfit(found) }
+  if fit.holds_without_walls(flat) { return misfit(found) }
   max(misfit(found), max(misfit_facing(found, across), misfit_facing(found, along)))
 }
 
@@ -64,11 +60,11 @@ const neighbor_count = 8
 // It's more than the usual 3, because neighbors count each other twice.
 const chance_margin = 4.0
 
-// Like `misfit`, but for the pairs that face within 60 degrees of `axis`, among which noise could
-// more easily pass for shape. It can't go by their order: a tree may split a wall down the middle,
-// and so sort it by its noise.
+// Like `misfit`, but each pair counts for as much as it holds the scan along `axis`. Those that do
+// may be few, so noise could more easily pass for shape. It can't go by their order: a tree may
+// split a wall down the middle, and so sort it by its noise.
 pub fn misfit_facing(candidates: [Pair], axis: Vector) -> F64 {
-  found = candidates.filter(pair => pair.normal().dot(axis).abs() > 0.5)
+  found = candidates.filter(pair => grip(pair, axis) > min_grip)
   tree = KdTree.new(found.map(pair => pair.older.center))
 
   // This is in the tree's order, and has one pair for each older patch.
@@ -77,14 +73,22 @@ pub fn misfit_facing(candidates: [Pair], axis: Vector) -> F64 {
     by_index[(tree.nearest(pair.older.center) else panic("the pair is in the tree")).index] = pair
   }
 
-  products = parallel.map(by_index.filter_map(pair => pair), pair => {
+  distinct = by_index.filter_map(pair => pair)
+  products = parallel.map(distinct, pair => {
     nearest = tree.nearest_several(pair.older.center, neighbor_count + 1)
-    pair.gap() * mean_gap_around(pair, nearest.filter_map(near => by_index[near.index]))
+    around = mean_gap_around(pair, nearest.filter_map(near => by_index[near.index]))
+    grip(pair, axis) * pair.gap() * around
   })
 
   beyond_chance = products.sum() - chance_margin * products.sum(product => product * product).sqrt()
-  if beyond_chance > 0.0 { (beyond_chance / F64(products.size)).sqrt() } else { 0.0 }
+  if beyond_chance <= 0.0 { return 0.0 }
+  (beyond_chance / distinct.sum(pair => grip(pair, axis))).sqrt()
 }
+
+// Flat ground grips by less than this.
+const min_grip = 1.0 - pairs.flat_cosine * pairs.flat_cosine
+
+fn grip(pair: Pair, axis: Vector) -> F64 { pair.normal().dot(axis).powi(2) }
 
 // A neighbor that shares the pair's newer patch shares its noise, so it's left out.
 fn mean_gap_around(pair: Pair, neighbors: [Pair]) -> F64 {

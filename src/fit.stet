@@ -109,3 +109,9 @@ pub fn firmness(pairs: [Pair]) -> F64 {
 
   max(stiffness.eigenpairs()[0].value, 0.0).sqrt()
 }
+
+// Ground this firm holds the scan without its walls. Even a level slab has a little firmness, from
+// the patches that round off the top and the foot of a wall.
+const min_flat_firmness = 0.03
+
+pub fn holds_without_walls(flat: [Pair]) -> Bool { firmness(flat) >= min_flat_firmness }

@@ -18,11 +18,14 @@ pub fn Pair.gap(self) -> F64 { (@newer.center - @older.center).dot(@normal()) }
 
 pub fn Pair.agrees(self, tolerance: F64) -> Bool { @gap().abs() < tolerance }
 
+// The cosine of 10 degrees.
+pub const flat_cosine = 0.985
+
 // Whether the pair faces within 10 degrees of `up`, on either side.
-pub fn Pair.is_flat(self, up: Vector) -> Bool { @normal().dot(up).abs() > 0.985 }
+pub fn Pair.is_flat(self, up: Vector) -> Bool { @normal().dot(up).abs() > flat_cosine }
 
 // Returns three directions at right angles. The pairs face the first one least, and the last most.
-// The last is called up, whichever way it points.
+// On open ground the last is up or down.
 pub fn facing_axes(found: [Pair]) -> [Vector; 3] {
   var spread = Matrix<3>.zero()
   for pair in found {

@@ -1,18 +1,21 @@
-// Finds other poses that a scan could slide to. Where most of the ground is flat, a few walls may
-// be all that holds the scan, and a wall that was cut back looks much like one that wasn't touched.
-// So a trench that was widened fits against either of its old sides, and both fits are wrong.
+// Finds other poses that a scan could slide to. Where the ground is flat or furrowed, a few walls
+// may be all that holds the scan, and a wall that was cut back looks much like one that wasn't
+// touched. So a trench that was widened fits against either of its old sides, and both are wrong.
 
 import parallel
 import extra/space { Quat }
 
 import ./evidence
+import ./fit
+import ./level { Axes }
 import ./pairs { Pair, Scans, Side }
 import ./rigid { Pose, Vector }
 import ./search
 import ./surface { Surface }
 
-// The cosine of 30 degrees. A wall is at least that steep.
-const max_wall_cosine = 0.866
+// The sines of 30 and 10 degrees. Ground that's gentler than both is flat.
+const steep = 0.5
+const gentle = 0.17
 
 // One for each side of a trench.
 const max_slides = 4
@@ -24,7 +27,7 @@ const max_rounds = 10
 // trench equally well.
 const min_grip_share = 0.25
 
-// Returns the poses along the flat ground at which walls match that don't match at `pose`, and the
+// Returns the poses along the ground at which walls match that don't match at `pose`, and the
 // shapes aren't clearly worse. `from_older` has the pairs of the older scan at `pose`.
 pub fn find(
   scans: Scans,
@@ -34,28 +37,41 @@ pub fn find(
   max_misfit: F64,
 ) -> List<Pose> {
   held = from_older.agreeing(tolerance)
-  up = pairs.facing_axes(held)[2]
-  flat_count = held.count(pair => pair.is_flat(up))
-  if flat_count <= held.size / 2 { return [] }
+  Axes { along, across, up } = level.find_axes(from_older.pairs) else return []
+
+  // A rough bed can't slide, and nearly all of it would have to be tried as a wall.
+  flat = held.filter(pair => pair.is_flat(up))
+  if flat.size <= held.size / 2 and fit.holds_without_walls(flat) { return [] }
 
   back = pose.inverse()
   swapped = Scans { older: scans.newer, newer: scans.older, reach: scans.reach }
-  older = unmatched_walls(scans, pose, up, tolerance)
-  newer = unmatched_walls(swapped, back, back.turn.rotate(up), tolerance)
-  walls = Scans { older, newer, reach: scans.reach }
   patches_per_pair = F64(scans.older.patches.size) / F64(from_older.sample_size)
 
-  var found = List<Pose>()
-  for slide in likeliest_slides(walls.pair_up(pose, search.rough_sample).all(), up, tolerance) {
-    start = Pose { turn: Quat.identity(), at: slide }.times(pose)
-    other = search.refine(scans, start, tolerance, max_rounds)
-    gained = walls.pair_older(other, older.patches.size).agreeing(tolerance)
-    if gained.is_empty() { continue }
-    if grip(gained, slide) < min_grip_share * patches_per_pair * grip(held, slide) { continue }
+  // A rough floor would crowd out the steep walls around it, so those are tried by themselves too.
+  // And a gentle wall among furrows faces many ways, though the scan can only slide in one.
+  tracks = [
+    Track { ways: [along, across], min_slope: steep },
+    Track { ways: [along, across], min_slope: gentle },
+    Track { ways: [along], min_slope: gentle },
+  ]
 
-    here = Misfits.of(from_older, up, slide, tolerance)
-    there = Misfits.of(scans.pair_older(other, from_older.sample_size), up, slide, tolerance)
-    if not there.are_clearly_worse(here, max_misfit) { found.push(other) }
+  var found = List<Pose>()
+  for track in tracks {
+    older = unmatched_walls(scans, pose, track, tolerance)
+    newer = unmatched_walls(swapped, back, track.turned(back), tolerance)
+    walls = Scans { older, newer, reach: scans.reach }
+    wall_pairs = walls.pair_up(pose, search.rough_sample).all()
+    for slide in likeliest_slides(wall_pairs, track, tolerance) {
+      start = Pose { turn: Quat.identity(), at: slide }.times(pose)
+      other = search.refine(scans, start, tolerance, max_rounds)
+      gained = walls.pair_older(other, older.patches.size).agreeing(tolerance)
+      if gained.is_empty() { continue }
+      if grip(gained, slide) < min_grip_share * patches_per_pair * grip(held, slide) { continue }
+
+      here = Misfits.of(from_older, up, slide, tolerance)
+      there = Misfits.of(scans.pair_older(other, from_older.sample_size), up, slide, tolerance)
+      if not there.are_clearly_worse(here, max_misfit) { found.push(other) }
+    }
   }
 
   found
@@ -79,13 +95,28 @@ fn Misfits.are_clearly_worse(self, other: Misfits, max_misfit: F64) -> Bool {
   @flat > 2.0 * other.flat + max_misfit or @walls > 2.0 * other.walls + max_misfit
 }
 
-fn is_wall(normal: Vector, up: Vector) -> Bool { normal.dot(up).abs() < max_wall_cosine }
+// The directions that a slide may take, which are at right angles, and how steeply a surface has to
+// stand in its way to be a wall.
+data Track { ways: List<Vector>, min_slope: F64 }
+
+fn Track.turned(self, pose: Pose) -> Track {
+  Track { ..self, ways: @ways.map(way => pose.turn.rotate(way)) }
+}
+
+// Returns the part of `normal` that lies along the track.
+fn Track.part_of(self, normal: Vector) -> Vector {
+  var part = Vector.zero()
+  for way in @ways { part += way * way.dot(normal) }
+  part
+}
+
+fn Track.is_wall(self, normal: Vector) -> Bool { @part_of(normal).length() > @min_slope }
 
 // Returns the older scan's walls that the newer one doesn't agree with. With the flat ground gone,
 // a wall pairs with the next wall, and not with the floor at its foot.
-fn unmatched_walls(scans: Scans, pose: Pose, up: Vector, tolerance: F64) -> Surface {
+fn unmatched_walls(scans: Scans, pose: Pose, track: Track, tolerance: F64) -> Surface {
   unmatched = parallel.filter(scans.older.patches, patch => {
-    if patch.radius == 0.0 or not is_wall(patch.normal, up) { return false }
+    if patch.radius == 0.0 or not track.is_wall(patch.normal) { return false }
     pair = scans.pair_for(patch, pose) else return true
     not pair.agrees(tolerance)
   })
@@ -100,10 +131,10 @@ fn grip(found: [Pair], slide: Vector) -> F64 {
 
 const trial_count = 32
 
-// Returns the shifts along the flat ground that would each close many of the pairs' gaps.
-fn likeliest_slides(found: [Pair], up: Vector, tolerance: F64) -> List<Vector> {
-  var votes = found.filter(pair => is_wall(pair.normal(), up)).map(pair => {
-    across = pair.normal() - up * pair.normal().dot(up)
+// Returns the shifts along the track that would each close many of the pairs' gaps.
+fn likeliest_slides(found: [Pair], track: Track, tolerance: F64) -> List<Vector> {
+  var votes = found.filter(pair => track.is_wall(pair.normal())).map(pair => {
+    across = track.part_of(pair.normal())
     across * (-pair.gap() / across.length_squared())
   })
 
