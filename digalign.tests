@@ -796,3 +796,24 @@ test "strays among a tripod's rings and shadows change no distance" {
   (clean, dusty) = (aligned(scan, newer).distances, aligned(scan + dust, newer).distances)
   expect every i in 0..newer.size { dusty[i].is_near(clean[i], Options {}.tolerance) }
 }
+
+// The ground is rough for 3 m around the origin, which holds the scan, and level beyond that.
+fn level_far_out(points: [Vector], ground: Ripples) -> List<Vector> {
+  points.map(point => {
+    share = (3.0 - point.x.hypot(point.y)).clamp(0.0, 1.0)
+    point + vec3(0.0, 0.0, share * ground.height(point.x, point.y))
+  })
+}
+
+test "level ground between a tripod's far rings reads as untouched" {
+  set_time_limit(120s)
+  var rng = random.new(1)
+  (ground, level) = (Ripples(edit rng, 0.7, 0.03), Ripples(edit rng, 0.7, 0.0))
+  rings = level.scan_from_tripod(edit rng, 0.012)
+  older = level_far_out(rings, ground)
+  newer = level_far_out(rings.map(point => point + vec3(1.5, 1.0, 0.0)), ground)
+  job = aligned(older, newer)
+  expect every i in 0..newer.size {
+    not (4.0 < newer[i].length() < 14.0) or job.distances[i] < Options {}.tolerance
+  }
+}

@@ -29,3 +29,8 @@ test "a lone point that's given as surface isn't taken for a sheet of ground" {
   aside = each(vec3(6.0, 0.0, 0.0), vec3(0.0, 6.0, 0.0), vec3(0.0, 0.0, 6.0))
   expect distance(with_point, 0.5, vec3(10.0, 10.0, 40.0) + aside).is_near(6.0, 1e-12)
 }
+
+test "level ground between scan lines reads as untouched" {
+  lines = List.filled_by(5 * 80, i => vec3(7.5 * F64(i % 5), F64(i / 5), 0.0))
+  expect distance(lines, 0.5, vec3(each(11.0, 19.0), 40.0, 0.0)) < 0.01
+}
