@@ -1,4 +1,7 @@
+import random
 import vectors { vec3 }
+
+import ./dig_site
 
 // The square from 0 to 19 on the plane z = 0, with a point at each whole x and y.
 fn floor_points() -> List<Vector> {
@@ -33,4 +36,27 @@ test "a lone point that's given as surface isn't taken for a sheet of ground" {
 test "level ground between scan lines reads as untouched" {
   lines = List.filled_by(5 * 80, i => vec3(7.5 * F64(i % 5), F64(i / 5), 0.0))
   expect distance(lines, 0.5, vec3(each(11.0, 19.0), 40.0, 0.0)) < 0.01
+}
+
+type Seed = Int where 0 <= it < 200
+
+// The lengths are in meters. The lines are up to 12 times as far apart as the points along them.
+test "over or on a plane, however it was sampled, a distance is the height" (seed: Seed) {
+  var rng = random.new(seed)
+  spacing = 0.01 + 0.03 * rng.float()
+  gap = spacing * (1.0 + 11.0 * rng.float())
+  axes = dig_site.error(edit rng, if seed % 2 == 0 { 0.0 } else { 180.0 * rng.float() }, 1.0)
+  phases = List.filled_by(9, _ => rng.float())
+  points = List.filled_by(9 * 100, i => {
+    place = vec3(gap * F64(i % 9), spacing * (F64(i / 9) + phases[i % 9]), 0.0002 * rng.normal())
+    axes.transform_point(place)
+  })
+
+  surface = Surface.new(points, 0.01)
+  gauge = Gauge.new(surface, points)
+  for i in 0..100 {
+    height = if i % 2 == 0 { 0.0 } else { 0.3 * rng.float() }
+    place = vec3(gap * (3.0 + 2.0 * rng.float()), spacing * (40.0 + 20.0 * rng.float()), height)
+    expect gauge.distance_to(axes.transform_point(place)).is_near(height, 0.003)
+  }
 }
