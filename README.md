@@ -44,7 +44,7 @@ A point is three doubles and four color bytes. A transform is the four columns o
 
 The header lists the other problems, which are a search that didn't settle, and bad arguments.
 
-On four cores, two scans of a 3 m bed take about 1 s with 2 million points each, and 3 s with 10 million. Spread over 40 m, 10 million take 15 s.
+On four cores, two scans of a 3 m bed take about 1 s with 2 million points each, and 3 s with 10 million. Spread over 40 m, 10 million take 18 s.
 
 ## Trenches in ground that could slide
 Where the ground is flat, cambered or furrowed, only the walls hold the scan, and a wall that was cut back looks much like one that was left. So two more checks apply, to a pit of any depth. A wall is anything that's over 10 degrees from the ground.
@@ -74,7 +74,8 @@ The lengths here are for the default `tolerance`, and scale with it. The points 
 - Ground that was lowered evenly, and kept its shape, looks like untouched ground. If there's more of it than of the untouched ground, the scan may be aligned to it.
 - A wall that was cut back evenly looks like an untouched one, if it's smooth or kept its shape. Smooth means within about 1 mm on a scan every 2 cm, or 2 mm on one every 3.5 cm. In flat ground the scan is then aligned to it, and is out by the depth of the cut, unless both scans have a good view of the opposite wall and the two cuts together are within `reach`. A tripod outside a trench doesn't see the near wall, so include some rough ground that isn't dug.
 - A scan that's thin for the ground's shape can be accepted more than the tolerance out of place. A few small bones on a level floor, scanned every 3.5 cm, left it up to 2 cm out, and a sharp bed scanned every 6 cm, up to 4 cm. Scanned every 1.5 cm, both were within the tolerance.
-- Between the older points, the surface is taken as flat. On a rough bed, distances were true to 5 mm with a point every centimeter, and to 15 mm with one every 3.5 cm.
+- Between the older points, the surface is taken as flat. On a rough bed, distances were true to 5 mm with a point every centimeter, and to 15 mm with one every 3.5 cm. At a sharp edge, one can be out by the spacing.
+- Ground between scan lines counts as surface if they're up to 12 times as far apart as the points along them (or 12 cm, if that's more). From a tripod 1.6 m high, that's out to about 19 m. Past that, untouched ground can read up to half the gap between the lines.
 - A layer that's thinner than the tolerance may pull the scan by about its own depth.
 - Small, smooth scans of different ground can match by chance. In simulation, about 1 in 600 such pairs was accepted.
 

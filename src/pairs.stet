@@ -1,9 +1,8 @@
 // Pairs places on the two scans that may be the same ground.
 
 import parallel
-import vectors { vec3 }
 
-import ./rigid { Pose, Vector }
+import ./rigid { Pose, Vector, vector_of }
 import ./surface { Patch, Surface }
 import ./symmetric { Matrix }
 
@@ -36,8 +35,6 @@ pub fn facing_axes(found: [Pair]) -> [Vector; 3] {
   [least, middle, most] = spread.eigenpairs()
   [vector_of(least.direction), vector_of(middle.direction), vector_of(most.direction)]
 }
-
-fn vector_of(parts: [F64; 3]) -> Vector { vec3(parts[0], parts[1], parts[2]) }
 
 // The pairs that were found for a sample of one scan's patches.
 pub data Side { pairs: List<Pair>, sample_size: Size }

@@ -7,6 +7,8 @@ import extra/space { Mat3, Quat }
 pub type Vector = vectors.Vec3<F64>
 pub type Pose = space.Pose<F64>
 
+pub fn vector_of(parts: [F64; 3]) -> Vector { vec3(parts[0], parts[1], parts[2]) }
+
 // Takes the point (x, y, z) to `x * x_axis + y * y_axis + z * z_axis + shift`. So the fields are
 // the four columns of a 4 by 4 matrix, without its last row.
 pub data Transform { x_axis: Vector, y_axis: Vector, z_axis: Vector, shift: Vector }

@@ -5,7 +5,7 @@ import vectors { vec3 }
 
 import ./cells { Cells }
 import ./kd_tree { KdTree, Neighbor }
-import ./rigid { Vector }
+import ./rigid { Vector, vector_of }
 import ./symmetric { Matrix }
 
 // A disc that stands for the surface around `center`. `normal` has a length of 1, and may point to
@@ -72,8 +72,36 @@ pub fn fit_patch(tree: KdTree, center: Vector, neighbors: [Neighbor]) -> Patch? 
   is_sheet = width.value > 0.1 * length.value and thickness.value < 0.3 * width.value
   if not is_sheet { return none }
 
-  // This is wide enough to cover the gaps between points that are scattered at random.
-  radius = 1.5 * width.value.sqrt()
-  [x, y, z] = thickness.direction
-  Patch { center, normal: vec3(x, y, z), radius }
+  // The first covers the gaps between points that are scattered at random. But where they lie in
+  // lines, few of the neighbors may be on the next line, and their spread then says too little.
+  (across, along) = (vector_of(width.direction), vector_of(length.direction))
+  radius = max(1.5 * width.value.sqrt(), line_gap(tree, center, neighbors, across, along))
+  Patch { center, normal: vector_of(thickness.direction), radius }
 }
+
+// Returns how far it is to the next scan line, whichever way the lines run. That's the widest gap
+// to either side of `center`, in any of four directions within the plane of `a` and `b`.
+fn line_gap(tree: KdTree, center: Vector, neighbors: [Neighbor], a: Vector, b: Vector) -> F64 {
+  // A line that runs along the side of its cells has points that are side by side. So those under
+  // a fifth of the way to the furthest neighbor are skipped.
+  var too_near = 0.0
+  for near in neighbors { too_near = max(too_near, near.distance_squared / 25.0) }
+
+  var widest = 0.0
+  for way in [a, b, (a + b) * cos_45, (a - b) * cos_45] {
+    var nearest = F64.infinity()
+    for near in neighbors {
+      along_way = (tree.points[near.index] - center).dot(way)
+      is_that_way = 2.0 * along_way * along_way > near.distance_squared
+      if is_that_way and too_near < near.distance_squared < nearest {
+        nearest = near.distance_squared
+      }
+    }
+
+    if nearest.is_finite() { widest = max(widest, nearest) }
+  }
+
+  widest.sqrt()
+}
+
+const cos_45 = 0.5.sqrt()
