@@ -306,6 +306,16 @@ test "a widened pit whose sides slope at 1 in 2 could slide" {
   expect problem_of(widened_by_5_cm(edit rng, pit)) is :could_slide(_)
 }
 
+test "a widened scrape, with sides of under 10 degrees, could slide" {
+  var rng = random.new(1)
+  var scrape = Trench(edit rng, 0.0).widened(edit rng, [0.18; 4])
+  scrape.batter = each(6.0, 7.0, 9.0)
+  scrape.depth = 0.78 / scrape.batter
+  older = scrape.scan(edit rng, 0.02)
+  newer = scrape.widened(edit rng, [each(0.07, 0.12); 4]).scan(edit rng, 0.02)
+  expect problem_of(Job(edit rng, older, newer)) is :could_slide(_)
+}
+
 test "a widened trench is aligned if the ground around it is rough" {
   var rng = random.new(each(0..2))
   (trench, ground) = (Trench(edit rng, 0.001), Ripples(edit rng, 0.4, 0.01))
