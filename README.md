@@ -47,7 +47,7 @@ The header lists the other problems, which are a search that didn't settle, and 
 On four cores, two scans of a 3 m bed take about 1 s with 2 million points each, and 3 s with 10 million. Spread over 40 m, 10 million take 18 s.
 
 ## Trenches in ground that could slide
-Where the ground is flat, cambered or furrowed, only the walls hold the scan, and a wall that was cut back looks much like one that was left. So two more checks apply, to a pit of any depth. A wall is anything that's over 10 degrees from the ground.
+Where the ground is flat, cambered or furrowed, only the walls hold the scan, and a wall that was cut back looks much like one that was left. So two more checks apply, to a pit of any depth. A wall is any slope of over 3 degrees for the first, and over 10 for the second.
 - If a slide of up to `reach` would make other walls match about as well, the problem is `could_slide`. That's so for a trench that was widened all round. It's also so if one wall was cut back and the opposite one is too smooth to tell from it. If you know that one was left, and trust the start, set `reach` under the depth of the cut.
 - The walls' misfit is measured apart from the flat ground's. If it's over `max_misfit`, the problem is `shapes_differ`.
 

@@ -13,9 +13,10 @@ import ./rigid { Pose, Vector }
 import ./search
 import ./surface { Surface }
 
-// The sines of 30 and 10 degrees. Ground that's gentler than both is flat.
+// The sines of 30, 10 and 3 degrees. A slope that's under all three can hardly hold a scan.
 const steep = 0.5
 const gentle = 0.17
+const slight = 0.05
 
 // One for each side of a trench.
 const max_slides = 4
@@ -47,11 +48,12 @@ pub fn find(
   swapped = Scans { older: scans.newer, newer: scans.older, reach: scans.reach }
   patches_per_pair = F64(scans.older.patches.size) / F64(from_older.sample_size)
 
-  // A rough floor would crowd out the steep walls around it, so those are tried by themselves too.
+  // A rough floor would crowd out the steeper walls around it, so those are also tried without it.
   // And a gentle wall among furrows faces many ways, though the scan can only slide in one.
   tracks = [
     Track { ways: [along, across], min_slope: steep },
     Track { ways: [along, across], min_slope: gentle },
+    Track { ways: [along, across], min_slope: slight },
     Track { ways: [along], min_slope: gentle },
   ]
 
