@@ -1,7 +1,11 @@
 # Notes
 
 ## Open questions about the spec
-- In flat ground, a smooth wall that was cut back can't be told from an untouched one if the opposite wall wasn't scanned, so rules 4 and 5 can fail there (README.md, "What it can't tell"). Should every scan that only smooth walls hold be refused? That would also refuse a smooth trench that was only deepened, so for now they're accepted.
+In each of these cases a wrong answer is accepted today. README.md's "What it can't tell" has the details.
+- In flat ground, a smooth wall that was cut back can't be told from an untouched one if the opposite wall wasn't scanned or is out of reach, so rules 4 and 5 can fail there. Should every scan that only smooth walls hold be refused? That would also refuse a smooth trench that was only deepened, so for now they're accepted.
+- A floor that was lowered evenly breaks rule 5 if more of it was scanned than of the untouched ground, as in a close-up of a pit. Can the viewer say which way is up? Then a fit that needs earth to have been added could be refused. For now the larger part wins.
+- A thin scan, or a layer that's thinner than the tolerance, can leave the scan up to 4 cm out, and small scans of different ground can match by chance. Should there be a least density and size, or a limit on how uncertain the position is? Either would refuse some scans that align well today, so for now there's none.
+- Untouched ground between scan lines that are very far apart reads as dug, which is the limit in rule 8. Should a point with no older surface near it be marked as unknown? That would change the interface, so for now it gets its distance to the nearest line.
 
 ## Rules that must always hold
 1. My scan moves as one rigid body. It's never stretched, shrunk or mirrored.

@@ -37,7 +37,7 @@ A point is three doubles and four color bytes. A transform is the four columns o
 | Option | Default, for meters | Meaning |
 |-|-|-|
 | `tolerance` | 0.005 | How far apart two scans of untouched ground may be. Use about four times the scanner's noise. |
-| `reach` | 0.3 | The furthest apart that points are paired. The start should be well within it. It also limits the search for other walls, below. |
+| `reach` | 0.3 | The furthest apart that points are paired. The start should be well within it. If it's under the points' spacing, less of the overlap is found. It also limits the search for other walls, below. |
 | `min_overlap` | 0.3 | The share of one scan or the other that has to agree. Under it, the problem is `too_little_overlap`. |
 | `min_firmness` | 0.02 | How far the surfaces have to part for each unit that the scan slides or turns. Under it, the problem is `could_slide`. A plane, a trough or a bowl has 0, and a rough bed about 0.2. |
 | `max_misfit` | 0.2 | How much of the tolerance may go to gaps that aren't noise. Over it, the problem is `shapes_differ`. |
@@ -71,13 +71,13 @@ The lengths here are for the default `tolerance`, and scale with it. The points 
 - A few points among the shadows of a scan from a tripod. That's next to none on gentle ground, and up to one in a thousand on very rough ground. Far from the scanner, one can read as much as 0.8 m.
 
 ## What it can't tell
-- Ground that was lowered evenly, and kept its shape, looks like untouched ground. If there's more of it than of the untouched ground, the scan may be aligned to it.
+- Ground that was lowered evenly, and kept its shape, looks like untouched ground. If there's more of it than of the untouched ground, the scan may be aligned to it, and is out by the depth. Smooth, upright walls don't count as untouched here, since they match either way. So scan more of a pit's rim than of its floor.
 - A wall that was cut back evenly looks like an untouched one, if it's smooth or kept its shape. Smooth means within about 1 mm on a scan every 2 cm, or 2 mm on one every 3.5 cm. In flat ground the scan is then aligned to it, and is out by the depth of the cut, unless both scans have a good view of the opposite wall and the two cuts together are within `reach`. A tripod outside a trench doesn't see the near wall, so include some rough ground that isn't dug.
 - A scan that's thin for the ground's shape can be accepted more than the tolerance out of place. A few small bones on a level floor, scanned every 3.5 cm, left it up to 2 cm out, and a sharp bed scanned every 6 cm, up to 4 cm. Scanned every 1.5 cm, both were within the tolerance.
 - Between the older points, the surface is taken as flat. On a rough bed, distances were true to 5 mm with a point every centimeter, and to 15 mm with one every 3.5 cm. At a sharp edge, one can be out by the spacing.
 - Ground between scan lines counts as surface if they're up to 12 times as far apart as the points along them (or 12 cm, if that's more). From a tripod 1.6 m high, that's out to about 19 m. Past that, untouched ground can read up to half the gap between the lines.
-- A layer that's thinner than the tolerance may pull the scan by about its own depth.
-- Small, smooth scans of different ground can match by chance. In simulation, about 1 in 600 such pairs was accepted.
+- A layer that's thinner than the tolerance may pull the scan by several times its depth. On gentle ground, 2 mm left it up to 1 cm out, and a cut that tapered at 1 in 100, up to 2.4 cm.
+- Small, smooth scans of different ground can match by chance. In simulation, up to 1 in 50 such pairs was accepted, at 20 to 40 cm across.
 
 ## What's proved, and what's tested
 **Proved,** for every call of `digalign_align` that returns:
@@ -93,8 +93,8 @@ The lengths here are for the default `tolerance`, and scale with it. The points 
 **Checked on every call:** the arguments, and that the measured overlap, firmness and misfit are within the options' limits, before anything moves.
 
 **Only tested,** on simulated scans and no real ones:
-- That it finds the right alignment and ignores removed earth, and the three measurements. The tests draw beds, digs, overlaps, trenches and shapes that could slide, and turn them any way.
-- That a distance is the true one, against the simulated bed's own formula.
+- That it finds the right alignment and ignores removed earth, and the three measurements. The tests draw beds, digs, overlaps, pits and shapes that could slide, and turn them any way.
+- That a distance is the true one, against the simulated bed's own formula, and between scan lines on a plane.
 - Telling strays from surface, on even scans and on scans from a tripod.
 - Which starts count as nearly a rotation, and that it doesn't panic.
 - In hosts/cpp: survey coordinates, calls from several threads, running out of memory, and 2 million points.
