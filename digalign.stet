@@ -38,6 +38,7 @@ pub data Alignment {
   evidence: Evidence,
 }
 
+// A problem's code is its place in this list, so a new one goes last.
 pub type Problem =
   // This has the overlap that was found.
   | too_little_overlap(F64)
@@ -55,6 +56,8 @@ pub type Problem =
   // These have the index of the first point with a coordinate that's NaN or past max_length.
   | bad_older_point(Size)
   | bad_newer_point(Size)
+  // There has to be one mark for each newer point.
+  | wrong_mark_count
 
 Problem is Shown {
   fn text(self) -> Text {
@@ -65,6 +68,7 @@ Problem is Shown {
       :unsettled => "the alignment didn't settle"
       :bad_start => "the starting alignment isn't a rotation and a shift"
       :wrong_distance_count => "there has to be one distance for each newer point"
+      :wrong_mark_count => "there has to be one mark for each newer point"
       :bad_options => "an option is out of range"
       :bad_older_point(index) => "older point {index} has a coordinate that's NaN or too large"
       :bad_newer_point(index) => "newer point {index} has a coordinate that's NaN or too large"
@@ -134,16 +138,32 @@ export fn align(
     is_report_of(result, attempt_for(older, old newer, start, options))
   }
 
+  align_marked(older, edit newer, List.filled(newer.size, u8(1)), edit distances, start, options)
+}
+
+// Like `align`, but only the marked points decide where the scan goes. `marks[i]` is 0 unless
+// `newer[i]` is untouched ground. Every point is moved and gets its distance, marked or not.
+export fn align_marked(
+  older: [Point],
+  edit newer: [Point],
+  marks: [u8],
+  edit distances: [F64],
+  start: Transform,
+  options: Options,
+) -> Alignment fails Problem {
   if distances.size != newer.size { fail :wrong_distance_count }
+  if marks.size != newer.size { fail :wrong_mark_count }
   if not options.are_valid() { fail :bad_options }
   if not is_in_range(start.shift) { fail :bad_start }
   if find_bad_point(older) is some(index) { fail :bad_older_point(index) }
   if find_bad_point(newer) is some(index) { fail :bad_newer_point(index) }
-  if newer.is_empty() { fail :too_little_overlap(0.0) }
+  if marks.all(mark => mark == 0) { fail :too_little_overlap(0.0) }
   if not start.is_nearly_rigid() { fail :bad_start }
 
-  ((older_surface, older_points), newer_surface) =
-    parallel.both_complete(() => without_strays(older, options), () => surface_of(newer, options))
+  ((older_surface, older_points), newer_surface) = parallel.both_complete(
+    () => without_strays(older, options),
+    () => surface_of(positions_where(newer, marks, is_marked: true), options),
+  )
 
   scans = Scans { older: older_surface, newer: newer_surface, reach: options.reach }
   attempt = locate(scans, start, options)
@@ -176,8 +196,21 @@ fn find_bad_point(points: [Point]) -> Size? {
 
 fn positions_of(points: [Point]) -> List<Vector> { points.map(point => point.position) }
 
-fn surface_of(points: [Point], options: Options) -> Surface {
-  Surface.new(positions_of(points), options.cell_size())
+// Returns the positions of the marked points, or of the unmarked ones, in their order.
+fn positions_where(points: [Point], marks: [u8], is_marked: Bool) -> List<Vector> {
+  require marks.size == points.size
+
+  var positions = List<Vector>()
+  positions.reserve(marks.count(mark => (mark != 0) == is_marked))
+  for i, point in points {
+    if (marks[i] != 0) == is_marked { positions.push(point.position) }
+  }
+
+  positions
+}
+
+fn surface_of(positions: [Vector], options: Options) -> Surface {
+  Surface.new(positions, options.cell_size())
 }
 
 // Returns a scan's surface and its points, as if the strays had never been scanned. They go before
@@ -274,7 +307,7 @@ spec fn is_usable(v: Vector) -> Bool {
 
 spec fn attempt_for(older: [Point], newer: [Point], start: Transform, options: Options) -> Attempt {
   (older_surface, _) = without_strays(older, options)
-  newer_surface = surface_of(newer, options)
+  newer_surface = surface_of(positions_of(newer), options)
   locate(Scans { older: older_surface, newer: newer_surface, reach: options.reach }, start, options)
 }
 

@@ -2,7 +2,7 @@ import random
 import vectors { vec3 }
 import extra/space { Quat }
 
-import ./src/dig_site { Dig, DigShape, Ripples, Trench, View }
+import ./src/dig_site { Dig, DigShape, Ripples, RoughGround, Trench, View }
 
 // Two scans, and the places where the newer one's points belong.
 data Job {
@@ -11,6 +11,7 @@ data Job {
   distances: List<F64>,
   truth: List<Vector>,
   start: Transform,
+  marks: List<u8>? = none,
 }
 
 fn colored(positions: [Vector]) -> List<Point> {
@@ -20,15 +21,18 @@ fn colored(positions: [Vector]) -> List<Point> {
   })
 }
 
+fn scanner() -> Pose {
+  Pose { turn: Quat.from_rotation_vector(vec3(0.1, -0.2, 2.0)), at: vec3(3.0, -1.0, 1.6) }
+}
+
 // The newer scan is in its scanner's own coordinates, and the start is 3 degrees and 5 cm out.
 fn Job.new(edit rng: random.Rng, older: [Vector], take truth: List<Vector>) -> Job {
-  scanner = Pose { turn: Quat.from_rotation_vector(vec3(0.1, -0.2, 2.0)), at: vec3(3.0, -1.0, 1.6) }
   Job {
     older: colored(older),
-    newer: colored(truth.map(place => scanner.inverse().transform_point(place))),
+    newer: colored(truth.map(place => scanner().inverse().transform_point(place))),
     distances: List.filled(truth.size, -1.0),
     truth,
-    start: Transform.of(dig_site.error(edit rng, 3.0, 0.05).times(scanner)),
+    start: Transform.of(dig_site.error(edit rng, 3.0, 0.05).times(scanner())),
   }
 }
 
@@ -53,7 +57,8 @@ fn dug_bed(seed: Int, view: View = View {}) -> Job {
 }
 
 fn Job.run(edit self, options: Options = Options {}) -> Alignment {
-  align(@older, edit @newer, edit @distances, @start, options)
+  marks = @marks else return align(@older, edit @newer, edit @distances, @start, options)
+  align_marked(@older, edit @newer, marks, edit @distances, @start, options)
 }
 
 fn Job.worst_error(self) -> F64 {
@@ -539,6 +544,7 @@ test "options that are out of range are refused" {
 test "a problem is described in words" {
   expect describe(:too_little_overlap(0.125)) == "too little overlap: 12.5% agrees"
   expect describe(:could_slide(0.004)) == "the scan could slide: its firmness is 0.004"
+  expect describe(:wrong_mark_count) == "there has to be one mark for each newer point"
 }
 
 test "any small scans, at any scale, are refused or get finite distances" (
@@ -826,4 +832,207 @@ test "level ground between a tripod's far rings reads as untouched" {
   expect every i in 0..newer.size {
     not (4.0 < newer[i].length() < 14.0) or job.distances[i] < Options {}.tolerance
   }
+}
+
+// The rest of this file is about marks. This spacing gives about 7,000 points to the square meter.
+const close_spacing = 0.012
+
+// Puts the start 5 cm and `degrees` out, about `middle`.
+fn Job.start_off(edit self, edit rng: random.Rng, degrees: F64, middle: Vector) {
+  @start = Transform.of(dig_site.error(edit rng, degrees, 0.05, middle).times(scanner()))
+}
+
+// Marks the points whose true places pass the test.
+fn Job.mark(edit self, is_marked: fn(Vector) -> Bool) {
+  @marks = @truth.map(place => u8(Int(is_marked(place))))
+}
+
+// A square of rough ground, with a corner at the origin.
+data Plot { side: F64, degrees_off: F64 = 2.0, spacing: F64 = close_spacing, slope: F64 = 0.3 }
+
+// How the dug part of a plot is left: lowered by so much with its shape kept, or to a new shape
+// that's about so far down.
+type Cut = lowered(F64) | reshaped(F64)
+
+// Scans the plot before and after it's dug, and marks the ground that was left.
+fn Plot.dug(self, seed: Int, cut: Cut, is_left: fn(Vector) -> Bool) -> Job {
+  var rng = random.new(seed)
+  (ground, floor) = (RoughGround(edit rng, @slope), RoughGround(edit rng, @slope))
+  view = View { width: @side, depth: @side, spacing: @spacing }
+  older = view.scan(edit rng, (x, y) => ground.height(x, y))
+  newer = view.scan(edit rng, (x, y) => match cut {
+    _ if is_left(vec3(x, y, 0.0)) => ground.height(x, y)
+    :lowered(depth) => ground.height(x, y) - depth
+    :reshaped(depth) => floor.height(x, y) - depth
+  })
+
+  var job = Job(edit rng, older, newer)
+  job.start_off(edit rng, @degrees_off, vec3(@side, @side, 0.0) / 2.0)
+  job.mark(is_left)
+  job
+}
+
+// Runs a job that has to put every point within 2 mm of its true place.
+fn expect_aligned(job: Job, options: Options = Options {}) -> Alignment {
+  var tried = copy job
+  alignment = tried.run(options)
+  expect tried.worst_error() < 0.002
+  alignment
+}
+
+fn Job.median_distance(self, is_counted: fn(Vector) -> Bool) -> F64 {
+  var counted = List<F64>()
+  for i, place in @truth {
+    if is_counted(place) { counted.push(@distances[i]) }
+  }
+
+  counted.sorted_by(distance => distance)[counted.size / 2]
+}
+
+fn thin_layer_off_most(seed: Int) -> Job {
+  Plot { side: 2.0 }.dug(seed, :lowered(0.03), place => place.x > 1.2)
+}
+
+test "a thin layer off most of a bed reads as dug, once the rest is marked" {
+  before = thin_layer_off_most(each(0..3))
+  var job = copy before
+  transform = job.run().transform
+  expect job.worst_error() < 0.002
+  expect 0.025 <= job.median_distance(place => place.x <= 1.2) <= 0.031
+  expect job.median_distance(place => place.x > 1.2) < 0.002
+  expect job.newer
+    == before.newer.map(point => Point { ..point, position: transform.apply(point.position) })
+}
+
+test "an unmarked layer that's about as thin as the tolerance doesn't tilt the scan" {
+  cut = Cut.lowered(each(0.004, 0.008))
+  _ = expect_aligned(Plot { side: 2.0 }.dug(1, cut, place => place.x > 0.8))
+}
+
+fn bits_of(transform: Transform) -> List<u64> {
+  columns = [transform.x_axis, transform.y_axis, transform.z_axis, transform.shift]
+  columns.flat_map(column => [column.x, column.y, column.z].map(part => part.bits()))
+}
+
+fn transform_bits(job: Job) -> List<u64> {
+  var tried = copy job
+  bits_of(tried.run().transform)
+}
+
+// Returns the true places of the marked points, and of the unmarked ones.
+fn Job.split(self) -> (List<Vector>, List<Vector>) {
+  marks = @marks else panic("the job has marks")
+  var marked = List<Vector>(), unmarked = List<Vector>()
+  for i, place in @truth {
+    if marks[i] == 0 { unmarked.push(place) } else { marked.push(place) }
+  }
+
+  (marked, unmarked)
+}
+
+// Replaces the unmarked points, and shuffles the new ones among the marked, which keep their order.
+fn Job.with_unmarked(self, edit rng: random.Rng, places: [Vector]) -> Job {
+  (marked, _) = @split()
+  var marks = List.filled(marked.size, u8(1)) + List.filled(places.size, u8(0))
+  rng.shuffle(edit marks)
+  var truth = List<Vector>(), used = 0
+  for i, mark in marks {
+    truth.push(if mark == 0 { places[i - used] } else { marked[used] })
+    used += Int(mark)
+  }
+
+  Job { ..Job(edit rng, positions_of(@older), truth), start: @start, marks }
+}
+
+test "lowering, shuffling, adding or dropping unmarked points doesn't change the transform" {
+  var rng = random.new(1)
+  job = thin_layer_off_most(1)
+  (_, unmarked) = job.split()
+  lower = unmarked.map(place => place - vec3(0.0, 0.0, 0.2))
+  building = List.filled_by(1000, _ => vec3(200.0, 10.0 * rng.float(), 10.0 * rng.float()))
+  other = job.with_unmarked(edit rng, each(lower, unmarked, unmarked + building, []))
+  expect transform_bits(other) == transform_bits(job)
+}
+
+// How far a place is from the nearest side of a plot.
+fn inset(place: Vector, side: F64) -> F64 {
+  min(min(place.x, side - place.x), min(place.y, side - place.y))
+}
+
+test "a narrow rim is enough, and is measured as if it were the whole newer scan" {
+  var rng = random.new(1)
+  job = Plot { side: 3.0 }.dug(each(0..3), :reshaped(0.1), place => inset(place, 3.0) < 0.15)
+  var cropped = Job { ..job.with_unmarked(edit rng, []), marks: none }
+  expect expect_aligned(job) == cropped.run()
+}
+
+// A level slab 2.6 m square, with a smooth trench whose east wall is cut back from 0.7 to 0.75.
+fn east_wall_cut_back(seed: Int, is_scanned: fn(Vector) -> Bool) -> Job {
+  var rng = random.new(seed)
+  var trench = Trench(edit rng, 0.0)
+  trench.slab_side = 2.6
+  after = trench.widened(edit rng, [0.05, 0.0, 0.0, 0.0])
+  older = trench.scan(edit rng, close_spacing).filter(is_scanned)
+  var job = Job(edit rng, older, after.scan(edit rng, close_spacing).filter(is_scanned))
+  job.start_off(edit rng, 2.0, Vector.zero())
+  job.mark(place => from_wall(place, 0.7) > 0.05 and from_wall(place, 0.75) > 0.05)
+  job
+}
+
+// The distance to a wall of that trench that stands at `x`.
+fn from_wall(place: Vector, x: F64) -> F64 { (place.x - x).hypot(max(place.y.abs() - 0.7, 0.0)) }
+
+test "a smooth wall that's marked holds the scan, though the opposite one was cut back" {
+  _ = expect_aligned(east_wall_cut_back(each(0..3), _ => true))
+}
+
+test "a wall that was cut back and isn't marked doesn't hold the scan" {
+  job = east_wall_cut_back(each(0..3), place => from_wall(place, -0.7) > 0.006)
+  expect problem_of(job) is :could_slide(firmness) and firmness < Options {}.min_firmness
+}
+
+// The western 60% is dug, and the eastern 55% is marked.
+fn wrongly_marked(seed: Int) -> Job {
+  var job = Plot { side: 2.0 }.dug(seed, :reshaped(0.1), place => place.x > 1.2)
+  job.mark(place => place.x > 0.9)
+  job
+}
+
+test "marked ground that turns out to have been dug is discarded" {
+  alignment = expect_aligned(wrongly_marked(each(0..3)))
+  expect alignment.evidence.overlap.is_near(0.4 / 0.55, 0.04)
+}
+
+test "with every point marked, by any byte but 0, the answer is that of a call without marks" {
+  var plain = Job { ..wrongly_marked(1), marks: none }
+  var marked = Job { ..plain, marks: List.filled_by(plain.newer.size, i => u8(1 + i % 255)) }
+  (expected, found) = (plain.run(), marked.run())
+  expect bits_of(found.transform) == bits_of(expected.transform)
+  expect found.evidence == expected.evidence
+  expect marked.changeable_bits() == plain.changeable_bits()
+}
+
+test "with no point marked there's no overlap, which comes before the start's rotation" {
+  var job = wrongly_marked(1)
+  job.mark(_ => false)
+  job.start.z_axis *= each(1.0, -1.0)
+  expect problem_of(job) == :too_little_overlap(0.0)
+}
+
+test "a wrong number of marks comes after the distances, and before the options" {
+  var job = wrongly_marked(1)
+  job.marks = List.filled(job.newer.size + each(-1, 1), u8(1))
+  expect problem_of(job, Options { tolerance: 0.0 }) == :wrong_mark_count
+  _ = job.distances.pop()
+  expect problem_of(job) == :wrong_distance_count
+}
+
+test "a bad point is named by its index in the whole scan, whether it's marked or not" {
+  var job = wrongly_marked(1)
+  job.newer[100].position.y = F64.nan()
+  edit marks = job.marks else panic("the job has marks")
+  marks[100] = each(0, 1)
+  expect problem_of(job) == :bad_newer_point(100)
+  job.mark(_ => false)
+  expect problem_of(job) == :bad_newer_point(100)
 }

@@ -97,6 +97,17 @@ pub fn Ripples.height(self, x: F64, y: F64) -> F64 {
   @amplitude * @waves.sum(wave => (wave.x_rate * x + wave.y_rate * y + wave.phase).sin())
 }
 
+// Ground with waves from 15 cm to 2 m long.
+pub type RoughGround { scales: List<Ripples> }
+
+// `slope` is the root mean square of the ground's slope.
+pub fn RoughGround.new(edit rng: random.Rng, slope: F64 = 0.3) -> RoughGround {
+  lengths = [0.225, 0.47, 1.0]
+  RoughGround { scales: lengths.map(length => Ripples(edit rng, length, slope * length / 11.3)) }
+}
+
+pub fn RoughGround.height(self, x: F64, y: F64) -> F64 { @scales.sum(scale => scale.height(x, y)) }
+
 // Scans the ground for about 15 m around a tripod at the origin, with a ray every `angle_step`
 // radians. The points lie in rings that thin out with distance, and each rise casts a shadow.
 pub fn Ripples.scan_from_tripod(self, edit rng: random.Rng, angle_step: F64) -> List<Vector> {
@@ -125,9 +136,15 @@ fn Ripples.first_hit(self, from: Vector, ray: Vector) -> Vector {
 // `distance` is from the middle of the trench to the top of the wall.
 data Wall { distance: F64, face: Ripples }
 
-// A trench in a level slab that's 2.4 m square. The walls are to the east, north, west and south of
+// A trench in a square, level slab. The walls are to the east, north, west and south of
 // the origin, and each comes in by `batter` for every unit that it goes down.
-pub type Trench { walls: List<Wall>, roughness: F64, pub depth: F64 = 0.3, pub batter: F64 = 0.0 }
+pub type Trench {
+  walls: List<Wall>,
+  roughness: F64,
+  pub depth: F64 = 0.3,
+  pub batter: F64 = 0.0,
+  pub slab_side: F64 = 2.4,
+}
 
 // The trench starts out 1.4 m square.
 pub fn Trench.new(edit rng: random.Rng, roughness: F64) -> Trench {
@@ -154,8 +171,11 @@ pub fn Trench.scan(
 ) -> List<Vector> {
   outward = [vec3(1.0, 0.0, 0.0), vec3(0.0, 1.0, 0.0), vec3(-1.0, 0.0, 0.0), vec3(0.0, -1.0, 0.0)]
   var points = List<Vector>()
-  for spot in View { width: 2.4, depth: 2.4, spacing, noise }.scan(edit rng, (_, _) => 0.0) {
-    point = spot - vec3(1.2, 1.2, 0.0)
+  for spot in View { width: @slab_side, depth: @slab_side, spacing, noise }.scan(
+    edit rng,
+    (_, _) => 0.0,
+  ) {
+    point = spot - vec3(@slab_side, @slab_side, 0.0) / 2.0
     inset = [0, 1, 2, 3].map(side => @walls[side].distance - point.dot(outward[side])).min()
       else panic("there are walls")
     if inset <= 0.0 { points.push(point) }
@@ -183,8 +203,12 @@ fn direction(edit rng: random.Rng) -> Vector {
 }
 
 // Returns a turn about the middle of a bed and a shift, of these sizes and in random directions.
-pub fn error(edit rng: random.Rng, degrees: F64, distance: F64) -> Pose {
-  middle = vec3(0.75, 0.75, 0.0)
+pub fn error(
+  edit rng: random.Rng,
+  degrees: F64,
+  distance: F64,
+  middle: Vector = vec3(0.75, 0.75, 0.0),
+) -> Pose {
   turn = Quat.from_rotation_vector(direction(edit rng) * degrees.to_radians())
   Pose { turn, at: middle - turn.rotate(middle) + direction(edit rng) * distance }
 }
