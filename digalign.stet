@@ -5,6 +5,7 @@ import parallel
 import ./src/cells { Cells }
 import ./src/distances { Gauge }
 import ./src/evidence { Evidence }
+import ./src/hold { Hold }
 import ./src/pairs { Scans }
 import ./src/rigid { Pose }
 import ./src/rivals
@@ -42,7 +43,8 @@ pub data Alignment {
 pub type Problem =
   // This has the overlap that was found.
   | too_little_overlap(F64)
-  // The ground that agrees doesn't fix the position. This has the firmness that was found.
+  // The ground that agrees doesn't fix the position, or is too small or too far to one side to hold
+  // the unmarked points. This has the firmness that was found.
   | could_slide(F64)
   // The surfaces lie close together, but aren't the same shape. This has the misfit that was found.
   | shapes_differ(F64)
@@ -142,7 +144,8 @@ export fn align(
 }
 
 // Like `align`, but only the marked points decide where the scan goes. `marks[i]` is 0 unless
-// `newer[i]` is untouched ground. Every point is moved and gets its distance, marked or not.
+// `newer[i]` is untouched ground. Every point is moved and gets its distance, marked or not. The
+// evidence is that of the marked points alone, which also have to hold the rest.
 export fn align_marked(
   older: [Point],
   edit newer: [Point],
@@ -166,7 +169,8 @@ export fn align_marked(
   )
 
   scans = Scans { older: older_surface, newer: newer_surface, reach: options.reach }
-  attempt = locate(scans, start, options)
+  unmarked = positions_where(newer, marks, is_marked: false)
+  attempt = holding(unmarked, scans, locate(scans, start, options), options)
   if refusal(attempt.evidence, attempt.is_settled, options) is some(problem) { fail problem }
   alignment = Alignment { transform: Transform.of(attempt.pose), evidence: attempt.evidence }
   gauge = Gauge.new(older_surface, older_points)
@@ -242,6 +246,23 @@ fn weigh(scans: Scans, pose: Pose, options: Options) -> Evidence {
   support = Evidence.of(pairing, options.tolerance)
   others = rivals.find(scans, pose, pairing.from_older, options.tolerance, options.max_misfit)
   if others.is_empty() { support } else { Evidence { ..support, firmness: 0.0 } }
+}
+
+// Ground that's firm in itself may not hold the unmarked points. The attempt then has the firmness
+// at the loosest of them.
+fn holding(unmarked: [Vector], scans: Scans, attempt: Attempt, options: Options) -> Attempt {
+  if unmarked.is_empty() or not attempt.evidence.firmness >= options.min_firmness { return attempt }
+
+  transform = Transform.of(attempt.pose)
+  places = unmarked.map(position => transform.apply(position))
+  firmness = hold_at(scans, attempt.pose, options).shortfall(places, options.min_firmness)
+    else return attempt
+  Attempt { ..attempt, evidence: Evidence { ..attempt.evidence, firmness } }
+}
+
+fn hold_at(scans: Scans, pose: Pose, options: Options) -> Hold {
+  found = scans.pair_up(pose, search.fine_sample).all()
+  Hold.new(scans.older, found.filter(pair => pair.agrees(options.tolerance)))
 }
 
 // A scan that can slide seldom settles, so that's reported first, as the cause.

@@ -880,6 +880,10 @@ fn expect_aligned(job: Job, options: Options = Options {}) -> Alignment {
   alignment
 }
 
+fn expect_could_slide(job: Job) {
+  expect problem_of(job) is :could_slide(firmness) and 0.0 <= firmness < Options {}.min_firmness
+}
+
 fn Job.median_distance(self, is_counted: fn(Vector) -> Bool) -> F64 {
   var counted = List<F64>()
   for i, place in @truth {
@@ -988,7 +992,7 @@ test "a smooth wall that's marked holds the scan, though the opposite one was cu
 
 test "a wall that was cut back and isn't marked doesn't hold the scan" {
   job = east_wall_cut_back(each(0..3), place => from_wall(place, -0.7) > 0.006)
-  expect problem_of(job) is :could_slide(firmness) and firmness < Options {}.min_firmness
+  expect_could_slide(job)
 }
 
 // The western 60% is dug, and the eastern 55% is marked.
@@ -1035,4 +1039,91 @@ test "a bad point is named by its index in the whole scan, whether it's marked o
   expect problem_of(job) == :bad_newer_point(100)
   job.mark(_ => false)
   expect problem_of(job) == :bad_newer_point(100)
+}
+
+const wide_site = Plot { side: 8.0, degrees_off: 0.3 }
+
+fn is_in_a_corner(place: Vector, plot_side: F64, side: F64) -> Bool {
+  min(place.x, plot_side - place.x) < side and min(place.y, plot_side - place.y) < side
+}
+
+test "a patch in each corner holds a wide site" {
+  set_time_limit(120s)
+  _ = expect_aligned(wide_site.dug(1, :reshaped(0.1), place => is_in_a_corner(place, 8.0, 0.5)))
+}
+
+test "a patch in one corner doesn't hold a wide site" {
+  set_time_limit(120s)
+  side = each(0.3, 0.5)
+  expect_could_slide(wide_site.dug(1, :reshaped(0.1), place => place.x < side and place.y < side))
+}
+
+// A 3 m bed, of which only a corner 30 cm square is left.
+fn one_corner_left(cut: Cut) -> Job {
+  Plot { side: 3.0, degrees_off: 0.3 }.dug(1, cut, place => place.x < 0.3 and place.y < 0.3)
+}
+
+test "ground that was dug far deeper than the reach has to be held too" {
+  expect_could_slide(one_corner_left(:reshaped(each(0.5, 2.0))))
+}
+
+test "marked corners that turn out to have been dug hold nothing" {
+  var job = one_corner_left(:reshaped(0.1))
+  job.mark(place => (place.x < 0.3 and place.y < 0.3) or is_in_a_corner(place, 3.0, 0.2))
+  expect_could_slide(job)
+}
+
+test "one loose point is enough to refuse a scan, unless it's far beyond the older one" {
+  var rng = random.new(1)
+  job = one_corner_left(:reshaped(0.1))
+  beside = List.filled_by(5000, _ => vec3(0.3 + 0.1 * rng.float(), 0.3 * rng.float(), -0.1))
+  var accepted = job.with_unmarked(edit rng, beside + [vec3(7.0, 3.0, 0.0)])
+  expect accepted.run() succeeds
+  expect_could_slide(job.with_unmarked(edit rng, beside + [vec3(each(3.0, 5.0), 3.0, 0.0)]))
+}
+
+test "a distant building has to be held only if the older scan has it too" {
+  var rng = random.new(1)
+  var job = thin_layer_off_most(1)
+  face = View { width: 1.0, depth: 1.0 }.scan(edit rng, (_, _) => 0.0)
+  building = face.map(spot => vec3(200.0 + spot.z, spot.x, spot.y))
+  job.older += colored(building)
+  expect_could_slide(job.with_unmarked(edit rng, building))
+
+  nearer_building = building.map(place => place - vec3(190.0, 0.0, 0.0))
+  var accepted = job.with_unmarked(edit rng, nearer_building)
+  expect accepted.run() succeeds
+}
+
+test "a rim that's only just firm enough holds whatever was dug inside it" {
+  var rng = random.new(1)
+  plot = Plot { side: 3.0, slope: each(0.07, 0.3) }
+  job = plot.dug(1, :reshaped(each(0.1, 2.0)), place => inset(place, 3.0) < 0.15)
+  firmness = expect_aligned(job.with_unmarked(edit rng, [])).evidence.firmness
+  _ = expect_aligned(job, Options { min_firmness: firmness })
+}
+
+test "ground that isn't held comes after too little overlap, and before a misfit" {
+  var job = one_corner_left(:reshaped(0.1))
+  job.mark(place => place.x < 0.4 and place.y < 0.3)
+  expect problem_of(job, Options { min_overlap: 0.9 }) is :too_little_overlap(_)
+  expect problem_of(job, Options { max_misfit: 1e-9 }) is :could_slide(_)
+  expect problem_of(job, Options { max_misfit: 1e-9, min_firmness: 1e-9 }) is :shapes_differ(_)
+}
+
+test "a patch or a strip of any size is refused, or holds every point to the tolerance" (
+  seed: Seed,
+) {
+  var rng = random.new(seed)
+  side = 1.0 + 1.5 * rng.float()
+  width = 0.15 * 6.0.pow(rng.float())
+  depth = if seed % 4 == 0 { side } else { width }
+  plot = Plot { side, degrees_off: 0.3, slope: 0.1 + 0.4 * rng.float() }
+  var job = plot.dug(seed, :reshaped(0.1), place => place.x < width and place.y < depth)
+  _ = job.run() catch problem {
+    expect problem is :could_slide(_)
+    return
+  }
+
+  expect job.worst_error() < Options {}.tolerance
 }

@@ -4,7 +4,7 @@
 import ./rigid { Vector }
 
 // A vector's bits make a key that can't overflow.
-type Key = (u64, u64, u64)
+pub type Key = (u64, u64, u64)
 
 data Cell { sum: Vector, count: F64 }
 
@@ -40,4 +40,4 @@ fn Cell.mean(self) -> Vector { @sum / @count }
 // Adding 0 turns -0 into 0.
 fn corner(point: Vector, side: F64) -> Key { key_of((point / side).map(F64.floor) + 0.0) }
 
-fn key_of(v: Vector) -> Key { (v.x.bits(), v.y.bits(), v.z.bits()) }
+pub fn key_of(v: Vector) -> Key { (v.x.bits(), v.y.bits(), v.z.bits()) }

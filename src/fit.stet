@@ -48,10 +48,20 @@ fn Motions.effects(self, point: Vector, normal: Vector) -> [F64; 6] {
   [normal.x, normal.y, normal.z, lever.dot(@turns[0]), lever.dot(@turns[1]), lever.dot(@turns[2])]
 }
 
+// A small turn about the pairs' center, and a shift.
+data Twist { turn: Vector, shift: Vector }
+
+fn Motions.twist(self, amounts: [F64; 6]) -> Twist {
+  Twist {
+    turn: @turns[0] * amounts[3] + @turns[1] * amounts[4] + @turns[2] * amounts[5],
+    shift: vec3(amounts[0], amounts[1], amounts[2]),
+  }
+}
+
 fn Motions.combine(self, amounts: [F64; 6]) -> Pose {
-  rotation = @turns[0] * amounts[3] + @turns[1] * amounts[4] + @turns[2] * amounts[5]
-  turn = Quat.from_rotation_vector(rotation)
-  Pose { turn, at: @center - turn.rotate(@center) + vec3(amounts[0], amounts[1], amounts[2]) }
+  twist = @twist(amounts)
+  turn = Quat.from_rotation_vector(twist.turn)
+  Pose { turn, at: @center - turn.rotate(@center) + twist.shift }
 }
 
 // Keeps a step from running off in a direction that the surfaces hardly constrain. It only slows
@@ -93,21 +103,53 @@ const disagreement_weight = 2.5
 // trough or a bowl, and about 0.58 at most.
 pub fn firmness(pairs: [Pair]) -> F64 {
   motions = Motions.of(pairs) else return 0.0
+  max(motions.stiffness(pairs).eigenpairs()[0].value, 0.0).sqrt()
+}
 
-  // Noise tilts the patches of a flat floor, which then seem to grip. But it tilts each scan's
-  // differently. So only the shape that both scans saw counts, less their disagreement about it.
+// Noise tilts the patches of a flat floor, which then seem to grip. But it tilts each scan's
+// differently. So only the shape that both scans saw counts, less their disagreement about it.
+fn Motions.stiffness(self, pairs: [Pair]) -> Matrix<6> {
   var stiffness = Matrix<6>.zero()
   share = 1.0 / F64(pairs.size)
   for pair in pairs {
     disagreement = (pair.older.normal - pair.newer.normal) * 0.5
-    stiffness.add_outer(motions.effects(pair.newer.center, pair.normal()), share)
-    stiffness.add_outer(
-      motions.effects(pair.newer.center, disagreement),
-      -disagreement_weight * share,
-    )
+    stiffness.add_outer(@effects(pair.newer.center, pair.normal()), share)
+    stiffness.add_outer(@effects(pair.newer.center, disagreement), -disagreement_weight * share)
   }
 
-  max(stiffness.eigenpairs()[0].value, 0.0).sqrt()
+  stiffness
+}
+
+// The play that a set of pairs leaves a scan: six independent small motions, each of which parts
+// the surfaces by 1, as a root mean square.
+pub type Play { center: Vector, twists: List<Twist> }
+
+// Returns none if the pairs have no firmness.
+pub fn Play.of(pairs: [Pair]) -> Play? {
+  motions = try Motions.of(pairs)
+  modes = motions.stiffness(pairs).eigenpairs()
+  if modes[0].value <= 0.0 { return none }
+
+  twists = modes.map(mode => {
+    Twist { turn, shift } = motions.twist(mode.direction)
+    Twist { turn: turn / mode.value.sqrt(), shift: shift / mode.value.sqrt() }
+  })
+
+  Play { center: motions.center, twists }
+}
+
+// Returns how far the surfaces part for each unit that `place` moves, when the scan slides and
+// turns in the way that moves it most easily.
+pub fn Play.firmness_at(self, place: Vector) -> F64 {
+  var spread = Matrix<3>.zero()
+  for twist in @twists {
+    way = twist.shift + twist.turn.cross(place - @center)
+    spread.add_outer([way.x, way.y, way.z], 1.0)
+  }
+
+  // This overflows if the place is absurdly far from tiny ground, which doesn't hold it at all.
+  if not (spread.rows[0][0] + spread.rows[1][1] + spread.rows[2][2]).is_finite() { return 0.0 }
+  1.0 / spread.eigenpairs()[2].value.sqrt()
 }
 
 // Ground this firm holds the scan without its walls. Even a level slab has a little firmness, from

@@ -1,3 +1,5 @@
+import random
+
 import ./surface { Patch }
 
 // Pairs on the three faces of a box's corner, with the newer ones moved by `error`.
@@ -33,4 +35,26 @@ test "pairs beyond the cutoff have no pull" {
 
 test "there's no step for fewer than three pairs" {
   expect best_motion(corner(small_error()).first_items(each(0..3)), 1.0) is none
+}
+
+test "a place's firmness is the least parting, for each unit that any motion moves it" {
+  var rng = random.new(each(0..20))
+  pairs = corner(Pose.identity())
+  place = vec3(rng.normal(), rng.normal(), rng.normal()) * 10.0
+  found = (Play.of(pairs) else panic("a corner is firm")).firmness_at(place)
+
+  // This searches for the easiest motion by trial and error.
+  var turn = vec3(1.0, 0.0, 0.0), shift = Vector.zero(), least = F64.infinity()
+  for round in 0..3000 {
+    step = 0.998.powi(round) * (turn.length() + shift.length())
+    other_turn = turn + vec3(rng.normal(), rng.normal(), rng.normal()) * (0.1 * step)
+    other_shift = shift + vec3(rng.normal(), rng.normal(), rng.normal()) * (0.3 * step)
+    squares = pairs.sum(
+      pair => (other_shift + other_turn.cross(pair.newer.center)).dot(pair.normal()).powi(2)
+    )
+    parting = (squares / 75.0).sqrt() / (other_shift + other_turn.cross(place)).length()
+    if parting < least { (turn, shift, least) = (other_turn, other_shift, parting) }
+  }
+
+  expect 0.999 * found <= least <= 1.05 * found
 }

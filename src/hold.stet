@@ -1,0 +1,69 @@
+// Judges whether the ground that agrees also fixes the places that had no say in the alignment. A
+// small patch can fit well, and still leave the far side of a site centimeters out.
+
+import parallel
+
+import ./cells
+import ./fit { Play }
+import ./pairs { Pair }
+import ./rigid { Vector }
+import ./surface { Surface }
+
+// Noise averages out by the square root of the number of cells. With this many, the default
+// firmness kept every place within the tolerance in simulation.
+const enough_cells = 2000.0
+
+// A scanner's own distortion doesn't average out, so more cells only help so far. This much lets a
+// wide rim that's just firm enough hold all that lies inside it.
+const max_weight = 2.0
+
+// How the agreeing ground holds other places. `weight` allows for how much of it there is.
+pub type Hold { older: read Surface, older_width: F64, play: Play?, weight: F64 }
+
+pub fn Hold.new(older: Surface, agreeing: [Pair]) -> Hold {
+  // Where one scan is thinner, several pairs share each of its cells, and that cell's noise.
+  cell_count = min(
+    count_distinct(agreeing.map(pair => pair.older.center)),
+    count_distinct(agreeing.map(pair => pair.newer.center)),
+  )
+
+  Hold {
+    older,
+    older_width: width_of(older),
+    play: Play.of(agreeing),
+    weight: min((F64(cell_count) / enough_cells).sqrt(), max_weight),
+  }
+}
+
+fn count_distinct(places: [Vector]) -> Size { Set.of(places.map(cells.key_of)).size }
+
+const width_sample = 100
+
+// Returns twice the median distance between two of the surface's patches. That's about the side of
+// a square, however it's turned, and a distant building in the scan hardly changes it.
+fn width_of(surface: Surface) -> F64 {
+  require not surface.patches.is_empty()
+
+  total = surface.patches.size
+  sample = List.filled_by(width_sample, i => surface.patches[i * total / width_sample].center)
+  spans = sample.flat_map(from => sample.map(to => (to - from).length())).sorted_by(span => span)
+  2.0 * spans[spans.size / 2]
+}
+
+// `place` is in the older scan's coordinates.
+pub fn Hold.firmness_at(self, place: Vector) -> F64 {
+  play = @play else return 0.0
+  @weight * play.firmness_at(place)
+}
+
+// This goes by the scan's width and not by `reach`, since the floor of a deep pit has to be held.
+pub fn Hold.is_far_beyond(self, place: Vector) -> Bool {
+  @older.nearest_patch(place, @older_width) is none
+}
+
+// Returns the least firmness at any of the places that have to be held, if it's under `limit`.
+pub fn Hold.shortfall(self, places: [Vector], limit: F64) -> F64? {
+  loose =
+    parallel.filter(places, place => @firmness_at(place) < limit and not @is_far_beyond(place))
+  parallel.map(loose, place => @firmness_at(place)).min()
+}
