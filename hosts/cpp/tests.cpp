@@ -3,6 +3,7 @@
 #include <cstdio>
 #include <cstdlib>
 #include <cstring>
+#include <optional>
 #include <thread>
 
 #include "digalign.h"
@@ -15,9 +16,15 @@ struct Job {
   Scan older, newer;
   std::vector<double> distances;
   digalign_Transform start, truth;
+  std::optional<std::vector<uint8_t>> marks = {};
 
   digalign_AlignmentOrProblem run() {
     digalign_Options options = digalign_default_options();
+    if (marks) {
+      return digalign_align_marked({older.data(), older.size()}, {newer.data(), newer.size()},
+                                   {marks->data(), marks->size()},
+                                   {distances.data(), distances.size()}, &start, &options);
+    }
     return digalign_align({older.data(), older.size()}, {newer.data(), newer.size()},
                           {distances.data(), distances.size()}, &start, &options);
   }
@@ -47,6 +54,19 @@ static Job with_strays(Job job) {
   }
   return job;
 }
+
+// Marks the newer points whose true places, from the middle of the bed, pass the test.
+static Job marked(Job job, bool (*is_marked)(double x, double y), Vector origin = {0, 0, 0}) {
+  job.marks.emplace();
+  for (const digalign_Point &point : job.newer) {
+    Vector place = transformed(job.truth, point.position);
+    job.marks->push_back(is_marked(place.x - origin.x, place.y - origin.y));
+  }
+  return job;
+}
+
+static bool is_rim(double x, double y) { return std::max(std::abs(x), std::abs(y)) > 1.3; }
+static bool is_one_corner(double x, double y) { return x > 1.1 && y < -1.1; }
 
 static Vector minus(Vector a, Vector b) { return {a.x - b.x, a.y - b.y, a.z - b.z}; }
 static double span(Vector a, Vector b) { return std::hypot(a.x - b.x, a.y - b.y, a.z - b.z); }
@@ -110,6 +130,7 @@ static void expect_refused(const Job &before, uint8_t problem) {
 static void survey_coordinates_lose_nothing() {
   Vector origin = {512345.678, 4187654.321, 1520};
   expect_aligned(make_job(bed_before, bed_after, 0.01, origin), origin);
+  expect_aligned(marked(make_job(bed_before, bed_after, 0.005, origin), is_rim, origin), origin);
 }
 
 static void refusals_change_nothing() {
@@ -124,7 +145,20 @@ static void refusals_change_nothing() {
   expect_refused(mirrored, digalign_Problem_bad_start);
 
   expect_refused({{}, {}, {}, digalign_identity(), digalign_identity()}, digalign_Problem_too_little_overlap);
+
+  expect_refused(marked(small_dig(), is_one_corner), digalign_Problem_could_slide);
+
+  Job miscounted = marked(small_dig(), is_rim);
+  miscounted.marks->pop_back();
+  expect_refused(miscounted, digalign_Problem_wrong_mark_count);
 }
+
+// A viewer may have saved these codes, or been built with an older header.
+static_assert(digalign_Problem_too_little_overlap == 0 && digalign_Problem_could_slide == 1 &&
+              digalign_Problem_shapes_differ == 2 && digalign_Problem_unsettled == 3 &&
+              digalign_Problem_bad_start == 4 && digalign_Problem_wrong_distance_count == 5 &&
+              digalign_Problem_bad_options == 6 && digalign_Problem_bad_older_point == 7 &&
+              digalign_Problem_bad_newer_point == 8 && digalign_Problem_wrong_mark_count == 9);
 
 // A level slab, 3 m square, with a square trench that's 0.3 deep. `width` also sets the phase of
 // the slight ripple on its upright walls.
@@ -155,8 +189,8 @@ static void a_widened_trench_could_slide(double spacing) {
   expect_refused(job, digalign_Problem_could_slide);
 }
 
-static void calls_at_once_give_the_same_bits_on_any_number_of_threads() {
-  std::vector<Job> jobs(3, small_dig());
+static void calls_at_once_give_the_same_bits_on_any_number_of_threads(const Job &job) {
+  std::vector<Job> jobs(3, job);
   std::vector<std::thread> threads;
   for (size_t i = 0; i < jobs.size(); i++) {
     threads.emplace_back([&jobs, i] {
@@ -168,9 +202,9 @@ static void calls_at_once_give_the_same_bits_on_any_number_of_threads() {
   EXPECT(same_data(jobs[0], jobs[1]) && same_data(jobs[0], jobs[2]));
 }
 
-static void running_out_of_memory_changes_nothing() {
-  const Job before = small_dig();
-  for (size_t limit = 100'000;; limit += limit / 2) {
+static void running_out_of_memory_changes_nothing(const Job &before) {
+  // digalign_TRY uses setjmp, which may lose what's kept in a register.
+  for (volatile size_t limit = 100'000;; limit = limit + limit / 2) {
     Job job = before;
     digalign_Heap heap = {};
     heap.limit = limit;
@@ -186,6 +220,8 @@ int main(int argc, char **argv) {
     Job job = make_job(bed_before, bed_after, std::sqrt(1.4 / std::atof(argv[1])));
     std::printf("Aligned %zu points in %.1f s.\n", job.newer.size(), expect_aligned(job));
     std::printf("With strays, it took %.1f s.\n", expect_aligned(with_strays(job)));
+    std::printf("With its rim marked, it took %.1f s.\n", expect_aligned(marked(job, is_rim)));
+    expect_refused(marked(job, is_one_corner), digalign_Problem_could_slide);
     a_widened_trench_could_slide(3 / std::sqrt(std::atof(argv[1])));
     return 0;
   }
@@ -196,7 +232,9 @@ int main(int argc, char **argv) {
   refusals_change_nothing();
   a_widened_trench_could_slide(0.02);
   a_widened_trench_could_slide(0.01);
-  calls_at_once_give_the_same_bits_on_any_number_of_threads();
-  running_out_of_memory_changes_nothing();
+  for (const Job &job : {small_dig(), marked(small_dig(), is_rim)}) {
+    calls_at_once_give_the_same_bits_on_any_number_of_threads(job);
+    running_out_of_memory_changes_nothing(job);
+  }
   std::puts("The C++ tests passed.");
 }
