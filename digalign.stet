@@ -133,14 +133,16 @@ export fn align(
 
   // Any other call is decided by what was measured, so nothing is refused without cause.
   claim if fault is none and fails problem {
-    is_first_cause(problem, attempt_for(older, old newer, start, options), options)
+    is_first_cause(problem, attempt_for(older, all_positions(old newer), start, options), options)
   }
 
   claim if succeeds {
-    is_report_of(result, attempt_for(older, old newer, start, options))
+    is_report_of(result, attempt_for(older, all_positions(old newer), start, options))
   }
 
-  align_marked(older, edit newer, List.filled(newer.size, u8(1)), edit distances, start, options)
+  marks = List.filled(newer.size, u8(1))
+  proof all_marked(newer, marks)
+  align_marked(older, edit newer, marks, edit distances, start, options)
 }
 
 // Like `align`, but only the marked points decide where the scan goes. `marks[i]` is 0 unless
@@ -154,6 +156,52 @@ export fn align_marked(
   start: Transform,
   options: Options,
 ) -> Alignment fails Problem {
+  claim if fails {
+    identical(newer, old newer) and identical(distances, old distances)
+  }
+
+  claim if succeeds {
+    result.transform.is_rigid() and is_moved(newer, old newer, result.transform)
+  }
+
+  claim if succeeds {
+    result.evidence.overlap >= options.min_overlap
+      and result.evidence.firmness >= options.min_firmness
+      and result.evidence.misfit <= options.max_misfit
+  }
+
+  claim if succeeds {
+    distances.size == newer.size and every i in 0..newer.size {
+      identical(distances[i], distance_from(older, options, newer[i].position))
+    }
+  }
+
+  claim if succeeds {
+    every distance in distances { distance.is_finite() and distance >= 0.0 }
+  }
+
+  spec fault = marked_argument_fault(older, old newer, marks, distances.size, start, options)
+  claim if fault is some(expected) { fails problem and identical(problem, expected) }
+
+  // The answer is that for the marked points alone, so no unmarked point can pull the scan.
+  claim if succeeds {
+    is_report_of(result, attempt_for(older, selected(old newer, marks, true), start, options))
+  }
+
+  // The unmarked points only decide whether it's accepted.
+  claim if succeeds {
+    are_held(
+      selected(old newer, marks, false),
+      result.transform,
+      hold_for(older, selected(old newer, marks, true), start, options),
+      options,
+    )
+  }
+
+  claim if fault is none and fails problem {
+    is_first_cause(problem, held_attempt_for(older, old newer, marks, start, options), options)
+  }
+
   if distances.size != newer.size { fail :wrong_distance_count }
   if marks.size != newer.size { fail :wrong_mark_count }
   if not options.are_valid() { fail :bad_options }
@@ -203,10 +251,13 @@ fn positions_of(points: [Point]) -> List<Vector> { points.map(point => point.pos
 // Returns the positions of the marked points, or of the unmarked ones, in their order.
 fn positions_where(points: [Point], marks: [u8], is_marked: Bool) -> List<Vector> {
   require marks.size == points.size
+  claim identical(result, selected(points, marks, is_marked))
 
   var positions = List<Vector>()
   positions.reserve(marks.count(mark => (mark != 0) == is_marked))
   for i, point in points {
+    invariant identical(positions, selected(points[..i], marks, is_marked))
+
     if (marks[i] != 0) == is_marked { positions.push(point.position) }
   }
 
@@ -251,6 +302,23 @@ fn weigh(scans: Scans, pose: Pose, options: Options) -> Evidence {
 // Ground that's firm in itself may not hold the unmarked points. The attempt then has the firmness
 // at the loosest of them.
 fn holding(unmarked: [Vector], scans: Scans, attempt: Attempt, options: Options) -> Attempt {
+  claim identical(result.pose, attempt.pose) and result.is_settled == attempt.is_settled
+  claim identical(result.evidence.overlap, attempt.evidence.overlap)
+  claim identical(result.evidence.misfit, attempt.evidence.misfit)
+
+  // The attempt is left as it is, unless it's firm in itself and an unmarked point isn't held.
+  claim if attempt.evidence.firmness >= options.min_firmness
+      and not are_held(
+        unmarked,
+        Transform.of(attempt.pose),
+        hold_at(scans, attempt.pose, options),
+        options,
+      ) {
+    not result.evidence.firmness >= options.min_firmness
+  } else {
+    identical(result, attempt)
+  }
+
   if unmarked.is_empty() or not attempt.evidence.firmness >= options.min_firmness { return attempt }
 
   transform = Transform.of(attempt.pose)
@@ -296,6 +364,33 @@ spec fn argument_fault(
   options: Options,
 ) -> Problem? {
   if distance_count != newer.size { return :wrong_distance_count }
+  if value_fault(older, newer, start, options) is some(problem) { return problem }
+  if newer.size == 0 { return :too_little_overlap(0.0) }
+  if start.is_nearly_rigid() { none } else { :bad_start }
+}
+
+// The same, for a call with marks.
+spec fn marked_argument_fault(
+  older: [Point],
+  newer: [Point],
+  marks: [u8],
+  distance_count: Int,
+  start: Transform,
+  options: Options,
+) -> Problem? {
+  if distance_count != newer.size { return :wrong_distance_count }
+  if marks.size != newer.size { return :wrong_mark_count }
+  if value_fault(older, newer, start, options) is some(problem) { return problem }
+  if every mark in marks { mark == 0 } { return :too_little_overlap(0.0) }
+  if start.is_nearly_rigid() { none } else { :bad_start }
+}
+
+spec fn value_fault(
+  older: [Point],
+  newer: [Point],
+  start: Transform,
+  options: Options,
+) -> Problem? {
   if not are_as_documented(options) { return :bad_options }
   if not is_usable(start.shift) { return :bad_start }
   if older.find_where(point => not is_usable(point.position)) is some(index) {
@@ -306,8 +401,7 @@ spec fn argument_fault(
     return :bad_newer_point(index)
   }
 
-  if newer.size == 0 { return :too_little_overlap(0.0) }
-  if start.is_nearly_rigid() { none } else { :bad_start }
+  none
 }
 
 spec fn are_as_documented(options: Options) -> Bool {
@@ -326,10 +420,59 @@ spec fn is_usable(v: Vector) -> Bool {
   -1e15 <= v.x <= 1e15 and -1e15 <= v.y <= 1e15 and -1e15 <= v.z <= 1e15
 }
 
-spec fn attempt_for(older: [Point], newer: [Point], start: Transform, options: Options) -> Attempt {
+spec fn all_positions(points: [Point]) -> [Vector] { points.map(point => point.position) }
+
+// The positions of the marked points, or of the unmarked ones, in their order.
+spec fn selected(points: [Point], marks: [u8], is_marked: Bool) -> [Vector] {
+  claim result.size <= points.size
+
+  last = points.last() else return []
+  before = selected(points[..points.size - 1], marks, is_marked)
+  if (marks.get(points.size - 1) != 0) == is_marked { before + [last.position] } else { before }
+}
+
+proof fn all_marked(points: [Point], marks: [u8]) {
+  require points.size <= marks.size, every mark in marks { mark != 0 }
+  claim identical(selected(points, marks, true), all_positions(points))
+  claim selected(points, marks, false).size == 0
+
+  if points.size > 0 { all_marked(points[..points.size - 1], marks) }
+}
+
+// What's found for a newer scan that has only the points at `marked`.
+spec fn attempt_for(
+  older: [Point],
+  marked: [Vector],
+  start: Transform,
+  options: Options,
+) -> Attempt {
   (older_surface, _) = without_strays(older, options)
-  newer_surface = surface_of(positions_of(newer), options)
+  newer_surface = surface_of(marked, options)
   locate(Scans { older: older_surface, newer: newer_surface, reach: options.reach }, start, options)
+}
+
+spec fn held_attempt_for(
+  older: [Point],
+  newer: [Point],
+  marks: [u8],
+  start: Transform,
+  options: Options,
+) -> Attempt {
+  (older_surface, _) = without_strays(older, options)
+  newer_surface = surface_of(selected(newer, marks, true), options)
+  scans = Scans { older: older_surface, newer: newer_surface, reach: options.reach }
+  holding(selected(newer, marks, false), scans, locate(scans, start, options), options)
+}
+
+spec fn hold_for(older: [Point], marked: [Vector], start: Transform, options: Options) -> Hold {
+  (older_surface, _) = without_strays(older, options)
+  newer_surface = surface_of(marked, options)
+  scans = Scans { older: older_surface, newer: newer_surface, reach: options.reach }
+  hold_at(scans, locate(scans, start, options).pose, options)
+}
+
+spec fn are_held(unmarked: [Vector], transform: Transform, hold: Hold, options: Options) -> Bool {
+  every position in unmarked { hold.holds(transform.apply(position), options.min_firmness) }
 }
 
 // The problem is true of the attempt and has its measurement, and none that comes before it is

@@ -51,19 +51,25 @@ fn width_of(surface: Surface) -> F64 {
 }
 
 // `place` is in the older scan's coordinates.
-pub fn Hold.firmness_at(self, place: Vector) -> F64 {
+fn Hold.firmness_at(self, place: Vector) -> F64 {
   play = @play else return 0.0
   @weight * play.firmness_at(place)
 }
 
 // This goes by the scan's width and not by `reach`, since the floor of a deep pit has to be held.
-pub fn Hold.is_far_beyond(self, place: Vector) -> Bool {
+fn Hold.is_far_beyond(self, place: Vector) -> Bool {
   @older.nearest_patch(place, @older_width) is none
 }
 
-// Returns the least firmness at any of the places that have to be held, if it's under `limit`.
+pub fn Hold.holds(self, place: Vector, limit: F64) -> Bool {
+  @firmness_at(place) >= limit or @is_far_beyond(place)
+}
+
+// Returns the least firmness at the places that aren't held, or none if they all are.
 pub fn Hold.shortfall(self, places: [Vector], limit: F64) -> F64? {
-  loose =
-    parallel.filter(places, place => @firmness_at(place) < limit and not @is_far_beyond(place))
+  claim (result is none) == every place in places { @holds(place, limit) }
+  claim if result is some(firmness) { not firmness >= limit }
+
+  loose = parallel.filter(places, place => not @holds(place, limit))
   parallel.map(loose, place => @firmness_at(place)).min()
 }
