@@ -1127,3 +1127,26 @@ test "a patch or a strip of any size is refused, or holds every point to the tol
 
   expect job.worst_error() < Options {}.tolerance
 }
+
+test "at any scale, unmarked points anywhere are refused, or don't change the transform" (
+  steps: List<(i8, i8, i8)>,
+) {
+  var rng = random.new(1)
+  unit = each(1e-150, 1.0, 1e12)
+  ground = RoughGround(edit rng)
+  view = View { width: 0.2, depth: 0.2, spacing: 0.02 }
+  bed = view.scan(edit rng, (x, y) => ground.height(x, y)).map(place => place * unit)
+  options = Options { tolerance: 0.005 * unit, reach: 0.3 * unit, min_firmness: 0.01 }
+  var cropped = Job { ..Job(edit rng, bed, bed), newer: colored(bed), start: identity() }
+  newer = bed + positions_in(each(0.01 * unit, 7e12), steps)
+  marks = List.filled_by(newer.size, i => u8(Int(i < bed.size)))
+  var job = Job { ..Job(edit rng, bed, newer), newer: colored(newer), start: identity(), marks }
+  expected = cropped.run(options)
+  found = job.run(options) catch problem {
+    expect problem is :could_slide(firmness) and 0.0 <= firmness < options.min_firmness
+    return
+  }
+
+  expect bits_of(found.transform) == bits_of(expected.transform)
+  expect job.distances.all(distance => distance.is_finite() and distance >= 0.0)
+}
