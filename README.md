@@ -1,5 +1,5 @@
 # digalign
-A library for C++ that aligns a newer scan of an excavation with an older one. It pairs nearby points, discards the worst pairs as changed ground, and refines the rotation and shift. Then it moves the newer scan in place, and writes each point's distance from the older surface. If the scans can't fix the position, it says why and changes nothing.
+A library for C++ that aligns a newer scan of an excavation with an older one. It pairs nearby points, discards the worst pairs as changed ground, and refines the rotation and shift. Then it moves the newer scan in place, and writes each point's distance from the older surface. If the scans can't fix the position, it says why and changes nothing. If you know which ground wasn't dug, you can mark it.
 
 ## Build it, and run the demo
 ```sh
@@ -44,7 +44,38 @@ A point is three doubles and four color bytes. A transform is the four columns o
 
 The header lists the other problems, which are a search that didn't settle, and bad arguments.
 
-On four cores, two scans of a 3 m bed take about 1 s with 2 million points each, and 3 s with 10 million. Spread over 40 m, 10 million take 20 s.
+On four cores, two scans of a 3 m bed take about 1 s with 2 million points each, and 3 s with 10 million. Spread over 40 m, 10 million take 20 s. It's much the same with marks.
+
+## Mark the ground that wasn't dug
+Without marks, the largest part that matches is taken as untouched, and that may be the part that you dug. `digalign_align_marked` also takes one byte for each newer point, which is 0 unless the point is untouched ground.
+```cpp
+digalign_AlignmentOrProblem align_marked(
+    const std::vector<digalign_Point> &older, std::vector<digalign_Point> &newer,
+    const std::vector<size_t> &selected, std::vector<double> &distances, digalign_Transform start) {
+  std::vector<uint8_t> marks(newer.size(), 0);
+  for (size_t index : selected) marks.at(index) = 1;
+
+  distances.resize(newer.size());
+  digalign_Options options = digalign_default_options();
+  return digalign_align_marked(
+      {older.data(), older.size()}, {newer.data(), newer.size()}, {marks.data(), marks.size()},
+      {distances.data(), distances.size()}, &start, &options);
+}
+```
+Only the marked points decide where the scan goes, and they're matched against the whole older scan. Every point then moves and gets its distance. The overlap, firmness and misfit are those of the marked points, against the same limits. Marked ground that was dug is discarded as changed, within the limits under "What it can't tell". With no point marked, the problem is `too_little_overlap`, and with a wrong number of marks it's `wrong_mark_count`. The marks mustn't share memory with the other arrays.
+
+**The best ground to mark is rough, and lies all around the dig.** Mark all that you're sure of, and leave out what you aren't.
+- A rim of 15 cm holds a 3 m bed, and a patch of 50 cm in each corner holds an 8 m site. One corner doesn't.
+- In flat ground, mark walls that were left and that face different ways. Leave out a wall that was cut back, with 5 cm around it.
+- Leave out a floor that was lowered, and ground that was brushed, however thin the layer.
+
+**The marked ground that agrees has to hold every unmarked point.** The firmness at a point is how far that ground's surfaces have to part for each unit that the point moves, by whichever slide and turn moves it most easily. More ground averages out more noise, so that's multiplied by √(n / 2,000), up to 2. Here n counts the 1 cm cubes that agree, in the scan that has fewer. If it's under `min_firmness` at any unmarked point, the problem is `could_slide`, with the least such firmness.
+
+The limits of that rule:
+- On rough ground with 7,000 points to the square meter, a patch of 30 cm holds points up to about 0.4 m from its middle, and one of 50 cm up to 1 or 2 m. Ground that's gentle or thinly scanned holds less, so even a rim may be too little on a bed of a meter or two.
+- In simulation, no accepted point was over 4 mm out with a point every 2.5 cm or closer, or over 8 mm out with one every 3.5 cm. That's for 1 mm of noise, and a scanner that doesn't distort.
+- **A point that's further from the older surface than that scan is wide isn't held,** in any direction, and may be well out of place. The width is twice the median distance between the older scan's cubes, which is about the side of a square. A distant building that's in both scans does have to be held, so mark it or leave it out.
+- Marked points that don't agree aren't checked in this way, just as no point is in a call without marks.
 
 ## Trenches in ground that could slide
 Where the ground is flat, cambered or furrowed, only the walls hold the scan, and a wall that was cut back looks much like one that was left. So two more checks apply, to a pit of any depth. A wall is any slope of over 3 degrees for the first, and over 10 for the second.
@@ -71,8 +102,9 @@ The lengths here are for the default `tolerance`, and scale with it. The points 
 - A few points among the shadows of a scan from a tripod. That's next to none on gentle ground, and up to one in a thousand on very rough ground. Far from the scanner, one can read as much as 0.8 m.
 
 ## What it can't tell
-- Ground that was lowered evenly, and kept its shape, looks like untouched ground. If there's more of it than of the untouched ground, the scan may be aligned to it, and is out by the depth. Smooth, upright walls don't count as untouched here, since they match either way. So scan more of a pit's rim than of its floor.
-- A wall that was cut back evenly looks like an untouched one, if it's smooth or kept its shape. Smooth means within about 1 mm on a scan every 2 cm, or 2 mm on one every 3.5 cm. In flat ground the scan is then aligned to it, and is out by the depth of the cut, unless both scans have a good view of the opposite wall and the two cuts together are within `reach`. A tripod outside a trench doesn't see the near wall, so include some rough ground that isn't dug.
+These limits apply to the marked ground too. Marks are the remedy for a lowered floor, a smooth wall and a thin layer, if you leave those unmarked.
+- Ground that was lowered evenly, and kept its shape, looks like untouched ground. If there's more of it than of the untouched ground, the scan may be aligned to it, and is out by the depth. Smooth, upright walls don't count as untouched here, since they match either way. So mark a pit's rim, or scan more of it than of the floor.
+- A wall that was cut back evenly looks like an untouched one, if it's smooth or kept its shape. Smooth means within about 1 mm on a scan every 2 cm, or 2 mm on one every 3.5 cm. In flat ground the scan is then aligned to it, and is out by the depth of the cut, unless both scans have a good view of the opposite wall and the two cuts together are within `reach`. A tripod outside a trench doesn't see the near wall, so include some rough ground that isn't dug, and mark that.
 - A scan that's thin for the ground's shape can be accepted more than the tolerance out of place. A few small bones on a level floor, scanned every 3.5 cm, left it up to 2 cm out, and a sharp bed scanned every 6 cm, up to 4 cm. Scanned every 1.5 cm, both were within the tolerance.
 - Between the older points, the surface is taken as flat. On a rough bed, distances were true to 5 mm with a point every centimeter, and to 15 mm with one every 3.5 cm. At a sharp edge, one can be out by the spacing.
 - Ground between scan lines counts as surface if they're up to 12 times as far apart as the points along them (or 12 cm, if that's more). From a tripod 1.6 m high, that's out to about 19 m. Past that, untouched ground can read up to half the gap between the lines.
@@ -80,21 +112,24 @@ The lengths here are for the default `tolerance`, and scale with it. The points 
 - Small, smooth scans of different ground can match by chance. In simulation, up to 1 in 50 such pairs was accepted, at 20 to 40 cm across.
 
 ## What's proved, and what's tested
-**Proved,** for every call of `digalign_align` that returns:
+**Proved,** for every call of `digalign_align` or `digalign_align_marked` that returns:
 - If it reports a problem, the points and the distances are unchanged.
 - Otherwise each point keeps its index and its color bytes, and is moved by the one transform that's returned.
 - That transform neither scales, shears nor mirrors, to within 1e-12. With coordinates and a shift of up to 1,000, the square of the distance between two points changes by at most 0.0001.
 - After a success, every distance has been written, is finite and isn't negative. It's the library's measurement from the older scan to the point of the same index, where that now lies.
 - A call with a bad argument is always refused, for the first fault in the order that NOTES.md gives, and a good argument is never blamed. A bad point's index is that of the first.
-- Any other call is refused exactly when the newer scan is empty, a measurement misses its limit, or the search didn't settle. The problem is the first of overlap, sliding, shape and settling that applies, and has the value that was measured.
+- Any other call is refused exactly when the newer scan is empty or has no point marked, a measurement misses its limit, or the search didn't settle. The problem is the first of overlap, sliding, shape and settling that applies, and has the value that was measured.
+- With marks, the transform and the measurements that are returned are those that a call without marks finds for the marked points alone, bit for bit. So no unmarked point pulls the scan, and marking every point changes nothing.
+- After a success with marks, each unmarked point, where it now lies, has a measured firmness of at least `min_firmness`, or was measured to be far beyond the older scan.
 
 **Where the proofs stop:** they tie the outcome and the distances to the library's own search and measurements, and don't say that those are right. Whether a start is nearly a rotation is left to Stet's geometry library.
 
-**Checked on every call:** the arguments, and that the measured overlap, firmness and misfit are within the options' limits, before anything moves.
+**Checked on every call:** the arguments, and that the measured overlap, firmness and misfit, and the firmness at the unmarked points, are within the options' limits, before anything moves.
 
 **Only tested,** on simulated scans and no real ones:
 - That it finds the right alignment and ignores removed earth, and the three measurements. The tests draw beds, digs, overlaps, pits and shapes that could slide, and turn them any way.
+- That the firmness at a point and the older scan's width are measured rightly, and that their limits keep unmarked ground in place. The tests draw patches and strips of many sizes.
 - That a distance is the true one, against the simulated bed's own formula, and between scan lines on a plane.
 - Telling strays from surface, on even scans and on scans from a tripod.
 - Which starts count as nearly a rotation, and that it doesn't panic.
-- In hosts/cpp: survey coordinates, calls from several threads, running out of memory, and 2 million points.
+- In hosts/cpp: survey coordinates, calls from several threads, running out of memory, and 2 million points, each with marks and without.

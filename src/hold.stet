@@ -10,7 +10,7 @@ import ./rigid { Vector }
 import ./surface { Surface }
 
 // Noise averages out by the square root of the number of cells. With this many, the default
-// firmness kept every place within the tolerance in simulation.
+// firmness kept every place within the tolerance in simulation, on all but the thinnest scans.
 const enough_cells = 2000.0
 
 // A scanner's own distortion doesn't average out, so more cells only help so far. This much lets a
