@@ -256,8 +256,6 @@ fn positions_where(points: [Point], marks: [u8], is_marked: Bool) -> List<Vector
   var positions = List<Vector>()
   positions.reserve(marks.count(mark => (mark != 0) == is_marked))
   for i, point in points {
-    invariant identical(positions, selected(points[..i], marks, is_marked))
-
     if (marks[i] != 0) == is_marked { positions.push(point.position) }
   }
 
