@@ -4,10 +4,10 @@
 None.
 
 ## Rules that must always hold
-They hold with marks and without. The owner has accepted the limits on rules 4, 5 and 8 that README.md gives under "What it can't tell".
+They hold with marks and without. Rules 1 to 3 and 6 to 8 also hold when a scan is placed. The owner has accepted the limits on rules 4, 5 and 8 that README.md gives under "What it can't tell".
 1. My scan moves as one rigid body. It's never stretched, shrunk or mirrored.
 2. My points stay in their order, and every color byte stays as it was.
-3. If the scans can't be aligned, I'm told why, and nothing of mine has changed.
+3. If my scan can't be aligned or placed, I'm told why, and nothing of mine has changed.
 4. Too little overlap, or a surface that could slide, is never passed off as an alignment.
 5. The earth that we removed doesn't pull the scan out of place.
 6. Each distance says how far that point, where it now lies, is from the older surface.
@@ -16,6 +16,7 @@ They hold with marks and without. The owner has accepted the limits on rules 4, 
 9. Ground that I haven't marked never pulls the scan. If two accepted calls differ only in their unmarked points, they return the same transform, bit for bit.
 10. Marked ground that can't hold the whole scan is never passed off as an alignment, within the limit that README.md gives.
 11. With every point marked, the answer is that of a call without marks, bit for bit.
+12. Placing my scan by the transform that its alignment returned, with the same older scan and options, gives that alignment's points and distances, bit for bit.
 
 ## Other rules
 - A refusal doesn't apply the rough alignment either.
@@ -27,6 +28,9 @@ They hold with marks and without. The owner has accepted the limits on rules 4, 
 - Overlap counts cubes of twice the tolerance, and not points, so dense ground beside the scanner counts for no more than its area. Dug ground isn't overlap, and the older scan's strays aren't part of its area.
 - If several problems apply, a bad argument comes first, then overlap, sliding, shape and settling. The arguments go in this order: the number of distances, the number of marks, the options, the start's shift, the older points, the newer points, a newer scan that's empty or has no point marked, and the start's rotation.
 - Marked ground that doesn't hold the unmarked points counts as sliding, so that comes after overlap and before shape.
+- Placing puts each point where the given transform takes it, with no search. Ground that could slide, hardly overlaps or differs in shape is no reason to refuse it.
+- Placing checks its arguments as aligning does, in the same order, with its transform as the start. After those, an older scan that's empty or has only strays is too little overlap, with a share of 0.
+- Placing applies a transform exactly as given if it's rigid to within 1e-12, as an alignment's always is. One that's only nearly a rotation is corrected about the middle of the scan, to keep rule 1, and the corrected one is returned.
 - A problem's code never changes, so a new problem gets the next one.
 - A point outside the older scan gets its distance to that scan's edge, which doesn't mean that earth was removed.
 - The same input gives the same bits on any number of threads.
