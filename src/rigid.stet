@@ -1,6 +1,7 @@
 // Rigid motions. The search works on a Pose, whose quaternion can't scale or mirror. The caller
 // gives and gets a Transform, which is a matrix.
 
+import sorted
 import vectors { vec3 }
 import extra/space { Mat3, Quat }
 
@@ -97,6 +98,41 @@ fn Transform.nearest_turn(self) -> Quat<F64>? {
 pub fn Transform.to_pose(self, anchor: Vector) -> Pose? {
   turn = try @nearest_turn()
   Pose { turn, at: @apply(anchor) - turn.rotate(anchor) }
+}
+
+// Returns a rigid transform that puts `scan` where this one does, as nearly as it can. One that's
+// already rigid keeps its bits, which a trip through a quaternion would round.
+pub fn Transform.made_rigid(self, scan: [Vector]) -> Transform {
+  require @is_nearly_rigid(), not scan.is_empty()
+  claim result.is_rigid()
+  claim if @is_rigid() { identical(result, self) }
+
+  if @distortions().all(error => error.abs() <= 1e-12) { return self }
+
+  // `to_pose` would take part of a stretch for a turn, and no search follows here to undo that. So
+  // a Newton-Schulz step toward the nearest rotation takes the stretch out first.
+  matrix = Mat3 { x: @x_axis, y: @y_axis, z: @z_axis }
+  unstretched = matrix * 1.5 - matrix.times(matrix.transpose()).times(matrix) * 0.5
+  turn = Quat.from_mat3(unstretched) else panic("it's nearly a rotation")
+  middle = middle_of(scan)
+  Transform.of(Pose { turn, at: @apply(middle) - turn.rotate(middle) })
+}
+
+// Returns how far this is from keeping lengths, right angles and handedness.
+fn Transform.distortions(self) -> [F64; 7] {
+  (x, y, z) = (@x_axis, @y_axis, @z_axis)
+  volume = x.cross(y).dot(z)
+  [x.dot(x) - 1.0, y.dot(y) - 1.0, z.dot(z) - 1.0, x.dot(y), y.dot(z), z.dot(x), volume - 1.0]
+}
+
+// A few distant points would drag a mean out of the scan, so this takes each coordinate's median.
+fn middle_of(scan: [Vector]) -> Vector {
+  vec3(median(scan.map(v => v.x)), median(scan.map(v => v.y)), median(scan.map(v => v.z)))
+}
+
+fn median(take values: List<F64>) -> F64 {
+  sorted.select_nth(edit values, values.size / 2, (a, b) => a < b)
+  values[values.size / 2]
 }
 
 // What `is_rigid` means for a scan: on a site 2,000 units across, the square of the distance
