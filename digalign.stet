@@ -1,4 +1,4 @@
-// Aligns a newer scan of an excavation with an older one.
+// Aligns a newer scan of an excavation with an older one, or places it where it's known to belong.
 
 import parallel
 
@@ -50,7 +50,8 @@ pub type Problem =
   | shapes_differ(F64)
   // The scan was still moving when the search ended.
   | unsettled
-  // The start scales, shears or mirrors, or has a NaN, or a shift past max_length.
+  // The start, or the transform to place by, scales, shears or mirrors, or has a NaN, or a shift
+  // past max_length.
   | bad_start
   // There has to be one distance for each newer point.
   | wrong_distance_count
@@ -204,10 +205,7 @@ export fn align_marked(
 
   if distances.size != newer.size { fail :wrong_distance_count }
   if marks.size != newer.size { fail :wrong_mark_count }
-  if not options.are_valid() { fail :bad_options }
-  if not is_in_range(start.shift) { fail :bad_start }
-  if find_bad_point(older) is some(index) { fail :bad_older_point(index) }
-  if find_bad_point(newer) is some(index) { fail :bad_newer_point(index) }
+  check_values(older, newer, start, options)
   if marks.all(mark => mark == 0) { fail :too_little_overlap(0.0) }
   if not start.is_nearly_rigid() { fail :bad_start }
 
@@ -222,11 +220,38 @@ export fn align_marked(
   if refusal(attempt.evidence, attempt.is_settled, options) is some(problem) { fail problem }
   alignment = Alignment { transform: Transform.of(attempt.pose), evidence: attempt.evidence }
   gauge = Gauge.new(older_surface, older_points)
-
-  // The lists are all made by now, so running out of memory for one leaves the scan unmoved.
-  move(edit newer, alignment.transform)
-  distances.parallel_each((i, edit distance) => { distance = gauge.distance_to(newer[i].position) })
+  move_and_measure(edit newer, edit distances, alignment.transform, gauge)
   alignment
+}
+
+// Moves `newer` by `transform`, with no search, and sets the distances as `align` does. The ground
+// isn't judged, so any error in `transform` shows up in the distances. Returns the transform that
+// was applied, which is `transform` unless that had to be corrected to a rigid one. If this fails,
+// nothing has changed.
+export fn place(
+  older: [Point],
+  edit newer: [Point],
+  edit distances: [F64],
+  transform: Transform,
+  options: Options,
+) -> Transform fails Problem {
+  if distances.size != newer.size { fail :wrong_distance_count }
+  check_values(older, newer, transform, options)
+  if newer.is_empty() { fail :too_little_overlap(0.0) }
+  if not transform.is_nearly_rigid() { fail :bad_start }
+
+  (older_surface, older_points) = without_strays(older, options)
+  if older_points.is_empty() { fail :too_little_overlap(0.0) }
+  applied = transform.made_rigid(positions_of(newer))
+  move_and_measure(edit newer, edit distances, applied, Gauge.new(older_surface, older_points))
+  applied
+}
+
+fn check_values(older: [Point], newer: [Point], start: Transform, options: Options) fails Problem {
+  if not options.are_valid() { fail :bad_options }
+  if not is_in_range(start.shift) { fail :bad_start }
+  if find_bad_point(older) is some(index) { fail :bad_older_point(index) }
+  if find_bad_point(newer) is some(index) { fail :bad_newer_point(index) }
 }
 
 fn Options.are_valid(self) -> Bool {
@@ -351,6 +376,19 @@ fn move(edit points: [Point], transform: Transform) {
   claim is_moved(points, old points, transform)
 
   for edit point in points { point.position = transform.apply(point.position) }
+}
+
+// This makes no list, so if it's a call's last step, running out of memory leaves the scan unmoved.
+fn move_and_measure(
+  edit newer: [Point],
+  edit distances: [F64],
+  transform: Transform,
+  gauge: Gauge,
+) {
+  require distances.size == newer.size
+
+  move(edit newer, transform)
+  distances.parallel_each((i, edit distance) => { distance = gauge.distance_to(newer[i].position) })
 }
 
 // The first thing that's wrong with a call's arguments, if anything is.

@@ -834,7 +834,7 @@ test "level ground between a tripod's far rings reads as untouched" {
   }
 }
 
-// The rest of this file is about marks. This spacing gives about 7,000 points to the square meter.
+// The next tests are about marks. This spacing gives about 7,000 points to the square meter.
 const close_spacing = 0.012
 
 // Puts the start 5 cm and `degrees` out, about `middle`.
@@ -1149,4 +1149,155 @@ test "at any scale, unmarked points anywhere are refused, or don't change the tr
 
   expect bits_of(found.transform) == bits_of(expected.transform)
   expect job.distances.all(distance => distance.is_finite() and distance >= 0.0)
+}
+
+// The rest of this file is about placing a scan, by the job's start.
+fn Job.place(edit self, options: Options = Options {}) -> Transform {
+  place(@older, edit @newer, edit @distances, @start, options)
+}
+
+// Places a job that has to be refused, and to change nothing.
+fn placing_problem_of(job: Job, options: Options = Options {}) -> Problem {
+  var tried = copy job
+  _ = tried.place(options) catch problem {
+    expect tried.changeable_bits() == job.changeable_bits()
+    return problem
+  }
+
+  panic("it was placed")
+}
+
+// The newer scan is in coordinates that `transform` takes to their true places.
+fn Job.surveyed(older: [Vector], take truth: List<Vector>, transform: Transform) -> Job {
+  newer = truth.map(spot => {
+    away = spot - transform.shift
+    vec3(away.dot(transform.x_axis), away.dot(transform.y_axis), away.dot(transform.z_axis))
+  })
+
+  Job {
+    older: colored(older),
+    newer: colored(newer),
+    distances: List.filled(newer.size, -1.0),
+    truth,
+    start: transform,
+  }
+}
+
+// This takes (x, y, z) to (5 - y, x - 3, z + 1.5).
+const quarter_turn = Transform {
+  x_axis: vec3(0.0, 1.0, 0.0),
+  y_axis: vec3(-1.0, 0.0, 0.0),
+  z_axis: vec3(0.0, 0.0, 1.0),
+  shift: vec3(5.0, -3.0, 1.5),
+}
+
+// A level slab from 0 to 2 m in x and y, with a point every 2 cm.
+fn slab() -> List<Vector> {
+  List.filled_by(101 * 101, i => vec3(F64(i % 101), F64(i / 101), 0.0) / 50.0)
+}
+
+fn shifted(points: [Vector], shift: Vector) -> List<Vector> { points.map(point => point + shift) }
+
+// The slab before and after its middle square meter is dug. Its first corner is at `corner`.
+fn dug_slab(depth: F64 = 0.1, corner: Vector = Vector.zero()) -> Job {
+  dug = slab()
+    .map(spot => if inset(spot, 2.0) >= 0.5 { vec3(spot.x, spot.y, -depth) } else { spot })
+  transform = Transform { ..quarter_turn, shift: quarter_turn.shift + corner }
+  Job.surveyed(shifted(slab(), corner), shifted(dug, corner), transform)
+}
+
+// Whether every distance is within 1 mm of its point's true depth under a slab at `height`.
+fn Job.reads_depths_under(self, height: F64) -> Bool {
+  every i in 0..@truth.size { @distances[i].is_near(height - @truth[i].z, 0.001) }
+}
+
+test "a slab that could slide is placed and measured, and keeps its order and colors" {
+  var job = dug_slab()
+  expect problem_of(job) is :could_slide(_)
+  expect bits_of(job.place()) == bits_of(quarter_turn)
+  expect job.worst_error() < 1e-9
+  expect job.reads_depths_under(0.0)
+  expect job.newer.map(point => point.color) == dug_slab().newer.map(point => point.color)
+}
+
+const survey_corner = vec3(512_345.0, 4_187_654.0, 1500.0)
+
+test "a slab at survey coordinates is placed and measured" {
+  var job = dug_slab(corner: survey_corner)
+  expect bits_of(job.place()) == bits_of(job.start)
+  expect job.worst_error() < 1e-6
+  expect job.reads_depths_under(1500.0)
+}
+
+test "a stray under the older slab doesn't hide a placed pit's depth" {
+  var job = dug_slab(0.3)
+  job.older += colored([vec3(1.0, 1.0, -0.28)])
+  _ = job.place()
+  expect job.reads_depths_under(0.0)
+}
+
+test "a bed that's placed 3 cm too high stays there, and reads as changed" {
+  var job = Plot { side: 2.0 }.dug(each(0..3), :lowered(0.0), _ => true)
+  lift = vec3(0.0, 0.0, 0.03)
+  job.start = Transform.of(scanner())
+  job.start.shift += lift
+  job.truth = shifted(job.truth, lift)
+  _ = job.place()
+  expect job.worst_error() < 1e-9
+  expect 0.025 <= job.median_distance(_ => true) <= 0.031
+}
+
+test "a slab that hardly overlaps is placed, and measured to the older one's edge" {
+  var job = Job.surveyed(slab(), shifted(slab(), vec3(1.8, 0.0, 0.0)), identity())
+  _ = job.place()
+  expect job.worst_error() == 0.0
+
+  // Columns 10 and 60 are at 2 m and 3 m.
+  for row in job.distances.chunks(101) {
+    expect row[..=10].all(distance => 0.0 <= distance < 0.001)
+    expect 0.95 <= row[60] <= 1.0
+  }
+}
+
+test "a scan of other ground is placed, however unlike or far away it is" {
+  var job = Job { ..dug_bed(1), older: dug_bed(2).older }
+  gap = each(0.0, 1000.0, 9e14)
+  job.start.shift.z += gap
+  expect bits_of(job.place()) == bits_of(job.start)
+  expect job.distances.all(distance => distance.is_near(gap, 0.5))
+}
+
+test "with an empty scan, or an older one of nothing but strays, there's nothing to measure" {
+  var rng = random.new(1)
+  dust = List.filled_by(each(0, 1, 17, 2000), _ => vec3(rng.float(), rng.float(), rng.float()))
+  job = dug_slab()
+  expect placing_problem_of(Job { ..job, older: colored(dust) }) == :too_little_overlap(0.0)
+  expect placing_problem_of(Job { ..job, newer: [], distances: [] }) == :too_little_overlap(0.0)
+}
+
+test "placing names a wrong number of distances, a bad option and a bad point" {
+  var job = dug_slab()
+  short = Job { ..job, distances: copy job.distances[1..] }
+  expect placing_problem_of(short, Options { tolerance: 0.0 }) == :wrong_distance_count
+  expect placing_problem_of(job, Options { tolerance: 0.0 }) == :bad_options
+  expect placing_problem_of(job, Options { reach: 0.001 }) == :bad_options
+  expect placing_problem_of(job, Options { min_overlap: 0.0 }) == :bad_options
+  expect placing_problem_of(job, Options { min_firmness: 0.0 }) == :bad_options
+  expect placing_problem_of(job, Options { max_misfit: 0.0 }) == :bad_options
+
+  last = job.newer.size - 1
+  job.newer[last].position.y = F64.nan()
+  expect placing_problem_of(job) == :bad_newer_point(last)
+}
+
+// The older scan is only a stray, so even a call with good arguments is refused.
+test "any mix of bad arguments has the same problem in placing as in aligning" {
+  var job = Job.surveyed(slab()[..1], copy slab()[..each(0, 3)], quarter_turn)
+  job.distances.grow_by(each(0, 1), -1.0)
+  options = Options { reach: each(0.3, 0.0) }
+  job.start.shift.x = each(5.0, 2e15, F64.nan())
+  job.start.z_axis *= each(1.0, -1.0, 1.02, F64.nan(), F64.infinity())
+  job.older[0].position.x = each(0.0, F64.infinity())
+  for edit point in job.newer { point.position.z = each(0.0, F64.nan()) }
+  expect placing_problem_of(job, options) == problem_of(job, options)
 }
