@@ -1,17 +1,34 @@
 // Measures how far points are from a scan's surface.
 
-import ./kd_tree { KdTree }
-import ./rigid { Vector }
+import arrays
+import extra/space { Mat3 }
+
+import ./kd_tree { KdTree, TurnedBoxes }
+import ./rigid { Vector, vector_of }
 import ./surface { Patch, Surface }
+import ./symmetric { Matrix }
 
 // A Surface has averaged the scan's points, so this keeps them all, for the sake of fine detail.
-pub type Gauge { surface: read Surface, all_points: KdTree }
+pub type Gauge { surface: read Surface, all_points: KdTree, level_boxes: TurnedBoxes }
 
 // `surface` has to be made from `points`. Every point is measured to, so leave out any strays.
 pub fn Gauge.new(surface: Surface, take points: List<Vector>) -> Gauge {
   require not points.is_empty()
 
-  Gauge { surface, all_points: KdTree.new(points) }
+  all_points = KdTree.new(points)
+  level_boxes = all_points.turned_boxes(leveling(surface))
+  Gauge { surface, all_points, level_boxes }
+}
+
+// Returns a turn to coordinates in which most of the surface is level.
+fn leveling(surface: Surface) -> Mat3<F64> {
+  var facing = Matrix<3>.zero()
+  for patch in surface.patches {
+    facing.add_outer([patch.normal.x, patch.normal.y, patch.normal.z], 1.0)
+  }
+
+  [x, y, z] = arrays.map(facing.eigenpairs(), pair => vector_of(pair.direction))
+  Mat3 { x, y, z }.transpose()
 }
 
 // Returns the distance to a disc around the scan's nearest point, which lies as the surface does
@@ -19,7 +36,8 @@ pub fn Gauge.new(surface: Surface, take points: List<Vector>) -> Gauge {
 pub fn Gauge.distance_to(self, point: Vector) -> F64 {
   claim result.is_finite() and result >= 0.0
 
-  near = @all_points.nearest(point) else panic("the scan has a point at a finite distance")
+  near = @all_points.nearest_using(@level_boxes, point)
+    else panic("the scan has a point at a finite distance")
   center = @all_points.points[near.index]
   patch = @surface.nearest_patch(center) else panic("the point's cell has a patch")
   disc = Patch { ..patch, center }

@@ -38,6 +38,18 @@ test "level ground between scan lines reads as untouched" {
   expect distance(lines, 0.5, vec3(each(11.0, 19.0), 40.0, 0.0)) < 0.01
 }
 
+test "a tilted surface is measured in coordinates that lay it level" {
+  var rng = random.new(each(0..4))
+  axes = dig_site.error(edit rng, 50.0, 1.0)
+  points = floor_points().map(point => axes.transform_point(point))
+  turn = leveling(Surface.new(points, 0.5))
+  for point in points {
+    away = point - points[0]
+    expect turn.apply(away).z.is_near(0.0, 1e-9)
+    expect turn.apply(away).length().is_near(away.length(), 1e-14 * away.length())
+  }
+}
+
 type Seed = Int where 0 <= it < 200
 
 // The lengths are in meters. The lines are up to 12 times as far apart as the points along them.

@@ -2,7 +2,7 @@
 
 import parallel
 import sorted
-import extra/space
+import extra/space { Mat3 }
 
 import ./rigid { Vector }
 
@@ -64,7 +64,7 @@ pub fn KdTree.nearest(self, to: Vector, reach: F64 = F64.infinity()) -> Neighbor
   }
 
   var best: Neighbor? = none
-  @search(to, reach * reach, found => {
+  @search(to, reach * reach, no_bound, found => {
     best = found
     found.distance_squared
   })
@@ -83,7 +83,7 @@ pub fn KdTree.nearest_several(
 
   var best = List<Neighbor>()
   best.reserve(count)
-  @search(to, reach * reach, found => {
+  @search(to, reach * reach, no_bound, found => {
     if best.size < count { best.push(found) }
     var at = best.size - 1
     while at > 0 and best[at - 1].distance_squared > found.distance_squared {
@@ -98,17 +98,79 @@ pub fn KdTree.nearest_several(
   best
 }
 
+// A second box around each of a tree's nodes, in the coordinates that `turn` gives. On tilted
+// ground the tree's own boxes are mostly air, so from far above, thousands seem nearer than the
+// ground is. Boxes that lie as the ground does rule those out.
+pub type TurnedBoxes { turn: Mat3<F64>, boxes: List<Bounds> }
+
+// This share is far more than a turn loses to rounding, so the nearest point is never ruled out.
+const turn_error = 1e-12
+
+// `turn` has to keep lengths.
+pub fn KdTree.turned_boxes(self, turn: Mat3<F64>) -> TurnedBoxes {
+  leaves = parallel.filled_by(@leaf_count, leaf => {
+    var box = Bounds.empty()
+    start = part_start(leaf, @leaf_count, @points.size)
+    for index in start..part_start(leaf + 1, @leaf_count, @points.size) {
+      box = box.expand_to_point(turn.apply(@points[index]))
+    }
+
+    box.expand(turn_error * max(box.low.max_abs_component(), box.high.max_abs_component()))
+  })
+
+  var boxes = List.filled(@leaf_count, Bounds.empty()) + leaves
+  for node in reverse 1..@leaf_count { boxes[node] = boxes[2 * node].union(boxes[2 * node + 1]) }
+  TurnedBoxes { turn, boxes }
+}
+
+// Returns a squared distance that none of the node's points is under. `place` is already turned.
+// The last term allows for squares that underflow.
+inline fn TurnedBoxes.bound(self, node: Int, place: Vector) -> F64 {
+  square = (@boxes[node].closest_point(place) - place).length_squared()
+  square * (1.0 - turn_error) - F64.smallest_normal()
+}
+
+// Returns just what `nearest` does, even in a tie. `turned` has to be made from this tree.
+pub fn KdTree.nearest_using(self, turned: TurnedBoxes, to: Vector) -> Neighbor? {
+  claim if result is some(near) {
+    near.distance_squared.is_finite() and near.distance_squared >= 0.0
+  }
+
+  place = turned.turn.apply(to)
+  var best: Neighbor? = none
+  @search(
+    to,
+    F64.infinity(),
+    node => turned.bound(node, place),
+    found => {
+      best = found
+      found.distance_squared
+    },
+  )
+
+  best
+}
+
 // A node that's still to be searched.
 data Branch { node: Int, distance_squared: F64 }
 
 // Calls `visit` for each point whose squared distance is under the limit, and takes its result as
 // the new limit. Ties are skipped, which keeps a heap of duplicate points from slowing it down.
-inline fn KdTree.search(self, to: Vector, first_limit: F64, visit: fn(Neighbor) -> F64) {
+// `bound` gives a squared distance that none of a node's points is under. It only skips nodes, and
+// mustn't reorder them, since the order decides which of two equally near points is found.
+inline fn KdTree.search(
+  self,
+  to: Vector,
+  first_limit: F64,
+  bound: fn(Int) -> F64,
+  visit: fn(Neighbor) -> F64,
+) {
   // Each level leaves one branch here, and a list's size has fewer than 64 bits.
   var pending = [@branch(1, to); 64], pending_count = 1, limit = first_limit
   while pending_count > 0 {
     pending_count -= 1
     var branch = pending[pending_count]
+    if branch.distance_squared >= limit or bound(branch.node) >= limit { continue }
     while branch.distance_squared < limit and branch.node < @leaf_count {
       left = @branch(2 * branch.node, to)
       right = @branch(2 * branch.node + 1, to)
@@ -127,6 +189,8 @@ inline fn KdTree.search(self, to: Vector, first_limit: F64, visit: fn(Neighbor) 
     }
   }
 }
+
+fn no_bound(_node: Int) -> F64 { 0.0 }
 
 inline fn KdTree.branch(self, node: Int, to: Vector) -> Branch {
   Branch { node, distance_squared: (@boxes[node].closest_point(to) - to).length_squared() }

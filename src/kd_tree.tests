@@ -1,5 +1,6 @@
 import random
 import vectors { vec3 }
+import extra/space { Quat }
 
 // Whole coordinates under `spread` give many ties and duplicates when it's small.
 fn random_point(edit rng: random.Rng, spread: Int) -> Vector {
@@ -41,4 +42,29 @@ test "of several points, only those within reach are found" {
 test "nothing is near a place that isn't finite" {
   tree = KdTree.new(List.filled_by(100, i => vec3(F64(i), 0.0, 0.0)))
   expect tree.nearest(vec3(each(F64.nan(), F64.infinity()), 0.0, 0.0)) is none
+}
+
+// Some of these scales underflow, and at the far corner a turn's rounding is near the spacing.
+test "turned boxes never change which point is found, at any scale" (seed: u32) {
+  var rng = random.new(seed)
+  (size, spread) = each((0, 1), (25, 1), (300, 4), (300, 12), (300, 1000))
+  (unit, offset) = each((1.0, 0.0), (0.1, 0.0), (1e-162, 0.0), (0.01, 4e6), (0.25, 1e15))
+  corner = vec3(offset, offset, offset)
+  tree = KdTree.new(List.filled_by(size, _ => random_point(edit rng, spread) * unit + corner))
+  angles = vec3(rng.normal(), rng.normal(), rng.normal()) * each(1e-15, 1.0)
+  turned = tree.turned_boxes(Mat3.from_quat(Quat.from_rotation_vector(angles)))
+  for gap in [0.0, 0.5, 100.0, 1e9, 1e16] {
+    to = (random_point(edit rng, spread) + vec3(gap, gap, gap)) * unit + corner
+    expect tree.nearest_using(turned, to) == tree.nearest(to)
+  }
+}
+
+test "from far above a tilted sheet, turned boxes rule out nearly all of its leaves" {
+  tilt = Mat3.from_quat(Quat.from_rotation_vector(vec3(0.9, -0.4, 0.3)))
+  tree = KdTree.new(List.filled_by(10_000, i => tilt.apply(vec3(F64(i % 100), F64(i / 100), 0.0))))
+  turned = tree.turned_boxes(tilt.transpose())
+  above = vec3(50.0, 50.0, 10_000.0)
+  leaves = List.filled_by(tree.leaf_count, leaf => tree.leaf_count + leaf)
+  expect leaves.count(node => tree.branch(node, tilt.apply(above)).distance_squared < 1e8) > 500
+  expect leaves.count(node => turned.bound(node, above) < 1e8) <= 4
 }
