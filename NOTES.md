@@ -1,7 +1,8 @@
 # Notes
 
 ## Open questions about the spec
-None.
+- **Is it enough that placing is no slower than an alignment that succeeds?** An alignment that's refused measures no distances, so it can end sooner than placing, which has to measure them all. README.md has the times.
+- **Should placing accept a shift past 1e15?** An alignment that starts at that limit can end past it. Rule 12 would have that transform placed, but a bad argument has to have the same problem as in aligning. For now it's refused as `bad_start`. No site in meters or millimeters comes near this.
 
 ## Rules that must always hold
 They hold with marks and without. Rules 1 to 3 and 6 to 8 also hold when a scan is placed. The owner has accepted the limits on rules 4, 5 and 8 that README.md gives under "What it can't tell".

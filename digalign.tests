@@ -1301,3 +1301,73 @@ test "any mix of bad arguments has the same problem in placing as in aligning" {
   for edit point in job.newer { point.position.z = each(0.0, F64.nan()) }
   expect placing_problem_of(job, options) == problem_of(job, options)
 }
+
+// Aligns one copy of the job, and places another by the transform that came back.
+fn expect_placed_as_aligned(job: Job, options: Options = Options {}) {
+  var first = copy job
+  transform = first.run(options).transform
+  var second = Job { ..job, start: transform }
+  expect bits_of(second.place(options)) == bits_of(transform)
+  expect second.changeable_bits() == first.changeable_bits()
+}
+
+test "placing by an alignment's transform gives its bits, with marks or without" {
+  var job = Plot { side: 2.0 }.dug(each(0..2), :reshaped(0.1), spot => spot.x > 0.8)
+  job.mark(spot => spot.x > 1.0)
+  options = each(Options {}, Options { tolerance: 0.008 })
+  expect_placed_as_aligned(job, options)
+  expect_placed_as_aligned(Job { ..job, marks: none }, options)
+}
+
+test "of the options, only the tolerance affects a placed scan" {
+  var usual = dug_bed(1), strict = dug_bed(1), coarse = dug_bed(1)
+  _ = usual.place()
+  _ = strict.place(Options { reach: 0.005, min_overlap: 1.0, min_firmness: 1.0, max_misfit: 1e-9 })
+  _ = coarse.place(Options { tolerance: 0.05 })
+  expect strict.changeable_bits() == usual.changeable_bits()
+  expect coarse.newer == usual.newer and coarse.distances != usual.distances
+}
+
+test "placing by a slightly stretched transform doesn't stretch the scan, and can be repeated" {
+  before = dug_slab(corner: each(Vector.zero(), survey_corner))
+  var job = copy before
+  job.start.x_axis *= 1.0005
+  applied = job.place()
+  for i, point in job.newer {
+    span = (point.position - job.newer[0].position).length()
+    expect span.is_near((job.truth[i] - job.truth[0]).length(), 1e-8)
+    expect (point.position - job.start.apply(before.newer[i].position)).length() < 0.000501
+  }
+
+  var again = Job { ..before, start: applied }
+  expect bits_of(again.place()) == bits_of(applied)
+  expect again.changeable_bits() == job.changeable_bits()
+}
+
+test "at any scale, points anywhere are placed and get finite distances" (
+  steps: List<(i8, i8, i8)>,
+) {
+  unit = each(1e-300, 1e-160, 1.0, 7e12)
+  ground = List.filled_by(100, i => vec3(F64(i % 10), F64(i / 10), 0.0) * unit)
+  newer = ground + positions_in(each(unit, 7e12), steps)
+  var job = Job.surveyed(ground, newer, Transform { ..quarter_turn, shift: Vector.zero() })
+  job.start.x_axis *= each(1.0, 1.0005)
+  _ = job.place(Options { tolerance: 0.49 * unit, reach: unit })
+  expect job.distances.all(distance => distance.is_finite() and distance >= 0.0)
+}
+
+// This is the open question in NOTES.md.
+test "an alignment that ends with a shift past the limit can't be placed again" {
+  var rng = random.new(1)
+  ground = RoughGround(edit rng)
+  bed = View { spacing: 0.02 }.scan(edit rng, (x, y) => ground.height(x, y))
+  huge = shifted(bed.map(spot => spot * 1e6), vec3(6e14, 0.0, 0.0))
+  var job =
+    Job.surveyed(huge, huge, Transform { ..identity(), shift: vec3(max_length + 1e4, 0.0, 0.0) })
+  job.start.shift.x = max_length
+  options = Options { tolerance: 5e3, reach: 3e5 }
+  var first = copy job
+  job.start = first.run(options).transform
+  expect job.start.shift.x > max_length
+  expect placing_problem_of(job, options) == :bad_start
+}
