@@ -235,6 +235,30 @@ export fn place(
   transform: Transform,
   options: Options,
 ) -> Transform fails Problem {
+  claim if fails {
+    identical(newer, old newer) and identical(distances, old distances)
+  }
+
+  claim if succeeds { result.is_rigid() and is_moved(newer, old newer, result) }
+  claim if succeeds and transform.is_rigid() { identical(result, transform) }
+
+  claim if succeeds {
+    distances.size == newer.size and every i in 0..newer.size {
+      identical(distances[i], distance_from(older, options, newer[i].position))
+    }
+  }
+
+  claim if succeeds {
+    every distance in distances { distance.is_finite() and distance >= 0.0 }
+  }
+
+  spec fault = argument_fault(older, old newer, distances.size, transform, options)
+  claim if fault is some(expected) { fails problem and identical(problem, expected) }
+
+  // Any other call succeeds if there's anything to measure to, however badly the ground matches.
+  claim if fault is none { succeeds == has_surface(older, options) }
+  claim if fault is none and fails problem { identical(problem, :too_little_overlap(0.0)) }
+
   if distances.size != newer.size { fail :wrong_distance_count }
   check_values(older, newer, transform, options)
   if newer.is_empty() { fail :too_little_overlap(0.0) }
@@ -536,4 +560,9 @@ spec fn is_report_of(alignment: Alignment, attempt: Attempt) -> Bool {
 spec fn distance_from(older: [Point], options: Options, place: Vector) -> F64 {
   (older_surface, older_points) = without_strays(older, options)
   Gauge.new(older_surface, older_points).distance_to(place)
+}
+
+spec fn has_surface(older: [Point], options: Options) -> Bool {
+  (_, older_points) = without_strays(older, options)
+  older_points.size > 0
 }
