@@ -9,7 +9,13 @@ import ./surface { Patch, Surface }
 import ./symmetric { Matrix }
 
 // A Surface has averaged the scan's points, so this keeps them all, for the sake of fine detail.
-pub type Gauge { surface: read Surface, all_points: KdTree, level_boxes: TurnedBoxes }
+pub type Gauge {
+  surface: read Surface,
+  all_points: KdTree,
+  level_boxes: TurnedBoxes,
+  // Within this distance, the level boxes may cost more time than they save. It changes no answer.
+  close_by: F64,
+}
 
 // `surface` has to be made from `points`. Every point is measured to, so leave out any strays.
 pub fn Gauge.new(surface: Surface, take points: List<Vector>) -> Gauge {
@@ -17,7 +23,8 @@ pub fn Gauge.new(surface: Surface, take points: List<Vector>) -> Gauge {
 
   all_points = KdTree.new(points)
   level_boxes = all_points.turned_boxes(leveling(surface))
-  Gauge { surface, all_points, level_boxes }
+  mean_radius = surface.patches.sum(patch => patch.radius) / F64(surface.patches.size)
+  Gauge { surface, all_points, level_boxes, close_by: 20.0 * mean_radius }
 }
 
 // Returns a turn to coordinates in which most of the surface is level.
@@ -36,7 +43,8 @@ fn leveling(surface: Surface) -> Mat3<F64> {
 pub fn Gauge.distance_to(self, point: Vector) -> F64 {
   claim result.is_finite() and result >= 0.0
 
-  near = @all_points.nearest_using(@level_boxes, point)
+  near = @all_points.nearest(point, @close_by)
+    else @all_points.nearest_using(@level_boxes, point)
     else panic("the scan has a point at a finite distance")
   center = @all_points.points[near.index]
   patch = @surface.nearest_patch(center) else panic("the point's cell has a patch")

@@ -170,8 +170,8 @@ inline fn KdTree.search(
   while pending_count > 0 {
     pending_count -= 1
     var branch = pending[pending_count]
-    if branch.distance_squared >= limit or bound(branch.node) >= limit { continue }
     while branch.distance_squared < limit and branch.node < @leaf_count {
+      if bound(branch.node) >= limit { break }
       left = @branch(2 * branch.node, to)
       right = @branch(2 * branch.node + 1, to)
       is_left_nearer = left.distance_squared <= right.distance_squared
@@ -180,7 +180,7 @@ inline fn KdTree.search(
     }
 
     // This is written so that a NaN finds nothing.
-    if not branch.distance_squared < limit { continue }
+    if not branch.distance_squared < limit or bound(branch.node) >= limit { continue }
     leaf = branch.node - @leaf_count
     start = part_start(leaf, @leaf_count, @points.size)
     for index in start..part_start(leaf + 1, @leaf_count, @points.size) {

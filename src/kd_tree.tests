@@ -45,7 +45,7 @@ test "nothing is near a place that isn't finite" {
 }
 
 // Some of these scales underflow, and at the far corner a turn's rounding is near the spacing.
-test "turned boxes never change which point is found, at any scale" (seed: u32) {
+test "neither turned boxes nor a reach change which point is found, at any scale" (seed: u32) {
   var rng = random.new(seed)
   (size, spread) = each((0, 1), (25, 1), (300, 4), (300, 12), (300, 1000))
   (unit, offset) = each((1.0, 0.0), (0.1, 0.0), (1e-162, 0.0), (0.01, 4e6), (0.25, 1e15))
@@ -56,6 +56,7 @@ test "turned boxes never change which point is found, at any scale" (seed: u32) 
   for gap in [0.0, 0.5, 100.0, 1e9, 1e16] {
     to = (random_point(edit rng, spread) + vec3(gap, gap, gap)) * unit + corner
     expect tree.nearest_using(turned, to) == tree.nearest(to)
+    if tree.nearest(to, 3.0 * unit) is some(near) { expect near == tree.nearest(to) }
   }
 }
 

@@ -1,4 +1,4 @@
-// Tests the built library from C++. With a number, it aligns scans of about that many points.
+// Tests the built library from C++. With a number, it uses scans of about that many points.
 #include <chrono>
 #include <cstdio>
 #include <cstdlib>
@@ -28,7 +28,25 @@ struct Job {
     return digalign_align({older.data(), older.size()}, {newer.data(), newer.size()},
                           {distances.data(), distances.size()}, &start, &options);
   }
+
+  digalign_TransformOrProblem place(const digalign_Transform &transform) {
+    digalign_Options options = digalign_default_options();
+    return digalign_place({older.data(), older.size()}, {newer.data(), newer.size()},
+                          {distances.data(), distances.size()}, &transform, &options);
+  }
 };
+
+// These return whether the call succeeded.
+using Call = bool (*)(Job &);
+static bool align(Job &job) { return job.run().kind == digalign_AlignmentOrProblem_ok; }
+static bool place(Job &job) { return job.place(job.truth).kind == digalign_TransformOrProblem_ok; }
+
+// Makes a call that has to succeed.
+static double seconds_to(Call call, Job &job) {
+  auto began = std::chrono::steady_clock::now();
+  EXPECT(call(job));
+  return std::chrono::duration<double>(std::chrono::steady_clock::now() - began).count();
+}
 
 // `origin` is where the middle of the bed is, in the older scan's coordinates.
 static Job make_job(Ground before, Ground after, double angle_step, Vector origin = {0, 0, 0}) {
@@ -97,9 +115,7 @@ static bool same_data(const Job &a, const Job &b) {
 // Aligns a dug bed, checks every point, and returns the seconds that the call took.
 static double expect_aligned(const Job &before, Vector origin = {0, 0, 0}) {
   Job job = before;
-  auto began = std::chrono::steady_clock::now();
-  EXPECT(job.run().kind == digalign_AlignmentOrProblem_ok);
-  std::chrono::duration<double> took = std::chrono::steady_clock::now() - began;
+  double took = seconds_to(align, job);
 
   EXPECT(same_scans(job.older, before.older));
   EXPECT(std::abs(volume(job.newer) / volume(before.newer) - 1) < 1e-5);
@@ -117,7 +133,18 @@ static double expect_aligned(const Job &before, Vector origin = {0, 0, 0}) {
     if (depth == 0) untouched++, quiet += job.distances[i] < 0.005;
   }
   EXPECT(quiet > 0.95 * untouched);
-  return took.count();
+  return took;
+}
+
+// Aligns one copy, places another by the transform that came back, and returns placing's seconds.
+static double expect_placed_as_aligned(const Job &before) {
+  Job first = before, second = before;
+  digalign_AlignmentOrProblem aligned = first.run();
+  EXPECT(aligned.kind == digalign_AlignmentOrProblem_ok);
+  second.truth = aligned.ok.transform;
+  double took = seconds_to(place, second);
+  EXPECT(same_data(first, second));
+  return took;
 }
 
 static void expect_refused(const Job &before, uint8_t problem) {
@@ -151,6 +178,47 @@ static void refusals_change_nothing() {
   Job miscounted = marked(small_dig(), is_rim);
   miscounted.marks->pop_back();
   expect_refused(miscounted, digalign_Problem_wrong_mark_count);
+}
+
+static void a_slab_that_could_slide_is_placed(Vector origin) {
+  Job before = make_job(concrete_slab, [](double x, double y) { return -depth_dug(x, y); }, 0.01, origin);
+  expect_refused(before, digalign_Problem_could_slide);
+
+  Job job = before;
+  digalign_Transform mirrored = job.truth;
+  mirrored.z_axis.z = -1;
+  digalign_TransformOrProblem result = job.place(mirrored);
+  EXPECT(result.kind == digalign_TransformOrProblem_failed && result.failed.kind == digalign_Problem_bad_start);
+  EXPECT(same_data(job, before));
+
+  result = job.place(job.truth);
+  EXPECT(result.kind == digalign_TransformOrProblem_ok);
+  EXPECT(std::memcmp(&result.ok, &job.truth, sizeof job.truth) == 0);
+  for (size_t i = 0; i < job.newer.size(); i++) {
+    const digalign_Point &point = job.newer[i], &was = before.newer[i];
+    EXPECT(std::memcmp(&point.color, &was.color, sizeof was.color) == 0);
+    EXPECT(span(point.position, transformed(job.truth, was.position)) < 1e-6);
+
+    // The older scan's noise is in this too.
+    double depth = origin.z - point.position.z;
+    if (depth > 0.05) EXPECT(std::abs(job.distances[i] - depth) < 0.01);
+  }
+}
+
+// The nearest point is hardest to find from far above tilted ground. That takes about four times as
+// long as from close by, and hundreds of times without the gauge's level boxes.
+static void a_badly_placed_scan_is_measured_in_good_time(double angle_step) {
+  digalign_Transform tilt = {{2 / 3., 2 / 3., -1 / 3.}, {-1 / 3., 2 / 3., 2 / 3.}, {2 / 3., -1 / 3., 2 / 3.}, {0, 0, 0}};
+  Job near = make_job(concrete_slab, concrete_slab, angle_step);
+  near.older = placed(near.older, tilt);
+  near.newer = placed(near.newer, near.truth);
+  near.truth = tilt;
+  Job far = near;
+  far.truth.shift = transformed(tilt, {0, 0, 1000});
+  double took = seconds_to(place, far);
+  std::printf("Placed 1 km off a tilted slab, it took %.1f s.\n", took);
+  EXPECT(took < 50 * seconds_to(place, near));
+  for (double distance : far.distances) EXPECT(std::abs(distance - 1000) < 0.02);
 }
 
 // A viewer may have saved these codes, or been built with an older header.
@@ -189,26 +257,26 @@ static void a_widened_trench_could_slide(double spacing) {
   expect_refused(job, digalign_Problem_could_slide);
 }
 
-static void calls_at_once_give_the_same_bits_on_any_number_of_threads(const Job &job) {
+static void calls_at_once_give_the_same_bits_on_any_number_of_threads(Call call, const Job &job) {
   std::vector<Job> jobs(3, job);
   std::vector<std::thread> threads;
   for (size_t i = 0; i < jobs.size(); i++) {
-    threads.emplace_back([&jobs, i] {
+    threads.emplace_back([&jobs, call, i] {
       digalign_limit_threads(i + 1);
-      EXPECT(jobs[i].run().kind == digalign_AlignmentOrProblem_ok);
+      EXPECT(call(jobs[i]));
     });
   }
   for (std::thread &thread : threads) thread.join();
   EXPECT(same_data(jobs[0], jobs[1]) && same_data(jobs[0], jobs[2]));
 }
 
-static void running_out_of_memory_changes_nothing(const Job &before) {
+static void running_out_of_memory_changes_nothing(Call call, const Job &before) {
   // digalign_TRY uses setjmp, which may lose what's kept in a register.
   for (volatile size_t limit = 100'000;; limit = limit + limit / 2) {
     Job job = before;
     digalign_Heap heap = {};
     heap.limit = limit;
-    digalign_TryStatus status = digalign_TRY(&heap, job.run());
+    digalign_TryStatus status = digalign_TRY(&heap, call(job));
     digalign_free_heap(&heap);
     if (status == digalign_RETURNED) return EXPECT(limit > 100'000 && !same_data(job, before));
     EXPECT(status == digalign_OUT_OF_MEMORY && same_data(job, before));
@@ -217,12 +285,15 @@ static void running_out_of_memory_changes_nothing(const Job &before) {
 
 int main(int argc, char **argv) {
   if (argc == 2) {
-    Job job = make_job(bed_before, bed_after, std::sqrt(1.4 / std::atof(argv[1])));
+    double angle_step = std::sqrt(1.4 / std::atof(argv[1]));
+    Job job = make_job(bed_before, bed_after, angle_step);
     std::printf("Aligned %zu points in %.1f s.\n", job.newer.size(), expect_aligned(job));
     std::printf("With strays, it took %.1f s.\n", expect_aligned(with_strays(job)));
     std::printf("With its rim marked, it took %.1f s.\n", expect_aligned(marked(job, is_rim)));
     expect_refused(marked(job, is_one_corner), digalign_Problem_could_slide);
     a_widened_trench_could_slide(3 / std::sqrt(std::atof(argv[1])));
+    std::printf("Placing it took %.1f s.\n", expect_placed_as_aligned(job));
+    a_badly_placed_scan_is_measured_in_good_time(angle_step);
     return 0;
   }
 
@@ -233,8 +304,18 @@ int main(int argc, char **argv) {
   a_widened_trench_could_slide(0.02);
   a_widened_trench_could_slide(0.01);
   for (const Job &job : {small_dig(), marked(small_dig(), is_rim)}) {
-    calls_at_once_give_the_same_bits_on_any_number_of_threads(job);
-    running_out_of_memory_changes_nothing(job);
+    calls_at_once_give_the_same_bits_on_any_number_of_threads(align, job);
+    running_out_of_memory_changes_nothing(align, job);
+    expect_placed_as_aligned(job);
+  }
+
+  a_slab_that_could_slide_is_placed({0, 0, 0});
+  a_slab_that_could_slide_is_placed({512345, 4187654, 1500});
+  Job stretched = small_dig();
+  stretched.truth.z_axis.z = 1.0005;
+  for (const Job &job : {small_dig(), stretched}) {
+    calls_at_once_give_the_same_bits_on_any_number_of_threads(place, job);
+    running_out_of_memory_changes_nothing(place, job);
   }
   std::puts("The C++ tests passed.");
 }
