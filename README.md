@@ -1,5 +1,5 @@
 # digalign
-A library for C++ that aligns a newer scan of an excavation with an older one. It pairs nearby points, discards the worst pairs as changed ground, and refines the rotation and shift. Then it moves the newer scan in place, and writes each point's distance from the older surface. If the scans can't fix the position, it says why and changes nothing. If you know which ground wasn't dug, you can mark it.
+A library for C++ that aligns a newer scan of an excavation with an older one. It pairs nearby points, discards the worst pairs as changed ground, and refines the rotation and shift. Then it moves the newer scan in place, and writes each point's distance from the older surface. If the scans can't fix the position, it says why and changes nothing. If you know which ground wasn't dug, you can mark it. If you already know where the scan belongs, you can just place it there and measure it.
 
 ## Build it, and run the demo
 ```sh
@@ -77,6 +77,27 @@ The limits of that rule:
 - **A point that's further from the older surface than that scan is wide isn't held,** in any direction, and may be well out of place. The width is twice the median distance between the older scan's cubes, which is about the side of a square. A distant building that's in both scans does have to be held, so mark it or leave it out.
 - Marked points that don't agree aren't checked in this way, just as no point is in a call without marks.
 
+## Place a scan whose position you know
+If the site survey or an earlier alignment gives you the transform, `digalign_place` moves the scan by it and writes the distances, with no search. That works on a level slab too.
+```cpp
+digalign_TransformOrProblem place(
+    const std::vector<digalign_Point> &older, std::vector<digalign_Point> &newer,
+    std::vector<double> &distances, digalign_Transform transform) {
+  distances.resize(newer.size());
+  digalign_Options options = digalign_default_options();
+  return digalign_place(
+      {older.data(), older.size()}, {newer.data(), newer.size()},
+      {distances.data(), distances.size()}, &transform, &options);
+}
+```
+**Any error in the given position shows up as change in the distances.** Nothing is judged, so a scan that's placed 3 cm too high reads as changed by about 3 cm all over. A point outside the older scan gets its distance to that scan's edge.
+- `result.ok` is the transform that was applied. It's exactly yours if that's rigid to within 1e-12. So the transform from an alignment gives that alignment's points and distances again, bit for bit, with the same scans and options. Save it with all its digits, and give it the newer scan as it was before it moved.
+- A transform that's only within about 0.001 of a rotation is corrected to the nearest one, about the middle of the scan. That suits one that was rounded. It also takes out a survey's scale factor, since the scan is never stretched: with 0.9996, a point 10 m from the middle ends 4 mm from where the survey would put it. One that mirrors, or scales by more, is `bad_start`.
+- Bad arguments have the same problems as in aligning. All the options are checked, though only `tolerance` affects the answer.
+- If either scan is empty, or the older one has only strays, the problem is `too_little_overlap`, with a share of 0. Nothing else is refused.
+
+Placing takes about four fifths of the time of a successful alignment with 2 or 10 million points, and a tenth with 10,000. An alignment that's refused measures nothing, so it may end sooner. A scan that's placed a meter or more off its ground can be slower to measure, above all if the ground is tilted. On a 3 m slab, that took up to 3 s with 2 million points, and about 25 s with 10 million.
+
 ## Trenches in ground that could slide
 Where the ground is flat, cambered or furrowed, only the walls hold the scan, and a wall that was cut back looks much like one that was left. So two more checks apply, to a pit of any depth. A wall is any slope of over 3 degrees for the first, and over 10 for the second.
 - If a slide of up to `reach` would make other walls match about as well, the problem is `could_slide`. That's so for a trench that was widened all round. It's also so if one wall was cut back and the opposite one is too smooth to tell from it. If you know that one was left, and trust the start, set `reach` under the depth of the cut.
@@ -122,14 +143,21 @@ These limits apply to the marked ground too. Marks are the remedy for a lowered 
 - With marks, the transform and the measurements that are returned are those that a call without marks finds for the marked points alone, bit for bit. So no unmarked point pulls the scan, and marking every point changes nothing.
 - After a success with marks, each unmarked point, where it now lies, has a measured firmness of at least `min_firmness`, or was measured to be far beyond the older scan.
 
+**Proved,** for every call of `digalign_place` that returns:
+- The first five rules above.
+- Any other call is refused exactly when the newer scan is empty, or no older point is left once the strays that were found are removed. The problem is too little overlap, with a share of 0.
+- A transform that's rigid to within 1e-12 is the one that's applied and returned, bit for bit. Where a corrected one puts the scan is only tested.
+- If it accepts the transform that an alignment returned, with marks or without, for the same scans and options, then the points and distances are that alignment's, bit for bit. That it does accept it is only tested, and it doesn't if the shift ended past 1e15.
+
 **Where the proofs stop:** they tie the outcome and the distances to the library's own search and measurements, and don't say that those are right. Whether a start is nearly a rotation is left to Stet's geometry library.
 
-**Checked on every call:** the arguments, and that the measured overlap, firmness and misfit, and the firmness at the unmarked points, are within the options' limits, before anything moves.
+**Checked on every call:** the arguments, and in aligning, that the measured overlap, firmness and misfit, and the firmness at the unmarked points, are within the options' limits, before anything moves.
 
 **Only tested,** on simulated scans and no real ones:
 - That it finds the right alignment and ignores removed earth, and the three measurements. The tests draw beds, digs, overlaps, pits and shapes that could slide, and turn them any way.
 - That the firmness at a point and the older scan's width are measured rightly, and that their limits keep unmarked ground in place. The tests draw patches and strips of many sizes.
 - That a distance is the true one, against the simulated bed's own formula, and between scan lines on a plane.
 - Telling strays from surface, on even scans and on scans from a tripod.
+- That no option but the tolerance affects a placed scan.
 - Which starts count as nearly a rotation, and that it doesn't panic.
-- In hosts/cpp: survey coordinates, calls from several threads, running out of memory, and 2 million points, each with marks and without.
+- In hosts/cpp: survey coordinates, calls from several threads, running out of memory, and 2 million points, each with marks, without them, and placed.
