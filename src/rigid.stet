@@ -114,8 +114,9 @@ pub fn Transform.made_rigid(self, scan: [Vector]) -> Transform {
   matrix = Mat3 { x: @x_axis, y: @y_axis, z: @z_axis }
   unstretched = matrix * 1.5 - matrix.times(matrix.transpose()).times(matrix) * 0.5
   turn = Quat.from_mat3(unstretched) else panic("it's nearly a rotation")
+  rotation = Transform.of(Pose { turn, at: Vector.zero() })
   middle = middle_of(scan)
-  Transform.of(Pose { turn, at: @apply(middle) - turn.rotate(middle) })
+  Transform { ..rotation, shift: @apply(middle) - rotation.apply(middle) }
 }
 
 // Returns how far this is from keeping lengths, right angles and handedness.
