@@ -1,6 +1,5 @@
 // Measures how far points are from a scan's surface.
 
-import arrays
 import extra/space { Mat3 }
 
 import ./kd_tree { KdTree, TurnedBoxes }
@@ -34,8 +33,9 @@ fn leveling(surface: Surface) -> Mat3<F64> {
     facing.add_outer([patch.normal.x, patch.normal.y, patch.normal.z], 1.0)
   }
 
-  [x, y, z] = arrays.map(facing.eigenpairs(), pair => vector_of(pair.direction))
-  Mat3 { x, y, z }.transpose()
+  [x, y, z] = facing.eigenpairs()
+  axes = Mat3 { x: vector_of(x.direction), y: vector_of(y.direction), z: vector_of(z.direction) }
+  axes.transpose()
 }
 
 // Returns the distance to a disc around the scan's nearest point, which lies as the surface does
