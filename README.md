@@ -133,23 +133,28 @@ These limits apply to the marked ground too. Marks are the remedy for a lowered 
 - Small, smooth scans of different ground can match by chance. In simulation, up to 1 in 50 such pairs was accepted, at 20 to 40 cm across.
 
 ## What's proved, and what's tested
-**Proved,** for every call of `digalign_align` or `digalign_align_marked` that returns:
-- If it reports a problem, the points and the distances are unchanged.
+**Proved, for aligning and placing:**
+- If a call reports a problem, the points and the distances are unchanged.
 - Otherwise each point keeps its index and its color bytes, and is moved by the one transform that's returned.
-- That transform neither scales, shears nor mirrors, to within 1e-12. With coordinates and a shift of up to 1,000, the square of the distance between two points changes by at most 0.0001.
+- That transform neither scales, shears nor mirrors, to within 1e-12.
 - After a success, every distance has been written, is finite and isn't negative. It's the library's measurement from the older scan to the point of the same index, where that now lies.
-- A call with a bad argument is always refused, for the first fault in the order that NOTES.md gives, and a good argument is never blamed. A bad point's index is that of the first.
-- Any other call is refused exactly when the newer scan is empty or has no point marked, a measurement misses its limit, or the search didn't settle. The problem is the first of overlap, sliding, shape and settling that applies, and has the value that was measured.
-- With marks, the transform and the measurements that are returned are those that a call without marks finds for the marked points alone, bit for bit. So no unmarked point pulls the scan, and marking every point changes nothing.
-- After a success with marks, each unmarked point, where it now lies, has a measured firmness of at least `min_firmness`, or was measured to be far beyond the older scan.
+- A call with a bad argument is always refused, for the first fault in the order that NOTES.md gives, and a good argument is never blamed. If several points are bad, the first is named.
 
-**Proved,** for every call of `digalign_place` that returns:
-- The first five rules above.
-- Any other call is refused exactly when the newer scan is empty, or no older point is left once the strays that were found are removed. The problem is too little overlap, with a share of 0.
-- A transform that's rigid to within 1e-12 is the one that's applied and returned, bit for bit. Where a corrected one puts the scan is only tested.
-- If it accepts the transform that an alignment returned, with marks or without, for the same scans and options, then the points and distances are that alignment's, bit for bit. That it does accept it is only tested, and it doesn't if the shift ended past 1e15.
+**Proved, for aligning:**
+- A call with good arguments is refused exactly when the newer scan is empty or has no point marked, a measurement misses its limit, or the search didn't settle. The problem is the first of overlap, sliding, shape and settling that applies, and has the value that was measured.
+- With marks, the transform and the measurements that are returned are those that a call without marks finds for the marked points alone, bit for bit. So an unmarked point can get the scan refused, but can't pull it. Marking every point is the same as giving no marks.
+- After a success with marks, each unmarked point, where it now lies, has a measured firmness of at least `min_firmness`, or was measured to be far beyond the older scan. Marked points get no such check, nor does any point in a call without marks.
 
-**Where the proofs stop:** they tie the outcome and the distances to the library's own search and measurements, and don't say that those are right. Whether a start is nearly a rotation is left to Stet's geometry library.
+**Proved, for placing:**
+- A call with good arguments is refused exactly when either scan is empty, or every older point was judged a stray. The problem is too little overlap, with a share of 0.
+- A transform that's rigid to within 1e-12 is the one that's applied and returned, bit for bit. If yours has to be corrected, it's only tested that the scan ends near where yours would put it.
+- Placing a scan by the transform that its alignment returned, with the same older scan and options, gives that alignment's points and distances, bit for bit. That's so with marks or without. It's only tested that placing accepts that transform, and it doesn't if the shift is past 1e15.
+
+**Where the proofs stop:**
+- They don't say that the scan ends in the right place, or that a distance is true. They take the library's search, its measurements and its choice of strays as given. A fault in those could refuse a good scan or accept a misplaced one, and leave every rule above true. REVIEWS.md has the cases that were found.
+- They cover only calls that return, so not one that panics or runs out of memory.
+- They leave it to Stet's geometry library to say whether a start, or a transform to place by, is nearly a rotation.
+- The bound on rounding in the moved points is loose: the square of the distance between two points changes by at most 0.0001. It's proved only for coordinates and shifts of up to 1,000, so not for survey coordinates.
 
 **Checked on every call:** the arguments, and in aligning, that the measured overlap, firmness and misfit, and the firmness at the unmarked points, are within the options' limits, before anything moves.
 
