@@ -2,7 +2,9 @@ import random
 import vectors { vec3 }
 import extra/space { Quat }
 
-import ./src/dig_site { Dig, DigShape, Ripples, RoughGround, Trench, View }
+import ./src/dig_site {
+  Dig, DigShape, Ripples, RoughGround, Trench, Tripod, View, is_in_square, square_scan, wavy_bed,
+}
 
 // Two scans, and the places where the newer one's points belong.
 data Job {
@@ -1151,7 +1153,7 @@ test "at any scale, unmarked points anywhere are refused, or don't change the tr
   expect job.distances.all(distance => distance.is_finite() and distance >= 0.0)
 }
 
-// The rest of this file is about placing a scan, by the job's start.
+// The next tests are about placing a scan, by the job's start.
 fn Job.place(edit self, options: Options = Options {}) -> Transform {
   place(@older, edit @newer, edit @distances, @start, options)
 }
@@ -1370,4 +1372,60 @@ test "an alignment that ends with a shift past the limit can't be placed again" 
   job.start = first.run(options).transform
   expect job.start.shift.x > max_length
   expect placing_problem_of(job, options) == :bad_start
+}
+
+// The next tests are about scans whose spacing is uneven.
+
+// Both scans are given in their true places, and the start is shifted by so much in x.
+fn Job.in_place(older: [Vector], newer: [Vector], shift: F64 = 0.0) -> Job {
+  start = Transform { ..identity(), shift: vec3(shift, 0.0, 0.0) }
+  Job { ..Job.surveyed(older, newer, identity()), start }
+}
+
+// Runs a job that has to put every point within the tolerance of its true place.
+fn Job.run_rightly(edit self, options: Options = Options {}) -> Alignment {
+  alignment = @run(options)
+  expect @worst_error() < options.tolerance
+  alignment
+}
+
+// A square site, with a square in its middle that's scanned more densely.
+data DenseMiddle { half_side: F64, spacing: F64, dense_half_side: F64, dense_spacing: F64 }
+
+// `middle` gives the height of the middle, and the rest is the wavy bed.
+fn DenseMiddle.scan(self, edit rng: random.Rng, middle: fn(F64, F64) -> F64) -> List<Vector> {
+  around = square_scan(edit rng, @half_side, @spacing, wavy_bed)
+  square_scan(edit rng, @dense_half_side, @dense_spacing, middle)
+    + around.filter(spot => not is_in_square(spot.x, spot.y, @dense_half_side))
+}
+
+test "a ninth of the site that's lowered and densely scanned doesn't pull the scan" {
+  var rng = random.new(1)
+  site = DenseMiddle { half_side: 3.0, spacing: 0.04, dense_half_side: 1.0, dense_spacing: 0.01 }
+  older = site.scan(edit rng, wavy_bed)
+  var job = Job.in_place(older, site.scan(edit rng, (x, y) => wavy_bed(x, y) - 0.05))
+  if each(false, true) { job.mark(spot => spot.x < 2.5) }
+  _ = job.run_rightly()
+  expect 0.043 <= job.median_distance(spot => is_in_square(spot.x, spot.y, 1.0)) <= 0.053
+  expect job.median_distance(spot => not is_in_square(spot.x, spot.y, 1.0)) < 0.005
+}
+
+fn wide_scan_from(edit rng: random.Rng, x: F64, height: fn(F64, F64) -> F64) -> List<Vector> {
+  tripod = Tripod { x, y: 0.0, step: 0.005, half_side: 8.0 }
+  tripod.scan(edit rng, 0.05, 0.04, spot => spot.z < height(spot.x, spot.y))
+}
+
+test "a dig around the tripod neither pulls the scan nor leaves too little overlap" {
+  set_time_limit(120s)
+  var rng = random.new(1)
+  cut = each(Cut.lowered(0.05), Cut.reshaped(0.2))
+  older = wide_scan_from(edit rng, -0.5, wavy_bed)
+  newer = wide_scan_from(edit rng, 0.5, (x, y) => match cut {
+    :lowered(depth) if x.hypot(y) < 3.0 => wavy_bed(x, y) - depth
+    :reshaped(depth) if x.hypot(y) < 3.5 => wavy_bed(y + 3.0, x) - depth
+    else => wavy_bed(x, y)
+  })
+
+  var job = Job.in_place(older, newer)
+  _ = job.run_rightly()
 }

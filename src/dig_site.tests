@@ -222,3 +222,58 @@ pub fn largest_move(pose: Pose, points: [Vector]) -> F64 {
 
   largest
 }
+
+// Smooth waves, about 80 cm long and up to 5 cm high.
+pub fn wavy_bed(x: F64, y: F64) -> F64 {
+  0.03 * (7.0 * x + 2.0 * (3.0 * y).sin()).sin() + 0.02 * (9.0 * y + (5.0 * x).cos()).sin()
+}
+
+// Scans the square from `-half_side` to `half_side` in x and y.
+pub fn square_scan(
+  edit rng: random.Rng,
+  half_side: F64,
+  spacing: F64,
+  height: fn(F64, F64) -> F64,
+) -> List<Vector> {
+  view = View { left: -half_side, width: 2.0 * half_side, depth: 2.0 * half_side, spacing }
+  view
+    .scan(edit rng, (x, y) => height(x, y - half_side))
+    .map(spot => spot - vec3(0.0, half_side, 0.0))
+}
+
+pub fn is_in_square(x: F64, y: F64, half_side: F64) -> Bool { max(x.abs(), y.abs()) <= half_side }
+
+// A scanner 1.6 m over (x, y), which casts a ray every `step` radians of bearing and of dip. It
+// keeps what it sees in the square from `-half_side` to `half_side`.
+pub data Tripod { x: F64, y: F64, step: F64, half_side: F64 }
+
+// `is_solid` says whether a place is in the ground, or in something on it. None is over `top`.
+pub fn Tripod.scan(
+  self,
+  edit rng: random.Rng,
+  top: F64,
+  stride: F64,
+  is_solid: fn(Vector) -> Bool,
+) -> List<Vector> {
+  rings = (1.3 / @step).to_int() else panic("the step is over 0")
+  rays = (tau / @step).to_int() else panic("the step is over 0")
+  furthest = (@x.abs() + @half_side).hypot(@y.abs() + @half_side)
+  var points = List<Vector>()
+  for i in 0..rings * rays {
+    (dip, bearing) = (1.35 - @step * F64(i / rays), @step * F64(i % rays))
+    ray = vec3(dip.cos() * bearing.cos(), dip.cos() * bearing.sin(), -dip.sin())
+    if (1.6 - top) / dip.tan() > furthest { break }
+
+    // The ray can miss anything that's thinner than `stride`.
+    var place = vec3(@x, @y, 1.6) + ray * ((top - 1.6) / ray.z), length = stride
+    while length > 1e-4 {
+      if is_solid(place + ray * length) { length /= 2.0 } else { place += ray * length }
+    }
+
+    if is_in_square(place.x, place.y, @half_side) {
+      points.push(place + ray * (0.001 * rng.normal()))
+    }
+  }
+
+  points
+}
