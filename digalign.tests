@@ -1429,3 +1429,24 @@ test "a dig around the tripod neither pulls the scan nor leaves too little overl
   var job = Job.in_place(older, newer)
   _ = job.run_rightly()
 }
+
+test "ground counts by its area, however densely the dug part was scanned" (seed: Seed) {
+  set_time_limit(120s)
+  var rng = random.new(seed)
+  dug_share = 0.1 + 0.3 * rng.float()
+  site = DenseMiddle {
+    half_side: 1.5,
+    spacing: 0.025 + 0.035 * rng.float(),
+    dense_half_side: 1.5 * dug_share.sqrt(),
+    dense_spacing: 0.008 + 0.012 * rng.float(),
+  }
+
+  depth = 0.02 + 0.15 * rng.float()
+  older = site.scan(edit rng, wavy_bed)
+  newer = site.scan(edit rng, (x, y) => {
+    if seed % 2 == 0 { wavy_bed(x, y) - depth } else { wavy_bed(y + 3.0, x) - 0.1 - depth }
+  })
+
+  var job = Job.turned(edit rng, older, newer)
+  expect job.run_rightly().evidence.overlap.is_near(1.0 - dug_share, 0.05)
+}
