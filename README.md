@@ -38,7 +38,7 @@ A point is three doubles and four color bytes. A transform is the four columns o
 |-|-|-|
 | `tolerance` | 0.005 | How far apart two scans of untouched ground may be. Use about four times the scanner's noise. |
 | `reach` | 0.3 | The furthest apart that points are paired. The start should be well within it. If it's under the points' spacing, less of the overlap is found. It also limits the search for other walls, below. |
-| `min_overlap` | 0.3 | The share of one scan or the other that has to agree. Under it, the problem is `too_little_overlap`. |
+| `min_overlap` | 0.3 | The share of one scan's area or the other's that has to agree. Under it, the problem is `too_little_overlap`. |
 | `min_firmness` | 0.02 | How far the surfaces have to part for each unit that the scan slides or turns. Under it, the problem is `could_slide`. A plane, a trough or a bowl has 0, and a rough bed about 0.2. |
 | `max_misfit` | 0.2 | How much of the tolerance may go to gaps that aren't noise. Over it, the problem is `shapes_differ`. |
 
@@ -97,6 +97,12 @@ digalign_TransformOrProblem place(
 - If either scan is empty, or the older one has only strays, the problem is `too_little_overlap`, with a share of 0. Nothing else is refused.
 
 Placing takes about four fifths of the time of a successful alignment with 2 or 10 million points, and a tenth with 10,000. An alignment that's refused measures nothing, so it may end sooner. A scan that's placed a meter or more off its ground can be slower to measure, above all if the ground is tilted. On a 3 m slab, that took up to 3 s with 2 million points, and about 25 s with 10 million.
+
+## Scans whose spacing is uneven
+**Ground counts by its area,** both in the overlap and in which part is taken as untouched. So a dig beside the tripod doesn't pull the scan by having most of the points. Lengths here, and in the sections below, are for the default `tolerance` and scale with it.
+- That holds down to a point every 10 cm, or 100 to the square meter. Thinner ground counts as 100 cm² a point, so at 20 cm it counts for a quarter. Points that form no sheet, such as a bush or lines too far apart to be surface, count as 1 cm² a cube.
+- Thin ground still has to agree. On a rough bed with a point every 10 cm, about a tenth doesn't, and the scan may be refused.
+- If two poses match areas within 5% of each other, the one with more cubes is taken.
 
 ## Trenches in ground that could slide
 Where the ground is flat, cambered or furrowed, only the walls hold the scan, and a wall that was cut back looks much like one that was left. So two more checks apply, to a pit of any depth. A wall is any slope of over 3 degrees for the first, and over 10 for the second.

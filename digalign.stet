@@ -321,7 +321,7 @@ fn without_strays(points: [Point], options: Options) -> (Surface, List<Vector>) 
   var cells = Cells.new(positions_of(points), options.cell_size())
   cells.remove(strays.find(cells.means(), options.tolerance))
   kept = parallel.filter(positions_of(points), position => cells.covers(position))
-  (Surface.around(cells.means()), kept)
+  (Surface.around(cells.means(), options.cell_size()), kept)
 }
 
 // The best pose that the search found, and what was measured there.
@@ -341,7 +341,7 @@ fn locate(scans: Scans, start: Transform, options: Options) -> Attempt {
 // If the scan could slide until other walls match, nothing holds it.
 fn weigh(scans: Scans, pose: Pose, options: Options) -> Evidence {
   pairing = scans.pair_up(pose, search.fine_sample)
-  support = Evidence.of(pairing, options.tolerance)
+  support = Evidence.of(pairing, scans.pair_by_area(pose, search.area_sample), options.tolerance)
   others = rivals.find(scans, pose, pairing.from_older, options.tolerance, options.max_misfit)
   if others.is_empty() { support } else { Evidence { ..support, firmness: 0.0 } }
 }

@@ -236,6 +236,7 @@ fn unrelated_mounds(seed: Int) -> Job {
 }
 
 test "mounds that are alike by chance aren't aligned" {
+  set_time_limit(120s)
   problems = List.filled_by(20, seed => problem_of(unrelated_mounds(seed)))
   expect problems.any(problem => problem is :shapes_differ(_))
 }

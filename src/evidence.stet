@@ -8,8 +8,8 @@ import ./pairs { Pair, Pairing, Side }
 import ./rigid { Vector }
 
 pub data Evidence {
-  // The share of a scan that agrees with the other to within the tolerance, from 0 to 1. It's the
-  // larger of the two scans' shares, so a close-up inside a wide scan can reach 1.
+  // The share of a scan's area that agrees with the other to within the tolerance, from 0 to 1.
+  // It's the larger of the two scans' shares, so a close-up inside a wide scan can reach 1.
   overlap: F64,
   // How far the agreeing surfaces would part for each unit that the scan moved in its loosest
   // direction. It's 0 for a plane, a trough or a bowl, and around 0.2 for a rough bed. `align`
@@ -21,16 +21,16 @@ pub data Evidence {
   misfit: F64,
 }
 
-pub fn Evidence.of(pairing: Pairing, tolerance: F64) -> Evidence {
-  from_older = pairing.from_older.agreeing(tolerance)
-  from_newer = pairing.from_newer.agreeing(tolerance)
-  overlap = max(share(from_older, pairing.from_older), share(from_newer, pairing.from_newer))
-  both = from_older + from_newer
+// The overlap is measured on `by_area`, and the rest on `pairing`, which mustn't repeat a patch.
+pub fn Evidence.of(pairing: Pairing, by_area: Pairing, tolerance: F64) -> Evidence {
+  overlap = max(share(by_area.from_older, tolerance), share(by_area.from_newer, tolerance))
+  both = pairing.from_older.agreeing(tolerance) + pairing.from_newer.agreeing(tolerance)
   Evidence { overlap, firmness: fit.firmness(both), misfit: worst_misfit(both) / tolerance }
 }
 
-fn share(some_pairs: [Pair], side: Side) -> F64 {
-  if some_pairs.is_empty() { 0.0 } else { F64(some_pairs.size) / F64(side.sample_size) }
+fn share(side: Side, tolerance: F64) -> F64 {
+  if side.pairs.is_empty() { return 0.0 }
+  F64(side.pairs.count(pair => pair.agrees(tolerance))) / F64(side.sample_size)
 }
 
 // A few walls may be all that holds the scan, and a wide floor would average their misfit away.

@@ -9,7 +9,8 @@ import ./surface { Surface }
 fn evidence(older: [Vector], newer: [Vector], sample_size: Size = 2000) -> Evidence {
   (before, after) = (Surface.new(older, 0.01), Surface.new(newer, 0.01))
   scans = Scans { older: before, newer: after, reach: 0.3 }
-  Evidence.of(scans.pair_up(Pose.identity(), sample_size), 0.005)
+  pose = Pose.identity()
+  Evidence.of(scans.pair_up(pose, sample_size), scans.pair_by_area(pose, sample_size), 0.005)
 }
 
 fn firmness_of(view: View, height: fn(F64, F64) -> F64) -> F64 {

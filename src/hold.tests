@@ -21,7 +21,7 @@ fn corner(across: Size) -> List<Pair> {
 }
 
 fn firmness_of(agreeing: [Pair]) -> F64 {
-  Hold.new(Surface.around(level_square(1.0)), agreeing).firmness_at(vec3(3.0, 2.0, 1.0))
+  Hold.new(Surface.around(level_square(1.0), 0.01), agreeing).firmness_at(vec3(3.0, 2.0, 1.0))
 }
 
 test "four times as many cells hold twice as firmly, up to 8,000" {
@@ -41,5 +41,5 @@ test "a cell that's in several pairs counts once" {
 
 test "a square scan's width is about its side, even with something distant in it" {
   distant = level_square(each(0.0, 0.5)).map(place => place + vec3(200.0, 0.0, 0.0))
-  expect width_of(Surface.around(level_square(3.0) + distant)).is_near(3.1, 0.2)
+  expect width_of(Surface.around(level_square(3.0) + distant, 0.01)).is_near(3.1, 0.2)
 }

@@ -57,18 +57,27 @@ pub fn Pairing.all(take self) -> List<Pair> {
 pub type Scans { pub older: read Surface, pub newer: read Surface, pub reach: F64 }
 
 // Pairs up to `sample_size` patches of each scan with the nearest patch of the other, once `pose`
-// has moved the newer one.
+// has moved the newer one. Dense ground has more patches, so it gets more of the pairs.
 pub fn Scans.pair_up(self, pose: Pose, sample_size: Size) -> Pairing {
-  from_newer = sample(@newer, sample_size, patch => {
+  @pair_chosen(pose, evenly(@older, sample_size), evenly(@newer, sample_size))
+}
+
+// Like `pair_up`, but ground gets pairs by its area. So a pair on thin ground may be repeated.
+pub fn Scans.pair_by_area(self, pose: Pose, sample_size: Size) -> Pairing {
+  @pair_chosen(pose, by_area(@older, sample_size), by_area(@newer, sample_size))
+}
+
+fn Scans.pair_chosen(self, pose: Pose, of_older: [Size], of_newer: [Size]) -> Pairing {
+  from_newer = side_of(@newer, of_newer, patch => {
     newer = moved(patch, pose)
     pair_if_alike(try @older.nearest_patch(newer.center, @reach), newer)
   })
 
-  Pairing { from_older: @pair_older(pose, sample_size), from_newer }
+  Pairing { from_older: side_of(@older, of_older, older => @pair_for(older, pose)), from_newer }
 }
 
 pub fn Scans.pair_older(self, pose: Pose, sample_size: Size) -> Side {
-  sample(@older, sample_size, older => @pair_for(older, pose))
+  side_of(@older, evenly(@older, sample_size), older => @pair_for(older, pose))
 }
 
 // Pairs one older patch with the nearest of the newer scan, once `pose` has moved that.
@@ -78,11 +87,19 @@ pub fn Scans.pair_for(self, older: Patch, pose: Pose) -> Pair? {
 }
 
 // The patches are in their tree's order, so even steps through them cover the scan evenly.
-inline fn sample(surface: Surface, most: Size, find_pair: pure fn(Patch) -> Pair?) -> Side {
+fn evenly(surface: Surface, most: Size) -> List<Size> {
   total = surface.patches.size
-  sample_size = min(most, total)
-  found = parallel.filled_by(sample_size, i => find_pair(surface.patches[i * total / sample_size]))
-  Side { pairs: found.filter_map(pair => pair), sample_size }
+  count = min(most, total)
+  List.filled_by(count, i => i * total / count)
+}
+
+fn by_area(surface: Surface, most: Size) -> List<Size> {
+  surface.areas.sample(min(most, surface.patches.size))
+}
+
+inline fn side_of(surface: Surface, chosen: [Size], find_pair: pure fn(Patch) -> Pair?) -> Side {
+  found = parallel.map(chosen, index => find_pair(surface.patches[index]))
+  Side { pairs: found.filter_map(pair => pair), sample_size: chosen.size }
 }
 
 fn moved(patch: Patch, pose: Pose) -> Patch {

@@ -123,7 +123,7 @@ fn unmatched_walls(scans: Scans, pose: Pose, track: Track, tolerance: F64) -> Su
     not pair.agrees(tolerance)
   })
 
-  Surface.around(unmatched.map(patch => patch.center))
+  Surface.around(unmatched.map(patch => patch.center), scans.older.cell_size)
 }
 
 // How hard the pairs resist a slide. Noise tilts each scan's patches differently, so it cancels.

@@ -1,5 +1,6 @@
 // Turns a scan's points into a surface, made of small flat patches.
 
+import math { tau }
 import parallel
 import vectors { vec3 }
 
@@ -7,13 +8,20 @@ import ./cells { Cells }
 import ./kd_tree { KdTree, Neighbor }
 import ./rigid { Vector, vector_of }
 import ./symmetric { Matrix }
+import ./weights { Weights }
 
 // A disc that stands for the surface around `center`. `normal` has a length of 1, and may point to
 // either side. Among dust, or along a wire, there's no surface, and the radius is 0.
 pub data Patch { center: Vector, normal: Vector, radius: F64 }
 
-// Each patch is centered on the tree's point of the same index.
-pub type Surface { tree: KdTree, pub readonly patches: List<Patch> }
+// Each patch is centered on the tree's point of the same index. `areas` has how much ground each
+// stands for.
+pub type Surface {
+  tree: KdTree,
+  pub readonly patches: List<Patch>,
+  pub readonly areas: Weights,
+  pub readonly cell_size: F64,
+}
 
 // A patch is fitted to this many points.
 pub const patch_points = 16
@@ -24,19 +32,50 @@ const wide_patch_points = 64
 
 // Makes one patch for each cube of side `cell_size` that has any points.
 pub fn Surface.new(points: [Vector], cell_size: F64) -> Surface {
-  Surface.around(Cells.new(points, cell_size).means())
+  Surface.around(Cells.new(points, cell_size).means(), cell_size)
 }
 
 // Makes one patch around each of `centers`, which are the means of a scan's cells.
-pub fn Surface.around(take centers: List<Vector>) -> Surface {
+pub fn Surface.around(take centers: List<Vector>, cell_size: F64) -> Surface {
   tree = KdTree.new(centers)
-  patches = parallel.map(tree.points, center => {
-    fit_patch(tree, center, tree.nearest_several(center, patch_points))
-      else fit_patch(tree, center, tree.nearest_several(center, wide_patch_points))
-      else Patch { center, normal: vec3(0.0, 0.0, 1.0), radius: 0.0 }
-  })
+  fits = parallel.map(tree.points, center => Fit.around(tree, center, cell_size))
+  Surface {
+    tree,
+    patches: fits.map(fit => fit.patch),
+    areas: Weights(fits.map(fit => fit.area)),
+    cell_size,
+  }
+}
 
-  Surface { tree, patches }
+// `area` is in faces of a cell.
+data Fit { patch: Patch, area: F64 }
+
+fn Fit.around(tree: KdTree, center: Vector, cell_size: F64) -> Fit {
+  Fit.to(tree, center, tree.nearest_several(center, patch_points), cell_size)
+    else Fit.to(tree, center, tree.nearest_several(center, wide_patch_points), cell_size)
+    else Fit { patch: Patch { center, normal: vec3(0.0, 0.0, 1.0), radius: 0.0 }, area: 1.0 }
+}
+
+// A patch stands for no more than a square of ten cells a side. Rough ground that's scanned more
+// thinly seldom agrees even in its true place, and far from a tripod it would outweigh the rest.
+const max_area = 100.0
+
+fn Fit.to(tree: KdTree, center: Vector, neighbors: [Neighbor], cell_size: F64) -> Fit? {
+  patch = try fit_patch(tree, center, neighbors)
+  area = area_each(tree, center, neighbors, cell_size)
+  Fit { patch, area: min(area, max_area) }
+}
+
+// Shares among the neighbors a disc that's as spread out as they are. That's right at an edge too.
+fn area_each(tree: KdTree, center: Vector, neighbors: [Neighbor], cell_size: F64) -> F64 {
+  share = 1.0 / F64(neighbors.size)
+  var mean = Vector.zero(), mean_square = 0.0
+  for near in neighbors {
+    mean += (tree.points[near.index] - center) * share
+    mean_square += near.distance_squared * share
+  }
+
+  tau * share * ((mean_square - mean.length_squared()) / cell_size / cell_size)
 }
 
 // Returns the patch whose center is nearest, or none if no center is closer than `reach`.

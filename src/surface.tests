@@ -36,3 +36,9 @@ test "the distance to a patch is to its face, or else to its rim" {
   expect patch.distance_to(vec3(2.0, 2.0, -3.0)) == 4.0
   expect patch.distance_to(vec3(6.0, 1.0, 5.0)) == 5.0
 }
+
+test "ground counts by its area up to a spacing of ten cells, and past that by its points" {
+  (spacing, area) = each((2.0, 4.0), (5.0, 25.0), (9.0, 81.0), (30.0, 100.0))
+  tree = KdTree.new(List.filled_by(81, i => vec3(F64(i % 9 - 4), F64(i / 9 - 4), 0.0) * spacing))
+  expect Fit.around(tree, Vector.zero(), 1.0).area.is_near(area, 0.05 * area)
+}
