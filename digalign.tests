@@ -1,3 +1,4 @@
+import math { tau }
 import random
 import vectors { vec3 }
 import extra/space { Quat }
@@ -1450,4 +1451,52 @@ test "ground counts by its area, however densely the dug part was scanned" (seed
 
   var job = Job.turned(edit rng, older, newer)
   expect job.run_rightly().evidence.overlap.is_near(1.0 - dug_share, 0.05)
+}
+
+// The next tests are about ground that repeats.
+
+fn expect_right_or_could_slide(job: Job) {
+  var tried = copy job
+  _ = tried.run_rightly() catch problem {
+    expect problem is :could_slide(_)
+    expect tried.changeable_bits() == job.changeable_bits()
+  }
+}
+
+fn mound(x: F64, y: F64) -> F64 { 0.08 * (-(x * x + y * y) / 0.02).exp() }
+
+// Ripples that repeat every 10 cm in x, and every 13 cm in y.
+fn rippled(has_mound: Bool, shift: F64, is_marked: Bool) -> Job {
+  var rng = random.new(1)
+  scans = List.filled_by(2, _ => square_scan(edit rng, 1.0, 0.008, (x, y) => {
+    ripples = 0.006 * (tau * x / 0.1).sin() + 0.006 * (tau * y / 0.13).sin()
+    if has_mound { ripples + mound(x, y) } else { ripples }
+  }))
+
+  var job = Job.in_place(scans[0], scans[1], shift)
+  if is_marked { job.mark(spot => spot.y < 0.5) }
+  job
+}
+
+test "ripples with a mound aren't aligned a ripple out" {
+  expect_right_or_could_slide(
+    rippled(has_mound: true, shift: each(0.06, 0.12), is_marked: each(false, true))
+  )
+}
+
+test "ripples with a mound are aligned from a start in the right ripple" {
+  set_time_limit(120s)
+  var job = rippled(has_mound: true, shift: each(0.0, 0.03), is_marked: each(false, true))
+  _ = job.run_rightly()
+}
+
+test "bare ripples could slide, whatever the start" {
+  expect_could_slide(
+    rippled(has_mound: false, shift: each(0.0, 0.06), is_marked: each(false, true))
+  )
+}
+
+test "bare ripples are aligned if the reach is under half the repeat" {
+  var job = rippled(has_mound: false, shift: 0.01, is_marked: false)
+  _ = job.run_rightly(Options { reach: 0.04 })
 }
