@@ -37,7 +37,7 @@ A point is three doubles and four color bytes. A transform is the four columns o
 | Option | Default, for meters | Meaning |
 |-|-|-|
 | `tolerance` | 0.005 | How far apart two scans of untouched ground may be. Use about four times the scanner's noise. |
-| `reach` | 0.3 | The furthest apart that points are paired. The start should be well within it. If it's under the points' spacing, less of the overlap is found. It also limits the search for other walls, below. |
+| `reach` | 0.3 | The furthest apart that points are paired. The start should be well within it. If it's under the points' spacing, less of the overlap is found. It also limits the search for other walls and repeats, below. |
 | `min_overlap` | 0.3 | The share of one scan's area or the other's that has to agree. Under it, the problem is `too_little_overlap`. |
 | `min_firmness` | 0.02 | How far the surfaces have to part for each unit that the scan slides or turns. Under it, the problem is `could_slide`. A plane, a trough or a bowl has 0, and a rough bed about 0.2. |
 | `max_misfit` | 0.2 | How much of the tolerance may go to gaps that aren't noise. Over it, the problem is `shapes_differ`. |
@@ -108,6 +108,13 @@ Placing takes about four fifths of the time of a successful alignment with 2 or 
 Where the ground is flat, cambered or furrowed, only the walls hold the scan, and a wall that was cut back looks much like one that was left. So two more checks apply, to a pit of any depth. A wall is any slope of over 3 degrees for the first, and over 10 for the second.
 - If a slide of up to `reach` would make other walls match about as well, the problem is `could_slide`. That's so for a trench that was widened all round. It's also so if one wall was cut back and the opposite one is too smooth to tell from it. If you know that one was left, and trust the start, set `reach` under the depth of the cut.
 - The walls' misfit is measured apart from the flat ground's. If it's over `max_misfit`, the problem is `shapes_differ`.
+
+## Ground that repeats
+Ripples and paving hold a scan just as firmly a whole repeat out. So the library tries other repeats within `reach`, of either the start or the place that it found. Unless each is clearly worse, the problem is `could_slide`.
+- A mound, a rough patch or the pattern's ends can tell them apart, if that's in both scans, and is marked if there are marks. It takes a few dozen cubes. From a start in the wrong repeat, the scan is then usually refused, so try a better one.
+- If nothing tells them apart and you trust the start, set `reach` under half the repeat.
+- Only slides of over 2 cm are tried, and only those that keep half of the agreeing ground. So **a pattern that repeats by a turn,** like a fan of paving, can still be accepted a repeat out. So can any pattern, if the true place isn't within `reach` of the start.
+- Of many repeats, the 8 nearest are tried, and the 8 others that fit best. That can add a second or two.
 
 ## Stray points
 **An older point is surface if a chain of short steps joins it to the ground.** Any other is a stray, such as dust, rain or a reflection, and is left out of both the alignment and the distances. If the older scan has only strays, that's `too_little_overlap`. A stray in the newer scan is moved and measured like any other point.

@@ -7,6 +7,7 @@ import ./src/distances { Gauge }
 import ./src/evidence { Evidence }
 import ./src/hold { Hold }
 import ./src/pairs { Scans }
+import ./src/repeats
 import ./src/rigid { Pose }
 import ./src/rivals
 import ./src/search
@@ -333,17 +334,29 @@ fn locate(scans: Scans, start: Transform, options: Options) -> Attempt {
   found = search.best_pose(scans, first_pose, options.tolerance, max_rounds)
   Attempt {
     pose: found.pose,
-    evidence: weigh(scans, found.pose, options),
+    evidence: weigh(scans, first_pose, found.pose, options),
     is_settled: found.is_settled,
   }
 }
 
-// If the scan could slide until other walls match, nothing holds it.
-fn weigh(scans: Scans, pose: Pose, options: Options) -> Evidence {
+// If the scan could slide until other walls or another repeat match, nothing holds it.
+fn weigh(scans: Scans, start: Pose, pose: Pose, options: Options) -> Evidence {
+  Options { tolerance, max_misfit, .. } = options
   pairing = scans.pair_up(pose, search.fine_sample)
-  support = Evidence.of(pairing, scans.pair_by_area(pose, search.area_sample), options.tolerance)
-  others = rivals.find(scans, pose, pairing.from_older, options.tolerance, options.max_misfit)
-  if others.is_empty() { support } else { Evidence { ..support, firmness: 0.0 } }
+  support = Evidence.of(pairing, scans.pair_by_area(pose, search.area_sample), tolerance)
+  loose = Evidence { ..support, firmness: 0.0 }
+  if not rivals.find(scans, pose, pairing.from_older, tolerance, max_misfit).is_empty() {
+    return loose
+  }
+
+  // These are refused anyway, and on ground that isn't firm, every slide would pass for a repeat.
+  if support.overlap < options.min_overlap or support.firmness < options.min_firmness {
+    return support
+  }
+
+  held = pairing.agreeing(tolerance)
+  could_slide = repeats.could_slide(scans, start, pose, held, tolerance, max_misfit)
+  if could_slide { loose } else { support }
 }
 
 // Ground that's firm in itself may not hold the unmarked points. The attempt then has the firmness

@@ -24,7 +24,7 @@ pub data Evidence {
 // The overlap is measured on `by_area`, and the rest on `pairing`, which mustn't repeat a patch.
 pub fn Evidence.of(pairing: Pairing, by_area: Pairing, tolerance: F64) -> Evidence {
   overlap = max(share(by_area.from_older, tolerance), share(by_area.from_newer, tolerance))
-  both = pairing.from_older.agreeing(tolerance) + pairing.from_newer.agreeing(tolerance)
+  both = pairing.agreeing(tolerance)
   Evidence { overlap, firmness: fit.firmness(both), misfit: worst_misfit(both) / tolerance }
 }
 
@@ -43,7 +43,7 @@ fn worst_misfit(found: [Pair]) -> F64 {
 
 // Noise is independent from one pair to the next, so it averages out of the product of their gaps.
 // A difference in shape doesn't, since pairs that follow each other are close together.
-fn misfit(found: [Pair]) -> F64 {
+pub fn misfit(found: [Pair]) -> F64 {
   var mean = 0.0
   for i in 1..found.size {
     (a, b) = (found[i - 1], found[i])

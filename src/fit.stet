@@ -120,6 +120,12 @@ fn Motions.stiffness(self, pairs: [Pair]) -> Matrix<6> {
   stiffness
 }
 
+// Returns one pair's part in that stiffness, for a shift along `axis`, or 0 if it's only noise.
+pub fn grip_along(pair: Pair, axis: Vector) -> F64 {
+  disagreement = (pair.older.normal - pair.newer.normal).dot(axis) * 0.5
+  max(pair.normal().dot(axis).powi(2) - disagreement_weight * disagreement.powi(2), 0.0)
+}
+
 // The play that a set of pairs leaves a scan: six independent small motions, each of which parts
 // the surfaces by 1, as a root mean square.
 pub type Play { center: Vector, twists: List<Twist> }

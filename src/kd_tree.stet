@@ -98,6 +98,17 @@ pub fn KdTree.nearest_several(
   best
 }
 
+// Returns every point that's closer than `reach`, in no order.
+pub fn KdTree.within(self, to: Vector, reach: F64) -> List<Neighbor> {
+  var found = List<Neighbor>()
+  @search(to, reach * reach, no_bound, near => {
+    found.push(near)
+    reach * reach
+  })
+
+  found
+}
+
 // A second box around each of a tree's nodes, in the coordinates that `turn` gives. On tilted
 // ground the tree's own boxes are mostly air, so from far above, thousands seem nearer than the
 // ground is. Boxes that lie as the ground does rule those out.

@@ -53,6 +53,10 @@ pub fn Pairing.all(take self) -> List<Pair> {
   pairs
 }
 
+pub fn Pairing.agreeing(self, tolerance: F64) -> List<Pair> {
+  @from_older.agreeing(tolerance) + @from_newer.agreeing(tolerance)
+}
+
 // `reach` is the furthest apart that two patches may be paired.
 pub type Scans { pub older: read Surface, pub newer: read Surface, pub reach: F64 }
 
@@ -68,12 +72,10 @@ pub fn Scans.pair_by_area(self, pose: Pose, sample_size: Size) -> Pairing {
 }
 
 fn Scans.pair_chosen(self, pose: Pose, of_older: [Size], of_newer: [Size]) -> Pairing {
-  from_newer = side_of(@newer, of_newer, patch => {
-    newer = moved(patch, pose)
-    pair_if_alike(try @older.nearest_patch(newer.center, @reach), newer)
-  })
-
-  Pairing { from_older: side_of(@older, of_older, older => @pair_for(older, pose)), from_newer }
+  Pairing {
+    from_older: side_of(@older, of_older, older => @pair_for(older, pose)),
+    from_newer: side_of(@newer, of_newer, newer => @pair_for_newer(newer, pose)),
+  }
 }
 
 pub fn Scans.pair_older(self, pose: Pose, sample_size: Size) -> Side {
@@ -84,6 +86,12 @@ pub fn Scans.pair_older(self, pose: Pose, sample_size: Size) -> Side {
 pub fn Scans.pair_for(self, older: Patch, pose: Pose) -> Pair? {
   newer = try @newer.nearest_patch(pose.inverse().transform_point(older.center), @reach)
   pair_if_alike(older, moved(newer, pose))
+}
+
+// Pairs one newer patch with the nearest of the older scan, once `pose` has moved it.
+pub fn Scans.pair_for_newer(self, patch: Patch, pose: Pose) -> Pair? {
+  newer = moved(patch, pose)
+  pair_if_alike(try @older.nearest_patch(newer.center, @reach), newer)
 }
 
 // The patches are in their tree's order, so even steps through them cover the scan evenly.

@@ -83,6 +83,11 @@ pub fn Surface.nearest_patch(self, to: Vector, reach: F64 = F64.infinity()) -> P
   @tree.nearest(to, reach).map(near => @patches[near.index])
 }
 
+// Returns the patches whose centers are closer than `reach`.
+pub fn Surface.patches_within(self, to: Vector, reach: F64) -> List<Patch> {
+  @tree.within(to, reach).map(near => @patches[near.index])
+}
+
 // Returns how far a point is from the patch's plane, and how far along it from the center.
 pub fn Patch.height_and_offset(self, point: Vector) -> (F64, F64) {
   away = point - @center
