@@ -1581,3 +1581,20 @@ test "thin walls that were scanned from the same side hold the scan" {
   var job = formwork_from(-2.0, -1.2)
   _ = job.run_rightly()
 }
+
+test "no thin wall misplaces a scan, whichever sides it was seen from" (seed: Seed) {
+  set_time_limit(120s)
+  var rng = random.new(seed)
+  site = Formwork {
+    thickness: 0.02 * 9.0.pow(rng.float()),
+    height: 0.3 + 0.7 * rng.float(),
+    hollow_depth: if rng.chance(0.5) { 0.1 } else { 0.0 },
+  }
+
+  // The second tripod is behind both walls, or just one.
+  (x, y) = [(2.0, 2.0), (2.0, -1.5), (-1.5, 2.0)][seed % 3]
+  older = site.scan_from(edit rng, -2.0, -2.0 + 0.5 * rng.float(), 0.008)
+  var job = Job.turned(edit rng, older, site.scan_from(edit rng, x, y, 0.008))
+  job.start_off(edit rng, 0.5, Vector.zero())
+  expect_right_or_could_slide(job)
+}
