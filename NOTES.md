@@ -19,13 +19,14 @@ They hold with marks and without. Rules 1 to 3 and 6 to 8 also hold when a scan 
 11. With every point marked, the answer is that of a call without marks, bit for bit.
 12. Placing my scan by the transform that its alignment returned, with the same older scan and options, gives that alignment's points and distances, bit for bit.
 13. The earth that we removed doesn't pull the scan by being more densely scanned than the rest, within the limit that README.md gives.
-14. A match to the wrong repeat is never passed off as an alignment, within the limit that README.md gives.
+14. A match to the wrong repeat, or a wall's wrong face, is never passed off as an alignment, within the limit that README.md gives.
 
 ## Other rules
 - A refusal doesn't apply the rough alignment either.
 - No direction is up. So the largest area that matches, of the marked ground if there are marks, is taken as untouched, and a distance has no sign.
 - Where the agreeing ground is mostly flat, or too smooth to hold the scan without its walls, and a slide of up to `reach` along it would make other walls match about as well, the problem is `could_slide`, with a firmness of 0. A wall that's nearer to the start isn't preferred. Walls are told from the ground by standing opposite each other.
 - If another repeat of the ground matches about as well or better, within `reach` of the start or of where the scan would end, the problem is `could_slide`, with a firmness of 0. The scan isn't moved to a better repeat.
+- If matched walls were seen from opposite sides, and the ground doesn't hold the scan in the same place without them, the problem is `could_slide`, with a firmness of 0. That's so even for a sheet thinner than the tolerance.
 - A point with a NaN, or a coordinate past 1e15, is refused with its index in the whole scan, whether it's marked or not. So the viewer has to leave out the rays that hit nothing.
 - A start within about 0.001 of a rotation is corrected to one, about a point in the scan. One that scales or mirrors by more is refused.
 - An empty scan has too little overlap, with a share of 0. So has one with no point marked.

@@ -67,6 +67,8 @@ Only the marked points decide where the scan goes, and they're matched against t
 **The best ground to mark is rough, and lies all around the dig.** Mark all that you're sure of, and leave out what you aren't.
 - A rim of 15 cm holds a 3 m bed, and a patch of 50 cm in each corner holds an 8 m site. One corner doesn't.
 - In flat ground, mark walls that were left and that face different ways. Leave out a wall that was cut back, with 5 cm around it.
+- **Mark a thin wall with the ground at its foot, and its top.** Those show which face was seen. If they lie on opposite sides of a matched wall in the two scans, the problem is `could_slide`, with marks or without, unless the ground holds the scan in the same place by itself. Then scan from the same side, or mark rough ground and no walls.
+- That rule needs both scans to have the wall's foot, or both its top, and the wall to be steeper than 45 degrees. Otherwise its back can be aligned to its front, and the scan is out by its thickness. That can also happen if one scan has both faces of a wall under about 5 cm thick.
 - Leave out a floor that was lowered, and ground that was brushed, however thin the layer.
 
 **The marked ground that agrees has to hold every unmarked point.** The firmness at a point is how far that ground's surfaces have to part for each unit that the point moves, by whichever slide and turn moves it most easily. More ground averages out more noise, so that's multiplied by √(n / 2,000), up to 2. Here n counts the 1 cm cubes that agree, in the scan that has fewer. If it's under `min_firmness` at any unmarked point, the problem is `could_slide`, with the least such firmness.

@@ -5,6 +5,7 @@ import parallel
 import ./src/cells { Cells }
 import ./src/distances { Gauge }
 import ./src/evidence { Evidence }
+import ./src/faces
 import ./src/hold { Hold }
 import ./src/pairs { Scans }
 import ./src/repeats
@@ -339,7 +340,8 @@ fn locate(scans: Scans, start: Transform, options: Options) -> Attempt {
   }
 }
 
-// If the scan could slide until other walls or another repeat match, nothing holds it.
+// If the scan could slide until other walls, another repeat or the other face of a wall match,
+// nothing holds it.
 fn weigh(scans: Scans, start: Pose, pose: Pose, options: Options) -> Evidence {
   Options { tolerance, max_misfit, .. } = options
   pairing = scans.pair_up(pose, search.fine_sample)
@@ -355,7 +357,8 @@ fn weigh(scans: Scans, start: Pose, pose: Pose, options: Options) -> Evidence {
   }
 
   held = pairing.agreeing(tolerance)
-  could_slide = repeats.could_slide(scans, start, pose, held, tolerance, max_misfit)
+  could_slide = faces.could_slide(scans, pose, held, tolerance)
+    or repeats.could_slide(scans, start, pose, held, tolerance, max_misfit)
   if could_slide { loose } else { support }
 }
 

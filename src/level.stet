@@ -13,15 +13,11 @@ pub data Axes { along: Vector, across: Vector, up: Vector }
 // Returns none if there are no pairs.
 pub fn find_axes(found: [Pair]) -> Axes? {
   if found.is_empty() { return none }
-  sample = evenly(found, min(found.size, sample_size))
-  trials = evenly(found, trial_count).map(pair => pair.normal().normalize_or_zero())
+  sample = pairs.spread_over(found, min(found.size, sample_size))
+  trials = pairs.spread_over(found, trial_count).map(pair => pair.normal().normalize_or_zero())
   best = trials.max_by(trial => open_ground(sample, trial)) else panic("there are trials")
   [along, across, up] = pairs.facing_axes(found.filter(pair => pair.is_flat(best)))
   Axes { along, across, up }
-}
-
-fn evenly(found: [Pair], count: Size) -> List<Pair> {
-  List.filled_by(count, i => found[i * found.size / count])
 }
 
 // Counts the pairs that would be flat ground if `up` were up. Where two sheets overlie each other,

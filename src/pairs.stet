@@ -36,6 +36,11 @@ pub fn facing_axes(found: [Pair]) -> [Vector; 3] {
   [vector_of(least.direction), vector_of(middle.direction), vector_of(most.direction)]
 }
 
+// Returns `count` of the pairs, at even steps through them.
+pub fn spread_over(found: [Pair], count: Size) -> List<Pair> {
+  List.filled_by(count, i => found[i * found.size / count])
+}
+
 // The pairs that were found for a sample of one scan's patches.
 pub data Side { pairs: List<Pair>, sample_size: Size }
 

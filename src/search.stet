@@ -168,7 +168,7 @@ fn Stage.cutoff(self, found: [Pair]) -> F64 {
   gaps[rank - 1] + @tolerance
 }
 
-fn is_small(motion: Pose, found: [Pair], limit: F64) -> Bool {
+pub fn is_small(motion: Pose, found: [Pair], limit: F64) -> Bool {
   found.all(
     pair => (motion.transform_point(pair.newer.center) - pair.newer.center).length() < limit
   )
