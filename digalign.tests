@@ -1598,3 +1598,39 @@ test "no thin wall misplaces a scan, whichever sides it was seen from" (seed: Se
   job.start_off(edit rng, 0.5, Vector.zero())
   expect_right_or_could_slide(job)
 }
+
+// The rest of this file is about the ground between the older scan's points.
+
+// An exact grid at z = 0, from `-half_side` to `half_side` in x and y.
+fn level_grid(half_side: F64, spacing: F64) -> List<Vector> {
+  steps = (half_side / spacing).round().to_int() else panic("the spacing is over 0")
+  across = 2 * steps + 1
+  List.filled_by(
+    across * across,
+    i => vec3(F64(i % across - steps), F64(i / across - steps), 0.0) * spacing,
+  )
+}
+
+// Places a scan that's already in place, and counts the distances that are 5 mm or more out.
+fn misread_count(older: [Vector], newer: [Vector], expected: F64 = 0.0) -> Size {
+  var job = Job.in_place(older, newer)
+  _ = job.place()
+  job.distances.count(distance => not (distance - expected).abs() < 0.005)
+}
+
+// Lines at z = 0 that are `gap` apart, from 0 to 2 in x and y, with 1 mm of noise each way.
+fn scan_lines(edit rng: random.Rng, gap: F64, spacing: F64) -> List<Vector> {
+  lines = 1 + ((2.0 / gap).round().to_int() else panic("the gap is over 0"))
+  along = 1 + ((2.0 / spacing).round().to_int() else panic("the spacing is over 0"))
+  List.filled_by(lines * along, i => {
+    noise = vec3(rng.normal(), rng.normal(), rng.normal()) * 0.001
+    vec3(spacing * F64(i % along), gap * F64(i / along), 0.0) + noise
+  })
+}
+
+test "ground between scan lines reads as untouched, however close the points along them" {
+  var rng = random.new(1)
+  lift = vec3(0.0, 0.0, each(0.0, 0.005))
+  older = shifted(scan_lines(edit rng, 0.1, each(0.001, 0.002)), lift)
+  expect misread_count(older, shifted(level_grid(0.7, 0.01), vec3(1.0, 1.0, 0.0) + lift)) == 0
+}
