@@ -1634,3 +1634,23 @@ test "ground between scan lines reads as untouched, however close the points alo
   older = shifted(scan_lines(edit rng, 0.1, each(0.001, 0.002)), lift)
   expect misread_count(older, shifted(level_grid(0.7, 0.01), vec3(1.0, 1.0, 0.0) + lift)) == 0
 }
+
+// Gaps and shifts of whole centimeters put the lines along the edges of the library's cubes.
+test "wherever both scans lie, ground between lines up to 12 cm apart reads as untouched" (
+  seed: Seed,
+) {
+  var rng = random.new(seed)
+  older = scan_lines(edit rng, 0.01 * F64(6 + rng.below(7)), 0.001 * 10.0.pow(rng.float().powi(2)))
+  newer = shifted(level_grid(0.7, 0.035), vec3(1.0, 1.0, 0.0))
+  heading = if seed % 4 == 0 { tau * rng.float() } else { 0.0 }
+  motion = Pose {
+    turn: Quat.from_rotation_vector(vec3(0.0, 0.0, heading)),
+    at: vec3(F64(rng.below(100)), F64(rng.below(100)), F64(rng.below(100))) * 0.005,
+  }
+
+  expect misread_count(moved_by(motion, older), moved_by(motion, newer)) == 0
+}
+
+fn moved_by(motion: Pose, points: [Vector]) -> List<Vector> {
+  points.map(point => motion.transform_point(point))
+}
