@@ -143,7 +143,7 @@ These limits apply to the marked ground too. Marks are the remedy for a lowered 
 - A wall that was cut back evenly looks like an untouched one, if it's smooth or kept its shape. Smooth means within about 1 mm on a scan every 2 cm, or 2 mm on one every 3.5 cm. In flat ground the scan is then aligned to it, and is out by the depth of the cut, unless both scans have a good view of the opposite wall and the two cuts together are within `reach`. A tripod outside a trench doesn't see the near wall, so include some rough ground that isn't dug, and mark that.
 - A scan that's thin for the ground's shape can be accepted more than the tolerance out of place. A few small bones on a level floor, scanned every 3.5 cm, left it up to 2 cm out, and a sharp bed scanned every 6 cm, up to 4 cm. Scanned every 1.5 cm, both were within the tolerance.
 - Between the older points, the surface is taken as flat. On a rough bed, distances were true to 5 mm with a point every centimeter, and to 15 mm with one every 3.5 cm. At a sharp edge, one can be out by the spacing.
-- Ground between scan lines counts as surface if they're up to 12 times as far apart as the points along them (or 12 cm, if that's more). From a tripod 1.6 m high, that's out to about 19 m. Past that, untouched ground can read up to half the gap between the lines.
+- Ground between scan lines counts as surface if they're up to 12 times as far apart as the points along them (or 12 cm, however close those are). From a tripod 1.6 m high, that's out to about 19 m. Past that, untouched ground can read up to half the gap between the lines.
 - A layer that's thinner than the tolerance may pull the scan by several times its depth. On gentle ground, 2 mm left it up to 1 cm out, and a cut that tapered at 1 in 100, up to 2.4 cm.
 - Small, smooth scans of different ground can match by chance. In simulation, up to 1 in 50 such pairs was accepted, at 20 to 40 cm across.
 

@@ -52,8 +52,23 @@ data Fit { patch: Patch, area: F64 }
 
 fn Fit.around(tree: KdTree, center: Vector, cell_size: F64) -> Fit {
   Fit.to(tree, center, tree.nearest_several(center, patch_points), cell_size)
-    else Fit.to(tree, center, tree.nearest_several(center, wide_patch_points), cell_size)
+    else Fit.across_lines(tree, center, cell_size)
     else Fit { patch: Patch { center, normal: vec3(0.0, 0.0, 1.0), radius: 0.0 }, area: 1.0 }
+}
+
+// In cells. This takes in enough of the next scan line, if that's up to 12 away.
+const line_reach = 16.0
+
+// A dense line that runs along the edges of its cells fills up to four of them side by side. Its
+// nearest points then stop short of the next line, so it's fitted by distance instead.
+fn Fit.across_lines(tree: KdTree, center: Vector, cell_size: F64) -> Fit? {
+  nearest = tree.nearest_several(center, wide_patch_points)
+  if Fit.to(tree, center, nearest, cell_size) is some(fit) { return fit }
+
+  reach = line_reach * cell_size
+  [_, width, length] = spread_of(tree, center, nearest).eigenpairs()
+  if width.value > max_line_width * length.value or furthest_of(nearest) >= reach { return none }
+  Fit.to(tree, center, tree.within(center, reach), cell_size)
 }
 
 // A patch stands for no more than a square of ten cells a side. Rough ground that's scanned more
@@ -76,6 +91,12 @@ fn area_each(tree: KdTree, center: Vector, neighbors: [Neighbor], cell_size: F64
   }
 
   tau * share * ((mean_square - mean.length_squared()) / cell_size / cell_size)
+}
+
+fn furthest_of(neighbors: [Neighbor]) -> F64 {
+  var square = 0.0
+  for near in neighbors { square = max(square, near.distance_squared) }
+  square.sqrt()
 }
 
 // Returns the patch whose center is nearest, or none if no center is closer than `reach`.
@@ -101,8 +122,7 @@ pub fn Patch.distance_to(self, point: Vector) -> F64 {
   (height * height + past_rim * past_rim).sqrt()
 }
 
-// Returns a patch at `center` that lies as the `neighbors` do, or none unless they form a sheet.
-pub fn fit_patch(tree: KdTree, center: Vector, neighbors: [Neighbor]) -> Patch? {
+fn spread_of(tree: KdTree, center: Vector, neighbors: [Neighbor]) -> Matrix<3> {
   share = 1.0 / F64(neighbors.size)
   var mean = Vector.zero(), spread = Matrix<3>.zero()
   for near in neighbors {
@@ -112,8 +132,16 @@ pub fn fit_patch(tree: KdTree, center: Vector, neighbors: [Neighbor]) -> Patch? 
   }
 
   spread.add_outer([mean.x, mean.y, mean.z], -1.0)
-  [thickness, width, length] = spread.eigenpairs()
-  is_sheet = width.value > 0.1 * length.value and thickness.value < 0.3 * width.value
+  spread
+}
+
+// Points form a line if their variance across it is no more than this share of that along it.
+const max_line_width = 0.1
+
+// Returns a patch at `center` that lies as the `neighbors` do, or none unless they form a sheet.
+pub fn fit_patch(tree: KdTree, center: Vector, neighbors: [Neighbor]) -> Patch? {
+  [thickness, width, length] = spread_of(tree, center, neighbors).eigenpairs()
+  is_sheet = width.value > max_line_width * length.value and thickness.value < 0.3 * width.value
   if not is_sheet { return none }
 
   // The first covers the gaps between points that are scattered at random. But where they lie in

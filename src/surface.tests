@@ -42,3 +42,13 @@ test "ground counts by its area up to a spacing of ten cells, and past that by i
   tree = KdTree.new(List.filled_by(81, i => vec3(F64(i % 9 - 4), F64(i / 9 - 4), 0.0) * spacing))
   expect Fit.around(tree, Vector.zero(), 1.0).area.is_near(area, 0.05 * area)
 }
+
+test "patches reach across scan lines that fill four cells side by side" {
+  lines = ramp(5, 10.0, 80, 1.0).flat_map(point => {
+    List.filled_by(4, i => point + vec3(F64(i % 2) - 0.5, 0.0, F64(i / 2) - 0.5) * 0.1)
+  })
+
+  surface = Surface.new(lines, 1.0)
+  expect surface.patches.size == 1600
+  expect surface.patches.all(patch => patch.radius > 10.0)
+}
