@@ -1654,3 +1654,26 @@ test "wherever both scans lie, ground between lines up to 12 cm apart reads as u
 fn moved_by(motion: Pose, points: [Vector]) -> List<Vector> {
   points.map(point => motion.transform_point(point))
 }
+
+test "thin ground reads the same with a close-up merged in" {
+  depth = each(0.0, 0.03)
+  older = level_grid(2.0, 0.1) + shifted(level_grid(0.3, 0.005), vec3(0.01, 0.01, 0.0))
+  expect misread_count(older, shifted(level_grid(1.0, 0.01), vec3(0.0, 0.0, -depth)), depth) == 0
+}
+
+fn peg_at(x: F64, y: F64) -> List<Vector> { List.filled_by(61, i => vec3(x, y, 0.005 * F64(i))) }
+
+// Three strings each way, 50 cm apart and 4 m long. The middle ones are where x or y is `middle`.
+fn grid_strings(middle: F64, height: F64) -> List<Vector> {
+  List.filled_by(6 * 801, i => {
+    (across, along) = (middle + 0.5 * F64(i % 3 - 1), 0.005 * F64(i / 6 - 400))
+    if i % 6 < 3 { vec3(across, along, height) } else { vec3(along, across, height) }
+  })
+}
+
+test "thin ground reads the same beside a peg and under strings, which are surface too" {
+  (detail, depth) = (each(peg_at(0.05, 0.05), grid_strings(0.05, 0.03)), each(0.0, 0.03))
+  older = level_grid(2.0, 0.1) + detail
+  expect misread_count(older, shifted(level_grid(1.0, 0.01), vec3(0.0, 0.0, -depth)), depth) == 0
+  expect misread_count(older, detail) == 0
+}
