@@ -1677,3 +1677,35 @@ test "thin ground reads the same beside a peg and under strings, which are surfa
   expect misread_count(older, shifted(level_grid(1.0, 0.01), vec3(0.0, 0.0, -depth)), depth) == 0
   expect misread_count(older, detail) == 0
 }
+
+type Addition = close_ups | clumps | lines | scatter | pegs | strings
+
+// All but the pegs and the strings are true points of the ground at z = 0.
+fn Addition.points(self, edit rng: random.Rng) -> List<Vector> {
+  spots = List.filled_by(500, _ => vec3(2.0 * rng.float() - 1.0, 2.0 * rng.float() - 1.0, 0.0))
+  spacing = 0.005 + 0.015 * rng.float()
+  match self {
+    :close_ups => spots[..3].flat_map(spot => shifted(level_grid(0.25, spacing), spot))
+    :clumps => spots[..40].flat_map(spot => shifted(level_grid(0.03, spacing), spot))
+    :lines => grid_strings(0.3 * rng.float(), 0.0)
+    :scatter => spots
+    :pegs => spots[..3].flat_map(spot => peg_at(spot.x, spot.y))
+    :strings => grid_strings(0.3 * rng.float(), 0.025 + 0.2 * rng.float().powi(2))
+  }
+}
+
+test "whatever is added to thin, flat ground, it reads its true depth" (seed: Seed) {
+  set_time_limit(120s)
+  var rng = random.new(seed)
+  addition = each(Addition.all)
+  widest_spacing = if addition is :pegs | :strings { 0.1 } else { 0.4 }
+  spacing = 0.04 + (widest_spacing - 0.04) * rng.float()
+  jitter = if seed % 2 == 0 { 0.0 } else { spacing }
+  ground = level_grid(max(2.0, 8.0 * spacing), spacing)
+    .map(spot => spot + vec3(rng.float(), rng.float(), 0.0) * jitter)
+  motion = dig_site.error(edit rng, if seed % 4 < 2 { 0.0 } else { 180.0 * rng.float() }, 1.0)
+  depth = if seed % 8 < 4 { 0.0 } else { 0.03 }
+  older = moved_by(motion, ground + addition.points(edit rng))
+  newer = moved_by(motion, shifted(level_grid(1.0, 0.03), vec3(0.0, 0.0, -depth)))
+  expect misread_count(older, newer, depth) == 0
+}
