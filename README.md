@@ -125,6 +125,7 @@ The lengths here are for the default `tolerance`, and scale with it. The points 
 - **Ground** is where a point's 16 nearest neighbors are within 2.5 cm of it, or lie evenly around it in a sheet or a line, however far apart.
 - **A step** is 2.5 cm, or about 1.3 times the spacing of the ground there if that's more. Scan lines that are far apart have a step of up to 5 times the spacing along them.
 - **A step to a point that's level with the ground** may be 15 cm, or two steps if that's more. Level means within 2.5 cm of a slope of 1 in 3 from the nearest ground.
+- **Thin ground under strings** has only the strings for neighbors. So the points that are over a step from the ground are judged again by themselves, where they lie in a flat sheet and over a third of it has nothing over or under it.
 
 **Strays that still count as surface:**
 - Those within a step of the ground, or of another that counts. So on ground that's scanned every 10 cm, a stray has to be over 13 cm clear. Dust that's as closely spaced as the steps can count all the way up.

@@ -109,6 +109,35 @@ pub fn KdTree.within(self, to: Vector, reach: F64) -> List<Neighbor> {
   found
 }
 
+// The places within `radius` of the line through `middle` along `axis`, and closer to `middle` than
+// `reach`. `axis` has a length of 1.
+pub data Column { middle: Vector, axis: Vector, radius: F64, reach: F64 }
+
+// Whether `test` passes the index of any point in the column.
+pub inline fn KdTree.any_in_column(self, column: Column, test: fn(Size) -> Bool) -> Bool {
+  limit = column.reach * column.reach
+  var is_found = false
+  @search(
+    column.middle,
+    limit,
+    node => column.bound(@boxes[node]),
+    near => {
+      is_found = column.offset_of(@points[near.index]) <= column.radius and test(near.index)
+      if is_found { 0.0 } else { limit }
+    },
+  )
+
+  is_found
+}
+
+fn Column.offset_of(self, place: Vector) -> F64 { (place - @middle).cross(@axis).length() }
+
+// Rules out a box that's well to the side of the column.
+fn Column.bound(self, box: Bounds) -> F64 {
+  offset = @offset_of((box.low + box.high) / 2.0)
+  if offset > @radius + box.size().length() / 2.0 { F64.infinity() } else { 0.0 }
+}
+
 // A second box around each of a tree's nodes, in the coordinates that `turn` gives. On tilted
 // ground the tree's own boxes are mostly air, so from far above, thousands seem nearer than the
 // ground is. Boxes that lie as the ground does rule those out.

@@ -69,3 +69,19 @@ test "from far above a tilted sheet, turned boxes rule out nearly all of its lea
   expect leaves.count(node => tree.branch(node, tilt.apply(above)).distance_squared < 1e8) > 500
   expect leaves.count(node => turned.bound(node, above) < 1e8) <= 4
 }
+
+test "a column has the points that a look at every point finds" (seed: u32) {
+  var rng = random.new(seed)
+  tree = KdTree.new(List.filled_by(300, _ => random_point(edit rng, 20)))
+  axis = (random_point(edit rng, 20) - 9.5).normalize_or_zero()
+  column = Column { middle: random_point(edit rng, 20), axis, radius: 3.3, reach: 12.5 }
+  var count = 0
+  expect not tree.any_in_column(column, _ => {
+    count += 1
+    false
+  })
+
+  ways = tree.points.map(point => point - column.middle)
+  expect count == ways.count(way => way.length() < 12.5 and way.cross(axis).length() <= 3.3)
+  expect tree.any_in_column(column, _ => true) == (count > 0)
+}

@@ -4,8 +4,9 @@
 import parallel
 import vectors { vec3 }
 
-import ./kd_tree { KdTree, Neighbor }
-import ./rigid { Vector }
+import ./cells
+import ./kd_tree { Column, KdTree, Neighbor }
+import ./rigid { Vector, vector_of }
 import ./surface
 import ./symmetric { Matrix }
 
@@ -23,12 +24,59 @@ const long_step = 30.0
 pub fn find(take points: List<Vector>, tolerance: F64) -> List<Vector> {
   if points.size <= neighbor_count { return points }
   scan = Scan.new(points, tolerance)
+  Outliers { apart, unreached } = Outliers.of(scan)
+  ground = Set.of(overlooked_ground(apart, scan).map(cells.key_of))
+  unreached.filter(point => not ground.has(cells.key_of(point)))
+}
+
+// Under grid strings, thin ground has only the strings for neighbors. So this returns the points of
+// `apart` that are ground by themselves, where much of that is bare. Dust has ground under it.
+fn overlooked_ground(apart: [Vector], whole: Scan) -> List<Vector> {
+  if apart.size <= neighbor_count { return [] }
+  rest = Scan.new(apart, whole.tolerance)
+  is_bare = parallel.filled_by(apart.size, i => {
+    around = rest.neighborhoods[i]
+    around.is_flat and not whole.overlies(rest.tree.points[i], around)
+  })
+
+  bare = parallel.filter(rest.tree.points, point => {
+    neighbors = rest.tree.nearest_several(point, neighbor_count)
+    level_with = neighbors.count(near => {
+      height = (point - rest.tree.points[near.index]).dot(rest.neighborhoods[near.index].normal)
+      is_bare[near.index] and height.abs() < 2.0 * whole.tolerance
+    })
+
+    level_with > neighbor_count / 3
+  })
+
+  if bare.size <= neighbor_count { return [] }
+  strays = Set.of(Outliers.of(Scan.new(bare, whole.tolerance)).unreached.map(cells.key_of))
+  bare.filter(point => not strays.has(cells.key_of(point)))
+}
+
+// Whether any of the scan is over or under a point of a sheet, to within a third of its spacing.
+fn Scan.overlies(self, point: Vector, sheet: Neighborhood) -> Bool {
+  radius = 0.15 * sheet.radius
+  column = Column { middle: point, axis: sheet.normal, radius, reach: F64.infinity() }
+  @tree.any_in_column(column, other => {
+    (@tree.points[other] - point).dot(sheet.normal).abs() > short_step * @tolerance
+  })
+}
+
+// The points that are over a step from any that's plainly ground, and those of them that no chain
+// of steps reaches either.
+data Outliers { apart: List<Vector>, unreached: List<Vector> }
+
+fn Outliers.of(scan: Scan) -> Outliers {
   var plain = List<Vector>()
   for i, point in scan.tree.points {
     if scan.is_plainly_ground(i) { plain.push(point) }
   }
 
-  if plain.is_empty() { return scan.tree.points }
+  if plain.is_empty() {
+    return Outliers { apart: scan.tree.points, unreached: scan.tree.points }
+  }
+
   ground = Ground { scan, tree: KdTree.new(plain) }
 
   // Nearly every point is within one step of the ground, and those can be settled in parallel.
@@ -43,7 +91,7 @@ pub fn find(take points: List<Vector>, tolerance: F64) -> List<Vector> {
     if first_step is some(step) { search.spread(scan.foothold(scan.tree.points[i], step)) }
   }
 
-  search.unreached.filter_map(stray => stray?.foothold.point)
+  Outliers { apart, unreached: search.unreached.filter_map(stray => stray?.foothold.point) }
 }
 
 // Each neighborhood is around the tree's point of the same index.
@@ -65,6 +113,7 @@ data Neighborhood {
   radius: F64,
   // The directions to the neighbors are about 10 degrees from one plane, or less. A line is flat.
   is_flat: Bool,
+  normal: Vector,
   // Those directions nearly cancel out.
   is_balanced: Bool,
 }
@@ -79,10 +128,12 @@ fn Neighborhood.of(tree: KdTree, center: Vector, neighbors: [Neighbor]) -> Neigh
   }
 
   last = neighbors[neighbors.size - 1]
+  thickness = spread.eigenpairs()[0]
   Neighborhood {
     furthest: last.index,
     radius: last.distance_squared.sqrt(),
-    is_flat: spread.eigenpairs()[0].value < 0.03,
+    is_flat: thickness.value < 0.03,
+    normal: vector_of(thickness.direction),
     is_balanced: lean.length() < 0.3,
   }
 }

@@ -83,3 +83,14 @@ test "at any scale, the strays are some of the points" (extra: List<(i8, i8, i8)
   points = grid(6, 6, 2.0 * unit) + extra.map(((x, y, z)) => vec3(F64(x), F64(y), F64(z)) * unit)
   expect find(points, unit).all(stray => points.has(stray))
 }
+
+test "thin ground under grid strings is surface, but a sheet of dust over the ground isn't" {
+  strings = List.filled_by(10 * 200, i => {
+    (across, along) = (0.5 * F64(i % 5) - 0.05, 0.01 * F64(i / 10))
+    if i % 10 < 5 { vec3(across, along, 0.1) } else { vec3(along, across, 0.1) }
+  })
+
+  expect stray_count(grid(20, 20, 0.1) + strings) == 0
+  dust = grid(7, 7, 0.1).map(point => point + vec3(0.0, 0.0, 0.1))
+  expect stray_count(dense_floor() + dust) == dust.size
+}
