@@ -5,6 +5,7 @@ import parallel
 import vectors { vec3 }
 
 import ./cells { Cells }
+import ./coverage { Coverage }
 import ./kd_tree { KdTree, Neighbor }
 import ./rigid { Vector, vector_of }
 import ./symmetric { Matrix }
@@ -17,9 +18,10 @@ pub data Patch { center: Vector, normal: Vector, radius: F64 }
 // Each patch is centered on the tree's point of the same index. `areas` has how much ground each
 // stands for.
 pub type Surface {
-  tree: KdTree,
+  pub readonly tree: KdTree,
   pub readonly patches: List<Patch>,
   pub readonly areas: Weights,
+  pub readonly coverage: List<Coverage>,
   pub readonly cell_size: F64,
 }
 
@@ -43,17 +45,22 @@ pub fn Surface.around(take centers: List<Vector>, cell_size: F64) -> Surface {
     tree,
     patches: fits.map(fit => fit.patch),
     areas: Weights(fits.map(fit => fit.area)),
+    coverage: fits.map(fit => fit.coverage),
     cell_size,
   }
 }
 
 // `area` is in faces of a cell.
-data Fit { patch: Patch, area: F64 }
+data Fit { patch: Patch, area: F64, coverage: Coverage }
 
 fn Fit.around(tree: KdTree, center: Vector, cell_size: F64) -> Fit {
   Fit.to(tree, center, tree.nearest_several(center, patch_points), cell_size)
     else Fit.across_lines(tree, center, cell_size)
-    else Fit { patch: Patch { center, normal: vec3(0.0, 0.0, 1.0), radius: 0.0 }, area: 1.0 }
+    else Fit {
+      patch: Patch { center, normal: vec3(0.0, 0.0, 1.0), radius: 0.0 },
+      area: 1.0,
+      coverage: :uneven,
+    }
 }
 
 // In cells. This takes in enough of the next scan line, if that's up to 12 away.
@@ -78,7 +85,7 @@ const max_area = 100.0
 fn Fit.to(tree: KdTree, center: Vector, neighbors: [Neighbor], cell_size: F64) -> Fit? {
   patch = try fit_patch(tree, center, neighbors)
   area = area_each(tree, center, neighbors, cell_size)
-  Fit { patch, area: min(area, max_area) }
+  Fit { patch, area: min(area, max_area), coverage: coverage.of(patch, tree, neighbors, cell_size) }
 }
 
 // Shares among the neighbors a disc that's as spread out as they are. That's right at an edge too.
@@ -97,6 +104,19 @@ fn furthest_of(neighbors: [Neighbor]) -> F64 {
   var square = 0.0
   for near in neighbors { square = max(square, near.distance_squared) }
   square.sqrt()
+}
+
+// Returns two directions at right angles to `normal` and to each other. They're askew to a level
+// grid, so that rounding doesn't decide which side of them its rows are on.
+pub fn axes_across(normal: Vector) -> (Vector, Vector) {
+  other = if normal.x.abs() < 0.5 { vec3(1.0, 0.3, 0.0) } else { vec3(0.0, 0.3, 1.0) }
+  across = normal.cross(other).normalize_or_zero()
+  (across, normal.cross(across))
+}
+
+// Whether a point may be on the same ground as a plane, allowing for noise and a gentle curve.
+pub fn is_level(height: F64, offset: F64, cell_size: F64) -> Bool {
+  height <= 0.5 * cell_size + 0.15 * offset
 }
 
 // Returns the patch whose center is nearest, or none if no center is closer than `reach`.
