@@ -109,6 +109,22 @@ pub fn KdTree.within(self, to: Vector, reach: F64) -> List<Neighbor> {
   found
 }
 
+// Whether `test` passes any point that's closer than `reach`.
+pub inline fn KdTree.any_within(self, to: Vector, reach: F64, test: fn(Neighbor) -> Bool) -> Bool {
+  var is_found = false
+  @visit(to, reach, near => {
+    is_found = test(near)
+    if is_found { 0.0 } else { reach }
+  })
+
+  is_found
+}
+
+// Shows `look` the points that are closer than `reach`, and takes each result as the new reach.
+pub inline fn KdTree.visit(self, to: Vector, reach: F64, look: fn(Neighbor) -> F64) {
+  @search(to, reach * reach, no_bound, near => look(near).powi(2))
+}
+
 // The places within `radius` of the line through `middle` along `axis`, and closer to `middle` than
 // `reach`. `axis` has a length of 1.
 pub data Column { middle: Vector, axis: Vector, radius: F64, reach: F64 }

@@ -142,6 +142,11 @@ pub fn Patch.distance_to(self, point: Vector) -> F64 {
   (height * height + past_rim * past_rim).sqrt()
 }
 
+// Returns the normal of the plane that best fits the `neighbors` of `center`.
+pub fn plane_normal(tree: KdTree, center: Vector, neighbors: [Neighbor]) -> Vector {
+  vector_of(spread_of(tree, center, neighbors).eigenpairs()[0].direction)
+}
+
 fn spread_of(tree: KdTree, center: Vector, neighbors: [Neighbor]) -> Matrix<3> {
   share = 1.0 / F64(neighbors.size)
   var mean = Vector.zero(), spread = Matrix<3>.zero()

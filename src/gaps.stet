@@ -1,0 +1,111 @@
+// Covers the gaps in a scan that its patches miss. A patch is fitted to the nearest points, so
+// beside a close-up, a peg or a string it sees only those, and not the thin ground beyond.
+
+import parallel
+
+import ./cells
+import ./kd_tree { KdTree }
+import ./rigid { Vector }
+import ./spans { Span }
+import ./surface { Patch, Surface }
+
+// A disc around the middle of each span. Each layer's discs have one radius, so that if any of them
+// covers a place, the nearest does.
+pub type Gaps { layers: List<Layer> }
+
+// Each gap's disc is centered on the tree's point of the same index.
+type Layer { tree: KdTree, gaps: List<Gap>, radius: F64 }
+
+// The ground around the disc is within `roughness` of its plane.
+pub data Gap { disc: Patch, roughness: F64 }
+
+// As a share of its span. A half would just cover the ground.
+const min_radius = 0.55
+
+// Each layer's discs are this many times as wide as the last one's.
+const growth = 1.5
+
+pub fn Gaps.new(scan: Surface) -> Gaps {
+  limits = Limits(scan)
+  doubtful =
+    List.filled_by(scan.patches.size, i => i).filter(i => scan.coverage[i] is :lopsided | :uneven)
+  found = parallel.map(doubtful, i => spans.from(scan, i, limits.at(scan.patches[i].center)))
+  every_span = found.flat_map(from_one => from_one)
+  flat = every_span.filter(span => span.roughness < spans.flat_roughness * scan.cell_size)
+  curved = every_span.filter(span => span.roughness >= spans.flat_roughness * scan.cell_size)
+
+  // These are kept apart, so that a curved gap can't hide a flat one.
+  Gaps { layers: layers_of(flat, scan.cell_size) + layers_of(curved, scan.cell_size) }
+}
+
+fn layers_of(take rest: List<Span>, cell_size: F64) -> List<Layer> {
+  var layers = List<Layer>(), longest = cell_size
+  while not rest.is_empty() {
+    longest *= growth
+    members = rest.filter(span => span.length <= longest)
+    if members.is_empty() { continue }
+    rest.retain(span => span.length > longest)
+    layers.push(Layer(members, min_radius * longest))
+  }
+
+  layers
+}
+
+fn Layer.new(members: [Span], radius: F64) -> Layer {
+  by_middle = Map.of(members, span => (cells.key_of(span.middle), span))
+  tree = KdTree.new(by_middle.map((_, span) => span.middle))
+  gaps = parallel.map(tree.points, center => {
+    span = by_middle.get(cells.key_of(center)) else panic("it's the middle of a span")
+    Gap { disc: Patch { center, normal: span.normal, radius }, roughness: span.roughness }
+  })
+
+  Layer { tree, gaps, radius }
+}
+
+// Returns the nearest gap that `point` is straight over or under, if that's closer than `reach`.
+pub fn Gaps.nearest(self, point: Vector, reach: F64) -> Gap? {
+  var best: Gap? = none, least = F64.infinity()
+  for layer in @layers {
+    furthest = (reach * reach + layer.radius * layer.radius).sqrt()
+    near = layer.tree.nearest(point, furthest) else continue
+    gap = layer.gaps[near.index]
+    (height, offset) = gap.disc.height_and_offset(point)
+    cost = height + roughness_cost * gap.roughness
+    if offset <= layer.radius and height < reach and cost < least {
+      (best, least) = (some(gap), cost)
+    }
+  }
+
+  best
+}
+
+// A gap's roughness counts as this many times as much distance, so a flat one is preferred.
+const roughness_cost = 4.0
+
+// In cells. In dense ground, a wider gap is a hole, or the air between two grid strings.
+const usual_limit = 40.0
+
+// How long a span may be. The limit is doubled near the first tree's points, which are on thin
+// ground, and doubled again near the next one's, which are on ground that's twice as thin.
+type Limits { usual: F64, thin_ground: List<KdTree> }
+
+fn Limits.new(scan: Surface) -> Limits {
+  usual = usual_limit * scan.cell_size
+  var thin_ground = List<KdTree>(), limit = usual
+  loop {
+    thin = scan.patches.filter(patch => patch.radius > 0.55 * limit)
+    if thin.is_empty() { return Limits { usual, thin_ground } }
+    thin_ground.push(KdTree.new(thin.map(patch => patch.center)))
+    limit *= 2.0
+  }
+}
+
+fn Limits.at(self, place: Vector) -> F64 {
+  var limit = @usual, doubled = @usual
+  for tree in @thin_ground {
+    doubled *= 2.0
+    if tree.nearest(place, doubled) is not none { limit = doubled }
+  }
+
+  limit
+}

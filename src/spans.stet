@@ -1,0 +1,165 @@
+// Looks in every direction from a point of the ground for the next one, however many other points
+// are nearer.
+
+import vectors { vec3 }
+
+import ./kd_tree { Column, Neighbor }
+import ./rigid { Vector }
+import ./surface { Patch, Surface }
+
+// The way from one point of the ground to the next. The ground around the first is within
+// `roughness` of a plane with this normal.
+pub data Span { middle: Vector, length: F64, normal: Vector, roughness: F64 }
+
+// In cells. Any patch covers a span that's shorter than this.
+const min_length = 1.5
+
+// In cells. Ground is flat if it's no rougher than the first of these. If it's rougher than the
+// second, a rise can't be told from something that stands on it.
+pub const flat_roughness = 0.4
+pub const gentle_roughness = 0.8
+
+// Returns the spans from one patch's center. There are none unless the ground goes on all round it,
+// within `limit`. So a peg, a string and the scan's edge have none.
+pub fn from(scan: Surface, index: Size, limit: F64) -> List<Span> {
+  center = scan.patches[index].center
+  plane = plane_at(scan, index, limit) else return []
+  ring = ring_around(scan, center, plane.normal, limit) else return []
+  is_flat = plane.roughness < flat_roughness * scan.cell_size
+  normal = if is_flat { plane.normal } else { surface.plane_normal(scan.tree, center, ring) }
+  roughness = max(plane.roughness, roughness_of(scan, center, normal, ring))
+
+  // Thin ground has gaps all round, whatever stands on it. Any other gap may be a stone's shadow.
+  var ways = ring.map(near => scan.tree.points[near.index] - center).sorted_by(way => way.length())
+  (usual, longest) = (ways[ways.size / 2].length(), ways[ways.size - 1].length())
+  is_thin = usual > 3.0 * scan.cell_size and longest < 3.0 * usual
+  ways.retain(way => way.length() >= min_length * scan.cell_size)
+  ways.retain(way => (is_thin and way.length() < 1.8 * usual) or is_bare(scan, center, normal, way))
+  ways.map(way => Span { middle: center + way / 2.0, length: way.length(), normal, roughness })
+}
+
+data Plane { normal: Vector, roughness: F64 }
+
+// Returns the plane of the ground through a patch's center, which may not be the patch's own. On
+// rough ground, only the patch can show that.
+fn plane_at(scan: Surface, index: Size, look: F64) -> Plane? {
+  Patch { center, normal, .. } = scan.patches[index]
+  is_sheet = scan.coverage[index] is :lopsided
+  if is_sheet and gentle_plane(scan, center, normal, look) is some(plane) { return plane }
+
+  around = all_ways.map(way => nearest(scan, center + way * look))
+  guess = surface.plane_normal(scan.tree, center, around)
+  if gentle_plane(scan, center, guess, look) is some(plane) { return plane }
+  if is_sheet {
+    Plane { normal, roughness: gentle_roughness * scan.cell_size }
+  } else {
+    none
+  }
+}
+
+// The directions to a cube's corners.
+const all_ways =
+  List.filled_by(8, i => (vec3(F64(i % 2), F64(i / 2 % 2), F64(i / 4)) - 0.5).normalize_or_zero())
+
+// Returns the plane through `center` that the ground around it keeps to, or none if it's rough.
+// That's felt from each side, since from under the ground, whatever stands on it is out of the way.
+fn gentle_plane(scan: Surface, center: Vector, guess: Vector, look: F64) -> Plane? {
+  first = felt_from(scan, center, guess, look) else return felt_from(scan, center, -guess, look)
+  if first.roughness < flat_roughness * scan.cell_size { return first }
+  second = felt_from(scan, center, -guess, look) else return first
+  if first.roughness < second.roughness { first } else { second }
+}
+
+// Fits a plane to the points nearest to eight places, around a square that's `look` across and
+// as far to one `side`.
+fn felt_from(scan: Surface, center: Vector, side: Vector, look: F64) -> Plane? {
+  (a, b) = surface.axes_across(side)
+  var felt = List<Neighbor>(), plane = Plane { normal: side, roughness: 0.0 }
+
+  // The corners alone rule out most rough ground.
+  for asides in [[a + b, a - b, -a - b, b - a], [a, b, -a, -b]] {
+    for aside in asides {
+      felt.push(nearest(scan, center + (side + aside / 2.0) * look))
+    }
+
+    normal = surface.plane_normal(scan.tree, center, felt)
+    plane = Plane { normal, roughness: roughness_of(scan, center, normal, felt) }
+    if plane.roughness >= gentle_roughness * scan.cell_size { return none }
+  }
+
+  // The top of a rise may be nearest to all of the places.
+  if Set.of(felt.map(near => near.index)).size < 6 { none } else { plane }
+}
+
+fn nearest(scan: Surface, place: Vector) -> Neighbor {
+  scan.tree.nearest(place) else panic("the scan has a point at a finite distance")
+}
+
+fn roughness_of(scan: Surface, center: Vector, normal: Vector, points: [Neighbor]) -> F64 {
+  var roughness = 0.0
+  for near in points {
+    roughness = max(roughness, (scan.tree.points[near.index] - center).dot(normal).abs())
+  }
+
+  roughness
+}
+
+// A height of one cell counts as this many of distance, and it goes by the square. So noise hardly
+// matters, and the ground beats a string over it.
+const height_cost = 16.0
+
+// Returns the next point in each eighth of the directions around `center`, or none unless they're
+// all level with it.
+fn ring_around(scan: Surface, center: Vector, normal: Vector, limit: F64) -> List<Neighbor>? {
+  (across, along) = surface.axes_across(normal)
+  var best: [Neighbor?; 8] = [none; 8], costs = [F64.infinity(); 8], reach = limit
+  scan.tree.visit(center, limit, near => {
+    way = scan.tree.points[near.index] - center
+    (x, y, height) = (way.dot(across), way.dot(along), way.dot(normal).abs())
+    offset = (x * x + y * y).sqrt()
+    eighth = 4 * Int(x < 0.0) + 2 * Int(y < 0.0) + Int(x.abs() < y.abs())
+    cost = offset + height_cost * height * (height / scan.cell_size)
+
+    // A line that runs along the side of its cells has points that are side by side.
+    if offset >= 0.5 * scan.cell_size and cost < costs[eighth] {
+      best[eighth] = if surface.is_level(height, offset, scan.cell_size) { near } else { none }
+      costs[eighth] = cost
+      reach = min(costs.max() else panic("there are eight"), limit)
+    }
+
+    reach
+  })
+
+  ring = best.filter_map(near => near)
+  if ring.size == best.size { ring } else { none }
+}
+
+// Whether nothing but string is over or under the disc that would cover a span.
+fn is_bare(scan: Surface, center: Vector, normal: Vector, way: Vector) -> Bool {
+  length = way.length()
+  column = Column { middle: center + way / 2.0, axis: normal, radius: 0.8 * length, reach: length }
+  not scan.tree.any_in_column(column, i => {
+    away = scan.tree.points[i] - center
+    not surface.is_level(away.dot(normal).abs(), away.length(), scan.cell_size)
+      and not is_on_string(scan, i, normal)
+  })
+}
+
+// Whether a point isn't in a sheet, and a straight line of others runs on from it for 32 cells. A
+// bush has such lines too, but no air beside them.
+pub fn is_on_string(scan: Surface, index: Size, up: Vector) -> Bool {
+  (point, cell_size) = (scan.tree.points[index], scan.cell_size)
+  if scan.coverage[index] is :solid { return false }
+  scan.tree.any_within(point, 4.0 * cell_size, near => {
+    if near.distance_squared < (2.0 * cell_size).powi(2) { return false }
+    var last = near, airy_places = 0
+    for length in [8.0, 16.0, 24.0, 32.0] {
+      step = (scan.tree.points[last.index] - point).normalize_or_zero() * cell_size
+      ahead = point + step * length
+      last = scan.tree.nearest(ahead, 1.5 * cell_size) else return false
+      airy_places += Int(scan.tree.nearest(ahead + step.cross(up) * 4.0, 1.5 * cell_size) is none)
+    }
+
+    airy_places >= 2
+  })
+}
