@@ -20,6 +20,7 @@ They hold with marks and without. Rules 1 to 3 and 6 to 8 also hold when a scan 
 12. Placing my scan by the transform that its alignment returned, with the same older scan and options, gives that alignment's points and distances, bit for bit.
 13. The earth that we removed doesn't pull the scan by being more densely scanned than the rest, within the limit that README.md gives.
 14. A match to the wrong repeat, or a wall's wrong face, is never passed off as an alignment, within the limit that README.md gives.
+15. Adding true points of the ground to the older scan, or shifting both scans together, never makes untouched flat ground read as dug.
 
 ## Other rules
 - A refusal doesn't apply the rough alignment either.
@@ -38,4 +39,5 @@ They hold with marks and without. Rules 1 to 3 and 6 to 8 also hold when a scan 
 - Placing applies a transform exactly as given if it's rigid to within 1e-12, as an alignment's always is. One that's only nearly a rotation is corrected about the middle of the scan, to keep rule 1, and the corrected one is returned.
 - A problem's code never changes, so a new problem gets the next one.
 - A point outside the older scan gets its distance to that scan's edge, which doesn't mean that earth was removed.
+- A small hole in the older scan's ground counts as surface, since it looks just like thin ground among denser points. One that a stone or a pit explains doesn't.
 - The same input gives the same bits on any number of threads.

@@ -106,6 +106,12 @@ Placing takes about four fifths of the time of a successful alignment with 2 or 
 - Thin ground still has to agree. On a rough bed with a point every 10 cm, about a tenth doesn't, and the scan may be refused.
 - If two poses match areas within 5% of each other, the one with more cubes is taken.
 
+**Thin ground reads the same beside denser points,** such as a close-up, a peg, a wall or grid strings, and those count as surface too. A gap in the older scan is surface if it has ground all round it, and no stone over it or pit under it.
+- A gap may be about 35 cm across, or at least 1.8 times the spacing of thinner ground nearby. A wider one is a hole, and reads as ground that wasn't seen. That includes dense lines over about 25 cm apart, which look like strings.
+- Pegs and strings are only told from ground that's flat to within about 8 mm over 40 cm. Strings have to be straight, at least 2.5 cm up, and have a point every 2 cm or so. With ground scanned every 10 cm or closer, a few points in 10,000 may still be misread under them. On thinner ground, it was up to 1 in 15.
+- Something new that lies at the strings' own height may read too little, within about 12 cm of them.
+- At the rim of a stone that was removed, ground that the older scan didn't see may read as untouched.
+
 ## Trenches in ground that could slide
 Where the ground is flat, cambered or furrowed, only the walls hold the scan, and a wall that was cut back looks much like one that was left. So two more checks apply, to a pit of any depth. A wall is any slope of over 3 degrees for the first, and over 10 for the second.
 - If a slide of up to `reach` would make other walls match about as well, the problem is `could_slide`. That's so for a trench that was widened all round. It's also so if one wall was cut back and the opposite one is too smooth to tell from it. If you know that one was left, and trust the start, set `reach` under the depth of the cut.

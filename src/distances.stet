@@ -2,14 +2,18 @@
 
 import extra/space { Mat3 }
 
+import ./gaps { Gaps }
+import ./hidden
 import ./kd_tree { KdTree, TurnedBoxes }
 import ./rigid { Vector, vector_of }
+import ./spans
 import ./surface { Patch, Surface }
 import ./symmetric { Matrix }
 
 // A Surface has averaged the scan's points, so this keeps them all, for the sake of fine detail.
 pub type Gauge {
   surface: read Surface,
+  gaps: Gaps,
   all_points: KdTree,
   level_boxes: TurnedBoxes,
   // Within this distance, the level boxes may cost more time than they save. It changes no answer.
@@ -23,7 +27,7 @@ pub fn Gauge.new(surface: Surface, take points: List<Vector>) -> Gauge {
   all_points = KdTree.new(points)
   level_boxes = all_points.turned_boxes(leveling(surface))
   mean_radius = surface.patches.sum(patch => patch.radius) / F64(surface.patches.size)
-  Gauge { surface, all_points, level_boxes, close_by: 20.0 * mean_radius }
+  Gauge { surface, gaps: Gaps(surface), all_points, level_boxes, close_by: 20.0 * mean_radius }
 }
 
 // Returns a turn to coordinates in which most of the surface is level.
@@ -39,7 +43,8 @@ fn leveling(surface: Surface) -> Mat3<F64> {
 }
 
 // Returns the distance to a disc around the scan's nearest point, which lies as the surface does
-// there. The distance to that point itself would mostly measure the gaps between the samples.
+// there. The distance to that point itself would mostly measure the gaps between the samples. Where
+// that disc falls short of the ground or is tilted off it, a gap's disc takes its place.
 pub fn Gauge.distance_to(self, point: Vector) -> F64 {
   claim result.is_finite() and result >= 0.0
 
@@ -47,16 +52,47 @@ pub fn Gauge.distance_to(self, point: Vector) -> F64 {
     else @all_points.nearest_using(@level_boxes, point)
     else panic("the scan has a point at a finite distance")
   center = @all_points.points[near.index]
-  patch = @surface.nearest_patch(center) else panic("the point's cell has a patch")
-  disc = Patch { ..patch, center }
+  cell = (@surface.tree.nearest(center) else panic("the point's cell has a patch")).index
+  disc = Patch { ..@surface.patches[cell], center }
 
-  // From further away the gaps matter less, and a flat disc on curved ground does more harm. Half
-  // of the radius still covers the gaps of an even grid.
-  (height, _) = disc.height_and_offset(point)
-  to_disc =
-    Patch { ..disc, radius: max(disc.radius - height, disc.radius / 2.0) }.distance_to(point)
-
-  // A disc is never further than its own center, though rounding could make it seem so.
   to_center = near.distance_squared.sqrt()
-  if to_disc < to_center { to_disc } else { to_center }
+  to_disc = min(distance_to_disc(point, disc), to_center)
+  is_sheet = @surface.coverage[cell] is :solid | :enough
+  is_on_surface = to_center < @noise() or (is_sheet and to_disc < @noise())
+  in_gap = if is_on_surface { none } else { @distance_in_gap(point, disc, to_disc) }
+  to_ground = in_gap else to_disc
+
+  // The nearest point is surface too.
+  if to_ground < to_center { to_ground } else { to_center }
+}
+
+fn Gauge.noise(self) -> F64 { spans.flat_roughness * @surface.cell_size }
+
+// From further away the gaps matter less, and a flat disc on curved ground does more harm. Half of
+// the radius still covers the gaps of an even grid.
+fn distance_to_disc(point: Vector, disc: Patch) -> F64 {
+  (height, _) = disc.height_and_offset(point)
+  Patch { ..disc, radius: max(disc.radius - height, disc.radius / 2.0) }.distance_to(point)
+}
+
+// Returns the point's height over a gap in the ground, if that's truer than `to_disc`, which is
+// how far it is from the disc around the scan's nearest point.
+fn Gauge.distance_in_gap(self, point: Vector, disc: Patch, to_disc: F64) -> F64? {
+  (cell_size, to_center) = (@surface.cell_size, (point - disc.center).length())
+  gap = try @gaps.nearest(point, to_center + cell_size)
+  (over_gap, _) = gap.disc.height_and_offset(point)
+  stands_on_gap =
+    gap.roughness < spans.gentle_roughness * cell_size and gap.is_clear_of(disc.center, cell_size)
+
+  // On curved ground, a gap only shows that the ground goes on, and the disc shows how it lies.
+  distance = if gap.roughness < @noise() {
+    over_gap
+  } else if stands_on_gap or not disc.is_alongside(gap.disc.normal) {
+    min(over_gap, to_disc)
+  } else {
+    distance_to_disc(point, Patch { ..disc, radius: max(disc.radius, 2.0 * gap.disc.radius) })
+  }
+
+  matters = (min(distance, to_center) - to_disc).abs() > @noise() / 4.0
+  if matters and not hidden.is_at(@surface, point, gap) { distance } else { none }
 }

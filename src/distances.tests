@@ -72,3 +72,24 @@ test "over or on a plane, however it was sampled, a distance is the height" (see
     expect gauge.distance_to(axes.transform_point(place)).is_near(height, 0.003)
   }
 }
+
+// The lengths are in meters. Only the top of the stone, or the floor of the pit, was scanned.
+test "there's no ground under a stone, or across the mouth of a pit" {
+  var rng = random.new(each(0..3))
+  (spacing, height) = (each(0.005, 0.01, 0.02), each(0.03, -0.1, -0.5))
+  points = dig_site.square_scan(edit rng, 0.4, spacing, (x, y) => {
+    if dig_site.is_in_square(x, y, 0.1) { height } else { 0.0 }
+  })
+
+  surface = Surface.new(points, 0.01)
+  gauge = Gauge.new(surface, points)
+  for i in 0..25 {
+    expect gauge.distance_to(vec3(F64(i % 5 - 2), F64(i / 5 - 2), 0.0) * 0.015) > 0.02
+  }
+}
+
+test "thin ground goes right up to a densely scanned wall" {
+  thin = floor_points().map(point => point * 0.1)
+  wall = List.filled_by(3000, i => vec3(0.93, 0.5 + 0.01 * F64(i % 100), 0.01 * F64(i / 100)))
+  expect distance(thin + wall, 0.01, vec3(each(0.85, 0.91, 0.95, 1.05), 0.95, 0.0)) < 0.005
+}

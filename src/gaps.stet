@@ -19,6 +19,12 @@ type Layer { tree: KdTree, gaps: List<Gap>, radius: F64 }
 // The ground around the disc is within `roughness` of its plane.
 pub data Gap { disc: Patch, roughness: F64 }
 
+// Whether a point is further from the gap's plane than noise and roughness would explain.
+pub fn Gap.is_clear_of(self, point: Vector, cell_size: F64) -> Bool {
+  (height, offset) = @disc.height_and_offset(point)
+  height > 0.5 * cell_size + 2.0 * @roughness + 0.02 * offset
+}
+
 // As a share of its span. A half would just cover the ground.
 const min_radius = 0.55
 

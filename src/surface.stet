@@ -114,6 +114,13 @@ pub fn axes_across(normal: Vector) -> (Vector, Vector) {
   (across, normal.cross(across))
 }
 
+// Returns eight directions at right angles to `normal`, at even steps around it.
+pub fn ways_across(normal: Vector) -> [Vector; 8] {
+  (a, b) = axes_across(normal)
+  (c, d) = ((a + b) * cos_45, (b - a) * cos_45)
+  [a, c, b, d, -a, -c, -b, -d]
+}
+
 // Whether a point may be on the same ground as a plane, allowing for noise and a gentle curve.
 pub fn is_level(height: F64, offset: F64, cell_size: F64) -> Bool {
   height <= 0.5 * cell_size + 0.15 * offset
@@ -133,6 +140,11 @@ pub fn Surface.patches_within(self, to: Vector, reach: F64) -> List<Patch> {
 pub fn Patch.height_and_offset(self, point: Vector) -> (F64, F64) {
   away = point - @center
   (away.dot(@normal).abs(), away.cross(@normal).length())
+}
+
+// Whether the patch is within 60 degrees of a plane with this normal, and so isn't a wall on it.
+pub fn Patch.is_alongside(self, normal: Vector) -> Bool {
+  @radius > 0.0 and @normal.dot(normal).abs() > 0.5
 }
 
 // Returns the distance from a point to the disc.
