@@ -1,8 +1,7 @@
 # Notes
 
 ## Open questions about the spec
-- **Is it enough that placing is no slower than an alignment that succeeds?** An alignment that's refused measures no distances, so it can end sooner than placing, which has to measure them all. README.md has the times.
-- **Should placing accept a shift past 1e15?** An alignment that starts at that limit can end past it. Rule 12 would have that transform placed, but a bad argument has to have the same problem as in aligning. For now it's refused as `bad_start`. No site in meters or millimeters comes near this.
+- **How wide a gap does rule 15 cover?** Thin ground with enough points added looks just like dense ground with holes, and ground that wasn't seen is meant to stay a limit. For now a gap is surface up to about 35 cm across, or more while thin ground is left nearby. So scan lines 40 cm apart stop being surface if every one of them is filled in densely.
 
 ## Rules that must always hold
 They hold with marks and without. Rules 1 to 3 and 6 to 8 also hold when a scan is placed. The owner has accepted the limits on rules 4, 5 and 8 that README.md gives under "What it can't tell".
@@ -36,6 +35,7 @@ They hold with marks and without. Rules 1 to 3 and 6 to 8 also hold when a scan 
 - Marked ground that doesn't hold the unmarked points counts as sliding, so that comes after overlap and before shape.
 - Placing puts each point where the given transform takes it, with no search. Ground that could slide, hardly overlaps or differs in shape is no reason to refuse it.
 - Placing checks its arguments as aligning does, in the same order, with its transform as the start. After those, an older scan that's empty or has only strays is too little overlap, with a share of 0.
+- A shift past 1e15 is refused in placing too, even if an alignment ended there. The owner has accepted that limit on rule 12.
 - Placing applies a transform exactly as given if it's rigid to within 1e-12, as an alignment's always is. One that's only nearly a rotation is corrected about the middle of the scan, to keep rule 1, and the corrected one is returned.
 - A problem's code never changes, so a new problem gets the next one.
 - A point outside the older scan gets its distance to that scan's edge, which doesn't mean that earth was removed.

@@ -44,7 +44,7 @@ A point is three doubles and four color bytes. A transform is the four columns o
 
 The header lists the other problems, which are a search that didn't settle, and bad arguments.
 
-On four cores, two scans of a 3 m bed take about 1 s with 2 million points each, and 3 s with 10 million. Spread over 40 m, 10 million take 20 s. It's much the same with marks.
+On four cores, two scans of a 3 m bed take about 1 s with 2 million points each, and 3 s with 10 million. Spread over 40 m, 10 million take 20 s. It's much the same with marks. A wide scan from a tripod, or one with bushes or very dense scan lines, can take two or three times as long as an even one.
 
 ## Mark the ground that wasn't dug
 Without marks, the largest part that matches is taken as untouched, and that may be the part that you dug. `digalign_align_marked` also takes one byte for each newer point, which is 0 unless the point is untouched ground.
@@ -94,11 +94,11 @@ digalign_TransformOrProblem place(
 ```
 **Any error in the given position shows up as change in the distances.** Nothing is judged, so a scan that's placed 3 cm too high reads as changed by about 3 cm all over. A point outside the older scan gets its distance to that scan's edge.
 - `result.ok` is the transform that was applied. It's exactly yours if that's rigid to within 1e-12. So the transform from an alignment gives that alignment's points and distances again, bit for bit, with the same scans and options. Save it with all its digits, and give it the newer scan as it was before it moved.
-- A transform that's only within about 0.001 of a rotation is corrected to the nearest one, about the middle of the scan. That suits one that was rounded. It also takes out a survey's scale factor, since the scan is never stretched: with 0.9996, a point 10 m from the middle ends 4 mm from where the survey would put it. One that mirrors, or scales by more, is `bad_start`.
+- A transform that's only within about 0.001 of a rotation is corrected to the nearest one, about the middle of the scan. An even scale of up to about 1.002 passes for that, which is 3 cm at the corners of a 20 m site, and only the returned transform shows it. That suits one that was rounded. It also takes out a survey's scale factor, since the scan is never stretched: with 0.9996, a point 10 m from the middle ends 4 mm from where the survey would put it. One that mirrors, or scales by more, is `bad_start`.
 - Bad arguments have the same problems as in aligning. All the options are checked, though only `tolerance` affects the answer.
 - If either scan is empty, or the older one has only strays, the problem is `too_little_overlap`, with a share of 0. Nothing else is refused.
 
-Placing takes about four fifths of the time of a successful alignment with 2 or 10 million points, and a tenth with 10,000. An alignment that's refused measures nothing, so it may end sooner. A scan that's placed a meter or more off its ground can be slower to measure, above all if the ground is tilted. On a 3 m slab, that took up to 3 s with 2 million points, and about 25 s with 10 million.
+Placing takes about four fifths of the time of a successful alignment with 2 or 10 million points, and a tenth with 10,000. **It may take longer than aligning if that alignment would be refused, or the scan lies well off the older ground.** A refused alignment measures nothing, and points far from the older surface are slow to measure, above all if that's tilted. Where a spoil heap 1.2 m high was removed, 10 million points took ten times as long as where it was added.
 
 ## Scans whose spacing is uneven
 **Ground counts by its area,** both in the overlap and in which part is taken as untouched. So a dig beside the tripod doesn't pull the scan by having most of the points. Lengths here, and in the sections below, are for the default `tolerance` and scale with it.
@@ -108,7 +108,7 @@ Placing takes about four fifths of the time of a successful alignment with 2 or 
 
 **Thin ground reads the same beside denser points,** such as a close-up, a peg, a wall or grid strings, and those count as surface too. A gap in the older scan is surface if it has ground all round it, and no stone over it or pit under it.
 - A gap may be about 35 cm across, or at least 1.8 times the spacing of thinner ground nearby. A wider one is a hole, and reads as ground that wasn't seen. That includes dense lines over about 25 cm apart, which look like strings.
-- Pegs and strings are only told from ground that's flat to within about 8 mm over 40 cm. Strings have to be straight, at least 2.5 cm up, and have a point every 2 cm or so. With ground scanned every 10 cm or closer, a few points in 10,000 may still be misread under them. On thinner ground, it was up to 1 in 15.
+- Pegs and strings are only told from ground that's flat to within about 8 mm over 40 cm. Strings have to be straight, densely scanned and at least 2.5 cm up. With ground scanned every 10 cm or closer, a few points in 10,000 may still be misread under them. On thinner ground, it was up to 1 in 15.
 - Something new that lies at the strings' own height may read too little, within about 12 cm of them.
 - At the rim of a stone that was removed, ground that the older scan didn't see may read as untouched.
 
@@ -146,13 +146,18 @@ The lengths here are for the default `tolerance`, and scale with it. The points 
 
 ## What it can't tell
 These limits apply to the marked ground too. Marks are the remedy for a lowered floor, a smooth wall and a thin layer, if you leave those unmarked.
-- Ground that was lowered evenly, and kept its shape, looks like untouched ground. If there's more of it than of the untouched ground, the scan may be aligned to it, and is out by the depth. Smooth, upright walls don't count as untouched here, since they match either way. So mark a pit's rim, or scan more of it than of the floor.
+- Ground that was lowered evenly, and kept its shape, looks like untouched ground. If it has more area than the untouched ground, the scan may be aligned to it, and is out by the depth. Smooth, upright walls don't count as untouched here, since they match either way. So mark a pit's rim, or scan more of it than of the floor.
 - A wall that was cut back evenly looks like an untouched one, if it's smooth or kept its shape. Smooth means within about 1 mm on a scan every 2 cm, or 2 mm on one every 3.5 cm. In flat ground the scan is then aligned to it, and is out by the depth of the cut, unless both scans have a good view of the opposite wall and the two cuts together are within `reach`. A tripod outside a trench doesn't see the near wall, so include some rough ground that isn't dug, and mark that.
 - A scan that's thin for the ground's shape can be accepted more than the tolerance out of place. A few small bones on a level floor, scanned every 3.5 cm, left it up to 2 cm out, and a sharp bed scanned every 6 cm, up to 4 cm. Scanned every 1.5 cm, both were within the tolerance.
 - Between the older points, the surface is taken as flat. On a rough bed, distances were true to 5 mm with a point every centimeter, and to 15 mm with one every 3.5 cm. At a sharp edge, one can be out by the spacing.
 - Ground between scan lines counts as surface if they're up to 12 times as far apart as the points along them (or 12 cm, however close those are). From a tripod 1.6 m high, that's out to about 19 m. Past that, untouched ground can read up to half the gap between the lines.
 - A layer that's thinner than the tolerance may pull the scan by several times its depth. On gentle ground, 2 mm left it up to 1 cm out, and a cut that tapered at 1 in 100, up to 2.4 cm.
 - Small, smooth scans of different ground can match by chance. In simulation, up to 1 in 50 such pairs was accepted, at 20 to 40 cm across.
+- Something that was moved looks untouched. On a slab, a 60 cm crate that was moved 15 cm took the scan with it, and one that was also turned left it 50 cm out. Leave such things unmarked.
+- Without marks, nothing checks that the agreeing ground holds the rest of the scan. An older close-up 50 cm square left a newer scan 8 m square up to 2.5 cm out. Mark the shared ground to have that checked.
+- A wide, coarse scan of untouched ground can be refused as `shapes_differ`. That was so from tripods 11 m apart with steps of 0.004 radians, and not with 0.002.
+- Ground that the older scan didn't see reads as change, even inside that scan, as in the shadow of a wall. Only small gaps are bridged.
+- A dense older scan makes every depth read a little short, by 2.5 to 3 mm with a point every 1 or 2 mm. That doesn't average out of a volume.
 
 ## What's proved, and what's tested
 **Proved, for aligning and placing:**
@@ -173,7 +178,7 @@ These limits apply to the marked ground too. Marks are the remedy for a lowered 
 - Placing a scan by the transform that its alignment returned, with the same older scan and options, gives that alignment's points and distances, bit for bit. That's so with marks or without. It's only tested that placing accepts that transform, and it doesn't if the shift is past 1e15.
 
 **Where the proofs stop:**
-- They don't say that the scan ends in the right place, or that a distance is true. They take the library's search, its measurements and its choice of strays as given. A fault in those could refuse a good scan or accept a misplaced one, and leave every rule above true. REVIEWS.md has the cases that were found.
+- They don't say that the scan ends in the right place, or that a distance is true. They take the library's search, its measurements and its choice of strays as given. A fault in those could refuse a good scan or accept a misplaced one, and leave every rule above true. REVIEWS.md has the cases that reviews found in earlier versions.
 - They cover only calls that return, so not one that panics or runs out of memory.
 - They leave it to Stet's geometry library to say whether a start, or a transform to place by, is nearly a rotation.
 - The bound on rounding in the moved points is loose: the square of the distance between two points changes by at most 0.0001. It's proved only for coordinates and shifts of up to 1,000, so not for survey coordinates.
@@ -181,9 +186,9 @@ These limits apply to the marked ground too. Marks are the remedy for a lowered 
 **Checked on every call:** the arguments, and in aligning, that the measured overlap, firmness and misfit, and the firmness at the unmarked points, are within the options' limits, before anything moves.
 
 **Only tested,** on simulated scans and no real ones:
-- That it finds the right alignment and ignores removed earth, and the three measurements. The tests draw beds, digs, overlaps, pits and shapes that could slide, and turn them any way.
+- That it finds the right alignment and ignores removed earth, and the three measurements. The tests draw beds, digs, overlaps, pits, shapes that could slide, uneven spacings, repeating patterns and thin walls, and turn them any way.
 - That the firmness at a point and the older scan's width are measured rightly, and that their limits keep unmarked ground in place. The tests draw patches and strips of many sizes.
-- That a distance is the true one, against the simulated bed's own formula, and between scan lines on a plane.
+- That a distance is the true one, against the simulated bed's own formula, between scan lines on a plane, and on thin ground with denser points added.
 - Telling strays from surface, on even scans and on scans from a tripod.
 - That no option but the tolerance affects a placed scan.
 - Which starts count as nearly a rotation, and that it doesn't panic.

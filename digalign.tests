@@ -1360,7 +1360,7 @@ test "at any scale, points anywhere are placed and get finite distances" (
   expect job.distances.all(distance => distance.is_finite() and distance >= 0.0)
 }
 
-// This is the open question in NOTES.md.
+// The owner has accepted this limit, as NOTES.md says.
 test "an alignment that ends with a shift past the limit can't be placed again" {
   var rng = random.new(1)
   ground = RoughGround(edit rng)
