@@ -1709,3 +1709,9 @@ test "whatever is added to thin, flat ground, it reads its true depth" (seed: Se
   newer = moved_by(motion, shifted(level_grid(1.0, 0.03), vec3(0.0, 0.0, -depth)))
   expect misread_count(older, newer, depth) == 0
 }
+
+test "ground between dense scan lines reads as untouched under strings" {
+  var rng = random.new(each(0..3))
+  lines = shifted(scan_lines(edit rng, 0.1, 0.001), vec3(-1.0, -1.0, 0.0))
+  expect misread_count(lines + grid_strings(0.05, 0.03), level_grid(0.7, 0.02)) == 0
+}

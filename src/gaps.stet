@@ -91,19 +91,34 @@ const roughness_cost = 4.0
 // In cells. In dense ground, a wider gap is a hole, or the air between two grid strings.
 const usual_limit = 40.0
 
+// As a share of a limit. Where a patch is wider than this, the ground may need longer spans.
+const thin_radius = 0.55
+
 // How long a span may be. The limit is doubled near the first tree's points, which are on thin
 // ground, and doubled again near the next one's, which are on ground that's twice as thin.
 type Limits { usual: F64, thin_ground: List<KdTree> }
 
 fn Limits.new(scan: Surface) -> Limits {
   usual = usual_limit * scan.cell_size
+
+  // A patch on a string can be wide too, but it has a point close by.
+  var wide = parallel.filter(scan.patches, patch => {
+    patch.radius > thin_radius * usual
+      and not scan.tree.any_within(
+        patch.center,
+        1.5 * scan.cell_size,
+        near => near.distance_squared > 0.0,
+      )
+  })
+
   var thin_ground = List<KdTree>(), limit = usual
-  loop {
-    thin = scan.patches.filter(patch => patch.radius > 0.55 * limit)
-    if thin.is_empty() { return Limits { usual, thin_ground } }
-    thin_ground.push(KdTree.new(thin.map(patch => patch.center)))
+  while not wide.is_empty() {
+    thin_ground.push(KdTree.new(wide.map(patch => patch.center)))
     limit *= 2.0
+    wide.retain(patch => patch.radius > thin_radius * limit)
   }
+
+  Limits { usual, thin_ground }
 }
 
 fn Limits.at(self, place: Vector) -> F64 {
