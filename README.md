@@ -192,4 +192,4 @@ These limits apply to the marked ground too. Marks are the remedy for a lowered 
 - Telling strays from surface, on even scans and on scans from a tripod.
 - That no option but the tolerance affects a placed scan.
 - Which starts count as nearly a rotation, and that it doesn't panic.
-- In hosts/cpp: survey coordinates, calls from several threads, running out of memory, and 2 million points, each with marks, without them, and placed.
+- In hosts/cpp: survey coordinates, calls from several threads, running out of memory, and 2 million points, each with marks, without them, and placed. The 2 million points are run by `sh slow/large.sh`, and not by `stet test`.

@@ -17,4 +17,3 @@ grep -Fx 'The scanner stood at (0.200, -2.000, 1.700).' dist/demo.txt
 
 compile tests
 dist/tests
-dist/tests 2000000
