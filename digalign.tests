@@ -1599,7 +1599,7 @@ test "no thin wall misplaces a scan, whichever sides it was seen from" (seed: Se
   expect_right_or_could_slide(job)
 }
 
-// The rest of this file is about the ground between the older scan's points.
+// The next tests are about the ground between the older scan's points.
 
 // An exact grid at z = 0, from `-half_side` to `half_side` in x and y.
 fn level_grid(half_side: F64, spacing: F64) -> List<Vector> {
@@ -1714,4 +1714,68 @@ test "ground between dense scan lines reads as untouched under strings" {
   var rng = random.new(each(0..3))
   lines = shifted(scan_lines(edit rng, 0.1, 0.001), vec3(-1.0, -1.0, 0.0))
   expect misread_count(lines + grid_strings(0.05, 0.03), level_grid(0.7, 0.02)) == 0
+}
+
+// The rest of this file is about things that the older scan saw from one side, and that are gone.
+
+const near_tripod = Tripod { x: -1.5, y: -0.5, step: 0.002, half_side: 0.6 }
+const far_tripod = Tripod { x: -3.0, y: -1.0, step: 0.003, half_side: 0.6 }
+
+// No `height` is over `top`.
+fn seen_from(
+  edit rng: random.Rng,
+  tripod: Tripod,
+  top: F64,
+  height: fn(F64, F64) -> F64,
+) -> List<Vector> {
+  tripod.scan(edit rng, top + 0.001, 0.001, spot => spot.z < height(spot.x, spot.y))
+}
+
+fn share_changed(distances: [F64]) -> F64 {
+  F64(distances.count(distance => distance > 0.005)) / F64(distances.size)
+}
+
+// Moves both scans together, places the newer one, and returns the share that reads as changed.
+fn placed_share_changed(motion: Pose, older: [Vector], newer: [Vector]) -> F64 {
+  var job = Job.in_place(moved_by(motion, older), moved_by(motion, newer))
+  _ = job.place()
+  share_changed(job.distances)
+}
+
+fn any_motion(edit rng: random.Rng) -> Pose {
+  dig_site.error(edit rng, 180.0 * rng.float(), 100.0 * rng.float())
+}
+
+// This tries the scans where they are, and turned and shifted together.
+fn expect_changed(edit rng: random.Rng, older: [Vector], newer: [Vector], share: F64) {
+  for motion in [Pose.identity(), any_motion(edit rng)] {
+    expect placed_share_changed(motion, older, newer) >= share
+  }
+}
+
+// It lies on the ground, along the y axis.
+data Bone { radius: F64, half_length: F64 = 0.25 }
+
+fn Bone.height(self, x: F64, y: F64) -> F64 {
+  if x.abs() >= @radius or y.abs() >= @half_length { return 0.0 }
+  @radius + (@radius * @radius - x * x).sqrt()
+}
+
+fn Bone.middle(self) -> List<Vector> {
+  List.filled_by(41, i => vec3(0.0, 0.04 * @half_length * F64(i - 20), 0.0))
+}
+
+test "the place of a lifted bone reads as changed" {
+  var rng = random.new(each(0..4))
+  bone = Bone { radius: each(0.02, 0.015) }
+  older = seen_from(edit rng, far_tripod, 0.04, (x, y) => bone.height(x, y))
+  expect_changed(edit rng, older, bone.middle(), 37.0 / 41.0)
+}
+
+test "a bone that was left reads as untouched" {
+  var rng = random.new(each(0..4))
+  bone = Bone { radius: each(0.02, 0.015) }
+  older = seen_from(edit rng, far_tripod, 0.04, (x, y) => bone.height(x, y))
+  newer = seen_from(edit rng, far_tripod, 0.04, (x, y) => bone.height(x, y))
+  expect placed_share_changed(Pose.identity(), older, newer) < 0.001
 }

@@ -263,6 +263,7 @@ pub fn Tripod.scan(
     (dip, bearing) = (1.35 - @step * F64(i / rays), @step * F64(i % rays))
     ray = vec3(dip.cos() * bearing.cos(), dip.cos() * bearing.sin(), -dip.sin())
     if (1.6 - top) / dip.tan() > furthest { break }
+    if @looks_away(bearing) { continue }
 
     // The ray can miss anything that's thinner than `stride`.
     var place = vec3(@x, @y, 1.6) + ray * ((top - 1.6) / ray.z), length = stride
@@ -276,4 +277,10 @@ pub fn Tripod.scan(
   }
 
   points
+}
+
+// Whether the rays on a bearing all miss the circle around the square.
+fn Tripod.looks_away(self, bearing: F64) -> Bool {
+  to_closest = max(-(@x * bearing.cos() + @y * bearing.sin()), 0.0)
+  (@x + to_closest * bearing.cos()).hypot(@y + to_closest * bearing.sin()) > 1.5 * @half_side
 }
