@@ -1779,3 +1779,31 @@ test "a bone that was left reads as untouched" {
   newer = seen_from(edit rng, far_tripod, 0.04, (x, y) => bone.height(x, y))
   expect placed_share_changed(Pose.identity(), older, newer) < 0.001
 }
+
+// It stands to any side, and its lines are from 1 to 2.4 cm apart at the origin.
+fn any_tripod(edit rng: random.Rng) -> Tripod {
+  (bearing, range) = (tau * rng.float(), 1.7 + 1.5 * rng.float())
+  Tripod { ..far_tripod, x: range * bearing.cos(), y: range * bearing.sin() }
+}
+
+test "any lifted bone of 4 cm or more reads as changed, from whichever side" (seed: Seed) {
+  var rng = random.new(seed)
+  bone = Bone { radius: 0.02 + 0.04 * rng.float().powi(3), half_length: 0.05 + 0.45 * rng.float() }
+  older = seen_from(edit rng, any_tripod(edit rng), 2.0 * bone.radius, (x, y) => bone.height(x, y))
+  expect_changed(edit rng, older, bone.middle(), 0.9)
+}
+
+// The points of an exact grid at z = 0 that are over 3 cm inside a circle around the origin.
+fn inside_rim(radius: F64, spacing: F64) -> List<Vector> {
+  level_grid(radius, spacing).filter(spot => spot.length() < radius - 0.03)
+}
+
+test "any lifted stone of 10 cm or more reads as changed, from whichever side" (seed: Seed) {
+  var rng = random.new(seed)
+  (radius, top) = (0.05 + 0.1 * rng.float(), 0.04 + 0.16 * rng.float())
+  older = seen_from(edit rng, any_tripod(edit rng), top, (x, y) => {
+    top * max(1.0 - (x * x + y * y) / (radius * radius), 0.0).sqrt()
+  })
+
+  expect_changed(edit rng, older, inside_rim(radius, radius / 10.0), 0.95)
+}
