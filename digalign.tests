@@ -1807,3 +1807,46 @@ test "any lifted stone of 10 cm or more reads as changed, from whichever side" (
 
   expect_changed(edit rng, older, inside_rim(radius, radius / 10.0), 0.95)
 }
+
+// It's round, has an upright wall, and is centered on the origin.
+data Hole { radius: F64, depth: F64 }
+
+fn Hole.height(self, x: F64, y: F64) -> F64 {
+  if x * x + y * y < @radius * @radius { -@depth } else { 0.0 }
+}
+
+test "a filled hole reads as changed, though only its far wall was seen" {
+  var rng = random.new(each(0..2))
+  hole = each(
+    Hole { radius: 0.05, depth: 0.3 },
+    Hole { radius: 0.1, depth: 0.1 },
+    Hole { radius: 0.25, depth: 1.2 },
+  )
+
+  older = seen_from(edit rng, each(near_tripod, far_tripod), 0.0, (x, y) => hole.height(x, y))
+  expect_changed(edit rng, older, inside_rim(hole.radius, 0.005), 0.95)
+}
+
+test "a filled hole reads as changed, though only its floor was seen, however deep" {
+  var rng = random.new(1)
+  hole = Hole { radius: 0.15, depth: each(0.5, 1.2, 3.0, 50.0) }
+  older = square_scan(edit rng, 0.6, 0.008, (x, y) => hole.height(x, y))
+  expect_changed(edit rng, older, inside_rim(hole.radius, 0.005), 0.95)
+}
+
+test "a filled hole in a wavy bed reads as changed once it's aligned, with marks or without" {
+  var rng = random.new(each(0..2))
+  hole = Hole { radius: 0.1, depth: 0.1 }
+  tripod = Tripod { ..far_tripod, half_side: 1.2 }
+  older = seen_from(edit rng, tripod, 0.05, (x, y) => wavy_bed(x, y) + hole.height(x, y))
+  var job = Job.in_place(older, square_scan(edit rng, 1.2, 0.01, wavy_bed))
+  if each(false, true) { job.mark(spot => spot.x.hypot(spot.y) > 0.5) }
+  _ = job.run_rightly()
+
+  var in_mouth = List<F64>()
+  for i, spot in job.truth {
+    if is_in_square(spot.x, spot.y, 0.07) { in_mouth.push(job.distances[i]) }
+  }
+
+  expect share_changed(in_mouth) >= 0.95
+}
