@@ -1850,3 +1850,15 @@ test "a filled hole in a wavy bed reads as changed once it's aligned, with marks
 
   expect share_changed(in_mouth) >= 0.95
 }
+
+test "any filled hole of 10 cm or more reads as changed, whatever was seen of it" (seed: Seed) {
+  var rng = random.new(seed)
+  hole = Hole { radius: 0.05 * 9.0.pow(rng.float()), depth: 0.1 * 40.0.pow(rng.float()) }
+  older = if seed % 4 == 0 {
+    square_scan(edit rng, 0.6, 0.008 + 0.008 * rng.float(), (x, y) => hole.height(x, y))
+  } else {
+    seen_from(edit rng, any_tripod(edit rng), 0.0, (x, y) => hole.height(x, y))
+  }
+
+  expect_changed(edit rng, older, inside_rim(hole.radius, hole.radius / 10.0), 0.95)
+}
