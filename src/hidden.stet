@@ -28,7 +28,10 @@ pub fn is_at(scan: Surface, place: Vector, gap: Gap) -> Bool {
       if (point - place).dot(way) > cos_65 * offset { closes |= u8(1) << k }
     }
 
-    if (closes & ~closed) != 0 and not spans.is_on_string(scan, i, up) { closed |= closes }
+    if (closes & ~closed) != 0 and not spans.is_on_string(scan, i, gap.disc.center, up) {
+      closed |= closes
+    }
+
     closed == 255
   })
 }

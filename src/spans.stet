@@ -141,25 +141,38 @@ fn is_bare(scan: Surface, center: Vector, normal: Vector, way: Vector) -> Bool {
   not scan.tree.any_in_column(column, i => {
     away = scan.tree.points[i] - center
     not surface.is_level(away.dot(normal).abs(), away.length(), scan.cell_size)
-      and not is_on_string(scan, i, normal)
+      and not is_on_string(scan, i, center, normal)
   })
 }
 
 // Whether a point isn't in a sheet, and a straight line of others runs on from it for 32 cells. A
-// bush has such lines too, but no air beside them.
-pub fn is_on_string(scan: Surface, index: Size, up: Vector) -> Bool {
+// bush has such lines too, but no air beside them, and a bone's aren't slender. `ground` is any
+// point of the ground's plane.
+pub fn is_on_string(scan: Surface, index: Size, ground: Vector, up: Vector) -> Bool {
   (point, cell_size) = (scan.tree.points[index], scan.cell_size)
   if scan.coverage[index] is :solid { return false }
   scan.tree.any_within(point, 4.0 * cell_size, near => {
     if near.distance_squared < (2.0 * cell_size).powi(2) { return false }
-    var last = near, airy_places = 0
-    for length in [8.0, 16.0, 24.0, 32.0] {
+    var last = near, places = [point; 4], airy_places = 0
+    for k, length in [8.0, 16.0, 24.0, 32.0] {
       step = (scan.tree.points[last.index] - point).normalize_or_zero() * cell_size
       ahead = point + step * length
       last = scan.tree.nearest(ahead, 1.5 * cell_size) else return false
+      places[k] = scan.tree.points[last.index]
       airy_places += Int(scan.tree.nearest(ahead + step.cross(up) * 4.0, 1.5 * cell_size) is none)
     }
 
-    airy_places >= 2
+    // Other strings may cross at some of the places.
+    way = (places[3] - point).normalize_or_zero()
+    airy_places >= 2 and places.count(place => is_slender(scan, place, way, ground, up)) >= 2
+  })
+}
+
+// Whether all that's near `place`, apart from the ground, is within a cell of a line along `way`.
+fn is_slender(scan: Surface, place: Vector, way: Vector, ground: Vector, up: Vector) -> Bool {
+  not scan.tree.any_within(place, 3.0 * scan.cell_size, near => {
+    point = scan.tree.points[near.index]
+    (point - place).cross(way).length() > scan.cell_size
+      and (point - ground).dot(up).abs() > gentle_roughness * scan.cell_size
   })
 }
