@@ -154,6 +154,32 @@ fn Column.bound(self, box: Bounds) -> F64 {
   if offset > @radius + box.size().length() / 2.0 { F64.infinity() } else { 0.0 }
 }
 
+// The places between two planes through `tip`, whose normals point into it.
+pub data Wedge { tip: Vector, inward: [Vector; 2] }
+
+// Like `visit`, from the wedge's tip, but only for the points in the wedge.
+pub inline fn KdTree.visit_wedge(self, wedge: Wedge, reach: F64, look: fn(Neighbor) -> F64) {
+  var limit = reach * reach
+  @search(
+    wedge.tip,
+    limit,
+    node => wedge.bound(@boxes[node]),
+    near => {
+      if wedge.has(@points[near.index]) { limit = look(near).powi(2) }
+      limit
+    },
+  )
+}
+
+fn Wedge.has(self, place: Vector) -> Bool { @inward.all(way => (place - @tip).dot(way) >= 0.0) }
+
+// Rules out a box that's wholly behind either plane.
+fn Wedge.bound(self, box: Bounds) -> F64 {
+  (to_middle, half) = ((box.low + box.high) / 2.0 - @tip, box.size() / 2.0)
+  is_outside = @inward.any(way => to_middle.dot(way) + half.dot(way.map(F64.abs)) < 0.0)
+  if is_outside { F64.infinity() } else { 0.0 }
+}
+
 // A second box around each of a tree's nodes, in the coordinates that `turn` gives. On tilted
 // ground the tree's own boxes are mostly air, so from far above, thousands seem nearer than the
 // ground is. Boxes that lie as the ground does rule those out.

@@ -85,3 +85,18 @@ test "a column has the points that a look at every point finds" (seed: u32) {
   expect count == ways.count(way => way.length() < 12.5 and way.cross(axis).length() <= 3.3)
   expect tree.any_in_column(column, _ => true) == (count > 0)
 }
+
+test "a wedge has the points that a look at every point finds" (seed: u32) {
+  var rng = random.new(seed)
+  tree = KdTree.new(List.filled_by(300, _ => random_point(edit rng, 20)))
+  (a, b) = (random_point(edit rng, 5) - 2.0, random_point(edit rng, 5) - 2.0)
+  wedge = Wedge { tip: random_point(edit rng, 20), inward: [a, b] }
+  var count = 0
+  tree.visit_wedge(wedge, 12.5, _ => {
+    count += 1
+    12.5
+  })
+
+  ways = tree.points.map(point => point - wedge.tip)
+  expect count == ways.count(way => way.length() < 12.5 and min(way.dot(a), way.dot(b)) >= 0.0)
+}
