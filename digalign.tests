@@ -1862,3 +1862,23 @@ test "any filled hole of 10 cm or more reads as changed, whatever was seen of it
 
   expect_changed(edit rng, older, inside_rim(hole.radius, hole.radius / 10.0), 0.95)
 }
+
+test "a wall casts no shadow on thin ground that was scanned, on one side of it or both" {
+  var rng = random.new(each(0..2))
+  wall = level_grid(0.6, 0.01).filter(p => p.x >= 0.0).map(p => vec3(0.03, p.y, p.x))
+  last_x = each(0.03, 2.0)
+  older = level_grid(2.0, each(0.06, 0.1, 0.2)).filter(spot => spot.x < last_x) + wall
+  newer = level_grid(0.5, 0.02).filter(spot => spot.x < last_x)
+  expect placed_share_changed(any_motion(edit rng), older, newer) == 0.0
+}
+
+// A densely scanned slab, with no points within 12 cm of the origin.
+fn slab_with_puddle(edit rng: random.Rng) -> List<Vector> {
+  square_scan(edit rng, 0.6, 0.01, (_, _) => 0.0).filter(spot => spot.length() > 0.12)
+}
+
+test "neither a peg nor strings make a shadow of a bare gap in dense ground" {
+  var rng = random.new(each(0..2))
+  older = slab_with_puddle(edit rng) + each(peg_at(0.12, 0.0), grid_strings(0.03, 0.05))
+  expect placed_share_changed(any_motion(edit rng), older, inside_rim(0.12, 0.01)) == 0.0
+}

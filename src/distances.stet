@@ -6,6 +6,7 @@ import ./gaps { Gaps }
 import ./hidden
 import ./kd_tree { KdTree, TurnedBoxes }
 import ./rigid { Vector, vector_of }
+import ./shadows
 import ./spans
 import ./surface { Patch, Surface }
 import ./symmetric { Matrix }
@@ -94,5 +95,7 @@ fn Gauge.distance_in_gap(self, point: Vector, disc: Patch, to_disc: F64) -> F64?
   }
 
   matters = (min(distance, to_center) - to_disc).abs() > @noise() / 4.0
-  if matters and not hidden.is_at(@surface, point, gap) { distance } else { none }
+  if not matters { return none }
+  is_unseen = shadows.is_at(@surface, point, gap) or hidden.is_at(@surface, point, gap)
+  if is_unseen { none } else { distance }
 }

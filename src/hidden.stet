@@ -8,7 +8,7 @@ import ./spans
 import ./surface { Surface }
 
 // In cells. Something that's further over the ground than this, such as a roof, doesn't hide it.
-const headroom = 100.0
+pub const headroom = 100.0
 
 // Whether the scan's points that stand off a gap lie all round `place`, seen from above. One is
 // enough, if it may be all that a thin scan has of a stone.

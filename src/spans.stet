@@ -91,7 +91,7 @@ fn felt_from(scan: Surface, center: Vector, side: Vector, look: F64) -> Plane? {
   if Set.of(felt.map(near => near.index)).size < 6 { none } else { plane }
 }
 
-fn nearest(scan: Surface, place: Vector) -> Neighbor {
+pub fn nearest(scan: Surface, place: Vector) -> Neighbor {
   scan.tree.nearest(place) else panic("the scan has a point at a finite distance")
 }
 

@@ -213,4 +213,4 @@ fn line_gap(tree: KdTree, center: Vector, neighbors: [Neighbor], a: Vector, b: V
   widest.sqrt()
 }
 
-const cos_45 = 0.5.sqrt()
+pub const cos_45 = 0.5.sqrt()

@@ -1,0 +1,113 @@
+// Finds whether a place in a gap is in a shadow. A bone or a hole that was scanned from one side
+// doesn't lie all round the place. But it leaves an opening that's far wider than the ground's
+// spacing, and what was seen of it is in that opening or at its rim.
+
+import ./gaps { Gap }
+import ./hidden
+import ./kd_tree { Column, Wedge }
+import ./rigid { Vector }
+import ./spans
+import ./surface { Patch, Surface }
+
+// Whether `place` is in an opening that something made, or that's too wide to bridge.
+pub fn is_at(scan: Surface, place: Vector, gap: Gap) -> Bool {
+  Patch { center, normal, radius } = gap.disc
+  spot = Spot { scan, middle: place - normal * (place - center).dot(normal), up: normal }
+  reach = max(gaps.usual_limit * scan.cell_size, 3.0 * radius)
+  is_covered = spot.is_covered()
+  var rim = [spot.middle; 8], is_enclosed = true
+  for eighth in 0..4 {
+    ends = [spot.next_ground(eighth, reach), spot.next_ground(eighth + 4, reach)]
+    if not is_covered and spot.is_thin_ground(ends, reach) { return false }
+    for side, end in ends {
+      if end is some(point) { rim[eighth + 4 * side] = point } else { is_enclosed = false }
+    }
+  }
+
+  not is_enclosed or spot.has_object(rim)
+}
+
+// A place in a gap's plane. `up` is that plane's normal, and may point to either side.
+type Spot { scan: read Surface, middle: Vector, up: Vector }
+
+// The next point of the ground, in each eighth of the directions around a spot.
+type Rim = [Vector; 8]
+
+// Whether anything but string is close over or under the spot. The column is narrower than the way
+// to the nearest point, so it misses the ground and any upright wall.
+fn Spot.is_covered(self) -> Bool {
+  clearance = spans.nearest(@scan, @middle).distance_squared.sqrt()
+  radius = 0.85 * clearance - spans.flat_roughness * @scan.cell_size
+  column = Column { middle: @middle, axis: @up, radius, reach: 4.0 * clearance }
+  @scan.tree.any_in_column(column, i => not spans.is_on_string(@scan, i, @middle, @up))
+}
+
+// A height of one cell counts as this many of distance, and it goes by the square. So the ground
+// beats a bone on it, and may still curve.
+const height_cost = 4.0
+
+fn Spot.next_ground(self, eighth: Int, reach: F64) -> Vector? {
+  ways = surface.ways_across(@up)
+  wedge = Wedge { tip: @middle, inward: [ways[eighth], ways[(eighth + 3) % 8]] }
+  var best: Vector? = none, least = F64.infinity()
+  @scan.tree.visit_wedge(wedge, reach, near => {
+    point = @scan.tree.points[near.index]
+    height = (point - @middle).dot(@up)
+    cost = near.distance_squared.sqrt() + height_cost * height * (height / @scan.cell_size)
+    if cost < least { (best, least) = (some(point), cost) }
+    min(least, reach)
+  })
+
+  best
+}
+
+// Thin ground's own openings are up to about this many times its spacing.
+const max_spacings = 3.5
+
+// Whether the opening between two opposite `ends` is followed by another like it, past either one.
+fn Spot.is_thin_ground(self, ends: [Vector?; 2], reach: F64) -> Bool {
+  width = ends.sum(end => end.map(point => (point - @middle).length()) else reach)
+  half_cell = 0.5 * @scan.cell_size
+  ends.any(end => {
+    point = end else return false
+    outward = (point - @middle).normalize_or_zero()
+    not @scan.tree.any_within(point, half_cell + width / max_spacings, near => {
+      onward = (@scan.tree.points[near.index] - point).dot(outward)
+      onward > max(half_cell, surface.cos_45 * near.distance_squared.sqrt())
+    })
+  })
+}
+
+fn Spot.headroom(self) -> F64 { hidden.headroom * @scan.cell_size }
+
+// Whether the opening has a bone, a stone or a hole's wall in it.
+fn Spot.has_object(self, rim: Rim) -> Bool {
+  @has_off_level(rim, @headroom(), away => away.dot(@up).abs())
+}
+
+// In cells. Something that's no wider than this may be a peg, or a knot where strings cross.
+const peg_width = 3.0
+
+// Whether more than strings or a peg stand off the rim's level, inside the rim and within `reach`.
+// `height_of` is given the way from the rim to a point.
+fn Spot.has_off_level(self, rim: Rim, reach: F64, height_of: fn(Vector) -> F64) -> Bool {
+  cell_size = @scan.cell_size
+  var first: Vector? = none
+  rim.any(edge => {
+    radius = (edge - @middle).length() / 2.0 + 2.0 * cell_size
+    column = Column { middle: (edge + @middle) / 2.0, axis: @up, radius, reach }
+    @scan.tree.any_in_column(column, i => {
+      point = @scan.tree.points[i]
+
+      // Curved ground can slope this much to the gap's plane.
+      is_level = height_of(point - edge) < 0.8 * cell_size + 0.3 * @across(point - edge)
+      if is_level or spans.is_on_string(@scan, i, @middle, @up) { return false }
+      if first is some(other) { return @across(point - other) > peg_width * cell_size }
+      first = point
+      false
+    })
+  })
+}
+
+// Returns how long a way looks from above.
+fn Spot.across(self, way: Vector) -> F64 { way.cross(@up).length() }
