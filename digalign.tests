@@ -1882,3 +1882,11 @@ test "neither a peg nor strings make a shadow of a bare gap in dense ground" {
   older = slab_with_puddle(edit rng) + each(peg_at(0.12, 0.0), grid_strings(0.03, 0.05))
   expect placed_share_changed(any_motion(edit rng), older, inside_rim(0.12, 0.01)) == 0.0
 }
+
+test "a roof isn't taken for a deep floor, and doesn't hide one" {
+  var rng = random.new(each(0..2))
+  roof = square_scan(edit rng, 1.0, each(0.02, 0.08), (x, _) => 2.0 + 0.3 * x)
+  (older, mouth) = (slab_with_puddle(edit rng) + roof, inside_rim(0.12, 0.01))
+  expect placed_share_changed(any_motion(edit rng), older, mouth) == 0.0
+  expect_changed(edit rng, older + shifted(mouth, vec3(0.0, 0.0, -2.0)), mouth, 0.95)
+}

@@ -24,7 +24,7 @@ pub fn is_at(scan: Surface, place: Vector, gap: Gap) -> Bool {
     }
   }
 
-  not is_enclosed or spot.has_object(rim)
+  not is_enclosed or spot.has_object(rim) or spot.has_deep_floor(rim)
 }
 
 // A place in a gap's plane. `up` is that plane's normal, and may point to either side.
@@ -85,6 +85,13 @@ fn Spot.has_object(self, rim: Rim) -> Bool {
   @has_off_level(rim, @headroom(), away => away.dot(@up).abs())
 }
 
+// No direction is up, so a floor is told from a roof by ending where the opening does.
+fn Spot.has_deep_floor(self, rim: Rim) -> Bool {
+  [@up, -@up].any(side => {
+    @has_off_level(rim, F64.infinity(), away => away.dot(side)) and not @has_roof(rim, side)
+  })
+}
+
 // In cells. Something that's no wider than this may be a peg, or a knot where strings cross.
 const peg_width = 3.0
 
@@ -111,3 +118,13 @@ fn Spot.has_off_level(self, rim: Rim, reach: F64, height_of: fn(Vector) -> F64) 
 
 // Returns how long a way looks from above.
 fn Spot.across(self, way: Vector) -> F64 { way.cross(@up).length() }
+
+// Whether the ground all round the opening has something far to one `side` of it.
+fn Spot.has_roof(self, rim: Rim, side: Vector) -> Bool {
+  radius = 10.0 * @scan.cell_size
+  rim.all(edge => {
+    middle = edge + (edge - @middle).normalize_or_zero() * 3.0 * radius
+    column = Column { middle, axis: side, radius, reach: F64.infinity() }
+    @scan.tree.any_in_column(column, i => (@scan.tree.points[i] - middle).dot(side) > @headroom())
+  })
+}
