@@ -311,6 +311,7 @@ int main(int argc, char **argv) {
 
   a_slab_that_could_slide_is_placed({0, 0, 0});
   a_slab_that_could_slide_is_placed({512345, 4187654, 1500});
+  a_badly_placed_scan_is_measured_in_good_time(0.002);
   Job stretched = small_dig();
   stretched.truth.z_axis.z = 1.0005;
   for (const Job &job : {small_dig(), stretched}) {
