@@ -1890,3 +1890,17 @@ test "a roof isn't taken for a deep floor, and doesn't hide one" {
   expect placed_share_changed(any_motion(edit rng), older, mouth) == 0.0
   expect_changed(edit rng, older + shifted(mouth, vec3(0.0, 0.0, -2.0)), mouth, 0.95)
 }
+
+// A planning frame, with a string every 10 cm each way.
+fn frame_strings(height: F64) -> List<Vector> {
+  one_way =
+    List.filled_by(13 * 241, i => vec3(0.1 * F64(i % 13 - 6), 0.005 * F64(i / 13 - 120), height))
+  one_way + one_way.map(spot => vec3(spot.y, spot.x, height))
+}
+
+test "neither a planning frame nor a short string is taken for a bone" {
+  var rng = random.new(1)
+  short_string = List.filled_by(100, i => vec3(0.05, 0.005 * F64(i - 50), 0.05))
+  older = square_scan(edit rng, 1.5, 0.05, (_, _) => 0.0) + each(frame_strings(0.03), short_string)
+  expect placed_share_changed(any_motion(edit rng), older, level_grid(0.4, 0.02)) == 0.0
+}

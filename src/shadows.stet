@@ -39,7 +39,17 @@ fn Spot.is_covered(self) -> Bool {
   clearance = spans.nearest(@scan, @middle).distance_squared.sqrt()
   radius = 0.85 * clearance - spans.flat_roughness * @scan.cell_size
   column = Column { middle: @middle, axis: @up, radius, reach: 4.0 * clearance }
-  @scan.tree.any_in_column(column, i => not spans.is_on_string(@scan, i, @middle, @up))
+  @scan.tree.any_in_column(column, i => {
+    not @is_on_short_string(@scan.tree.points[i]) and not spans.is_on_string(@scan, i, @middle, @up)
+  })
+}
+
+fn Spot.is_on_short_string(self, point: Vector) -> Bool {
+  @scan.tree.any_within(point, 4.0 * @scan.cell_size, near => {
+    way = @scan.tree.points[near.index] - point
+    way.length() > 2.0 * @scan.cell_size
+      and spans.is_slender(@scan, point, way.normalize_or_zero(), @middle, @up)
+  })
 }
 
 // A height of one cell counts as this many of distance, and it goes by the square. So the ground
@@ -72,8 +82,9 @@ fn Spot.is_thin_ground(self, ends: [Vector?; 2], reach: F64) -> Bool {
     point = end else return false
     outward = (point - @middle).normalize_or_zero()
     not @scan.tree.any_within(point, half_cell + width / max_spacings, near => {
-      onward = (@scan.tree.points[near.index] - point).dot(outward)
-      onward > max(half_cell, surface.cos_45 * near.distance_squared.sqrt())
+      way = @scan.tree.points[near.index] - point
+      is_under_strings = way.dot(@up).abs() < 2.0 * @scan.cell_size
+      is_under_strings and way.dot(outward) > max(half_cell, surface.cos_45 * way.length())
     })
   })
 }

@@ -168,11 +168,15 @@ pub fn is_on_string(scan: Surface, index: Size, ground: Vector, up: Vector) -> B
   })
 }
 
-// Whether all that's near `place`, apart from the ground, is within a cell of a line along `way`.
-fn is_slender(scan: Surface, place: Vector, way: Vector, ground: Vector, up: Vector) -> Bool {
-  not scan.tree.any_within(place, 3.0 * scan.cell_size, near => {
+// Whether a slice through `place`, across `way`, shows only a thin line and the ground. The slice
+// is thin, so that it fits between the strings of a planning frame.
+pub fn is_slender(scan: Surface, place: Vector, way: Vector, ground: Vector, up: Vector) -> Bool {
+  cell_size = scan.cell_size
+  highest_ground = max(gentle_roughness * cell_size, 0.4 * (place - ground).dot(up).abs())
+  not scan.tree.any_within(place, 3.0 * cell_size, near => {
     point = scan.tree.points[near.index]
-    (point - place).cross(way).length() > scan.cell_size
-      and (point - ground).dot(up).abs() > gentle_roughness * scan.cell_size
+    (point - place).dot(way).abs() < cell_size
+      and (point - place).cross(way).length() > cell_size
+      and (point - ground).dot(up).abs() > highest_ground
   })
 }
