@@ -1,10 +1,10 @@
 # Notes
 
 ## Open questions about the spec
-- **How wide a gap does rule 15 cover?** Thin ground with enough points added looks just like dense ground with holes, and ground that wasn't seen is meant to stay a limit. For now a gap is surface up to about 35 cm across, or more while thin ground is left nearby. So scan lines 40 cm apart stop being surface if every one of them is filled in densely.
+None.
 
 ## Rules that must always hold
-They hold with marks and without. Rules 1 to 3 and 6 to 8 also hold when a scan is placed. The owner has accepted the limits on rules 4, 5 and 8 that README.md gives under "What it can't tell".
+They hold with marks and without. Rules 1 to 3, 6 to 8 and 15 to 17 also hold when a scan is placed. The owner has accepted the limits on rules 4, 5 and 8 that README.md gives under "What it can't tell".
 1. My scan moves as one rigid body. It's never stretched, shrunk or mirrored.
 2. My points stay in their order, and every color byte stays as it was.
 3. If my scan can't be aligned or placed, I'm told why, and nothing of mine has changed.
@@ -19,7 +19,9 @@ They hold with marks and without. Rules 1 to 3 and 6 to 8 also hold when a scan 
 12. Placing my scan by the transform that its alignment returned, with the same older scan and options, gives that alignment's points and distances, bit for bit.
 13. The earth that we removed doesn't pull the scan by being more densely scanned than the rest, within the limit that README.md gives.
 14. A match to the wrong repeat, or a wall's wrong face, is never passed off as an alignment, within the limit that README.md gives.
-15. Adding true points of the ground to the older scan, or shifting both scans together, never makes untouched flat ground read as dug.
+15. Adding true points of the ground to the older scan, or shifting both scans together, never makes untouched flat ground read as dug, within the limits that README.md gives.
+16. Where a bone or a stone was lifted, or a hole was filled, that reads as change even if the older scan saw it from only one side, within the limit that README.md gives.
+17. Untouched thin ground reads as untouched beside a close-up, a peg, a wall or strings, and between scan lines, within the limits that README.md gives.
 
 ## Other rules
 - A refusal doesn't apply the rough alignment either.
@@ -39,5 +41,5 @@ They hold with marks and without. Rules 1 to 3 and 6 to 8 also hold when a scan 
 - Placing applies a transform exactly as given if it's rigid to within 1e-12, as an alignment's always is. One that's only nearly a rotation is corrected about the middle of the scan, to keep rule 1, and the corrected one is returned.
 - A problem's code never changes, so a new problem gets the next one.
 - A point outside the older scan gets its distance to that scan's edge, which doesn't mean that earth was removed.
-- A small hole in the older scan's ground counts as surface, since it looks just like thin ground among denser points. One that a stone or a pit explains doesn't.
+- A small hole in the older scan's ground counts as surface, since it looks just like thin ground among denser points. One that a bone, a stone or a pit explains doesn't. Where that's in doubt, it reads as change.
 - The same input gives the same bits on any number of threads.

@@ -106,11 +106,29 @@ Placing takes about four fifths of the time of a successful alignment with 2 or 
 - Thin ground still has to agree. On a rough bed with a point every 10 cm, about a tenth doesn't, and the scan may be refused.
 - If two poses match areas within 5% of each other, the one with more cubes is taken.
 
-**Thin ground reads the same beside denser points,** such as a close-up, a peg, a wall or grid strings, and those count as surface too. A gap in the older scan is surface if it has ground all round it, and no stone over it or pit under it.
+**Thin ground reads the same beside denser points,** such as a close-up, a peg, a wall or grid strings, and those count as surface too. A gap in the older scan is surface if it has ground all round it and no stone over it or pit under it, and isn't a shadow (see the next section).
 - A gap may be about 35 cm across, or at least 1.8 times the spacing of thinner ground nearby. A wider one is a hole, and reads as ground that wasn't seen. That includes dense lines over about 25 cm apart, which look like strings.
 - Pegs and strings are only told from ground that's flat to within about 8 mm over 40 cm. Strings have to be straight, densely scanned and at least 2.5 cm up. With ground scanned every 10 cm or closer, a few points in 10,000 may still be misread under them. On thinner ground, it was up to 1 in 15.
+- Beside a wall, a few points in 10,000 may read as changed, and up to 1 in 100 in a corner or where low strings meet it. Ground under a leaning peg or wall may too.
 - Something new that lies at the strings' own height may read too little, within about 12 cm of them.
-- At the rim of a stone that was removed, ground that the older scan didn't see may read as untouched.
+
+## Lifted bones and filled holes
+**Where a bone or a stone was lifted, or a hole was filled, that reads as change, even if the older scan saw it from only one side.** A gap is a shadow, and not surface, if something over 3 cm wide stands in it or at its rim, above the ground or below it. Strings don't count. The gap has to be over about 3.5 times the ground's spacing, unless the thing is right over the place. A hole's floor counts however deep it is, but a roof that's over 1 m up and covers the ground all round doesn't.
+
+So untouched ground in a bone's shadow may read as change. **Anything smaller than this may be missed,** in part or wholly:
+
+| The older scan's lines are this far apart | From a tripod with steps of 0.003, that's at | Bone's thickness | Hole's width |
+|-|-|-|-|
+| Up to 2.4 cm | 3 m | 3 cm | 10 cm |
+| 3.7 cm | 4 m | 4 cm | 20 cm |
+| 7.5 cm | 6 m | 6 cm | 50 cm |
+
+- A stone has to be about twice as wide as such a bone is thick.
+- At those sizes, up to a third of a bone's length may be missed at some angles, or among bones 10 cm apart. More may be if it was scanned only from straight above, with a point every 2 cm or more.
+- At the rim of a bone, a stone or a hole, about one spacing of the ground that the older scan didn't see may read as untouched.
+- So may part of a hole that's 5 cm deep or less. So may most of a slot under 20 cm wide that points at the tripod, since its sides aren't seen.
+- A hole up to about 35 cm across is missed if none of its wall or floor was scanned, or so little that it's taken for strays.
+- Points in a wide gap are slow to measure. Where a tenth of a site was filled holes, placing took twice as long, and where a fourteenth was bare gaps, four times.
 
 ## Trenches in ground that could slide
 Where the ground is flat, cambered or furrowed, only the walls hold the scan, and a wall that was cut back looks much like one that was left. So two more checks apply, to a pit of any depth. A wall is any slope of over 3 degrees for the first, and over 10 for the second.
@@ -189,7 +207,9 @@ These limits apply to the marked ground too. Marks are the remedy for a lowered 
 - That it finds the right alignment and ignores removed earth, and the three measurements. The tests draw beds, digs, overlaps, pits, shapes that could slide, uneven spacings, repeating patterns and thin walls, and turn them any way.
 - That the firmness at a point and the older scan's width are measured rightly, and that their limits keep unmarked ground in place. The tests draw patches and strips of many sizes.
 - That a distance is the true one, against the simulated bed's own formula, between scan lines on a plane, and on thin ground with denser points added.
+- That lifted bones and stones and filled holes read as change. The tests draw their sizes and the tripod's place, within the table's first row. Its other rows were measured once.
 - Telling strays from surface, on even scans and on scans from a tripod.
 - That no option but the tolerance affects a placed scan.
 - Which starts count as nearly a rotation, and that it doesn't panic.
 - In hosts/cpp: survey coordinates, calls from several threads, running out of memory, and 2 million points, each with marks, without them, and placed. The 2 million points are run by `sh slow/large.sh`, and not by `stet test`.
+- That a scan placed far off tilted ground is measured in good time, with 360,000 points by `stet test --scripts`, and with 2 million by slow/large.sh.
