@@ -1694,10 +1694,8 @@ fn Addition.points(self, edit rng: random.Rng) -> List<Vector> {
   }
 }
 
-test "whatever is added to thin, flat ground, it reads its true depth" (seed: Seed) {
-  set_time_limit(120s)
+fn expect_true_depth_with(addition: Addition, seed: Seed) {
   var rng = random.new(seed)
-  addition = each(Addition.all)
   widest_spacing = if addition is :pegs | :strings { 0.1 } else { 0.4 }
   spacing = 0.04 + (widest_spacing - 0.04) * rng.float()
   jitter = if seed % 2 == 0 { 0.0 } else { spacing }
@@ -1708,6 +1706,15 @@ test "whatever is added to thin, flat ground, it reads its true depth" (seed: Se
   older = moved_by(motion, ground + addition.points(edit rng))
   newer = moved_by(motion, shifted(level_grid(1.0, 0.03), vec3(0.0, 0.0, -depth)))
   expect misread_count(older, newer, depth) == 0
+}
+
+test "whatever is added to thin, flat ground, it reads its true depth" (seed: Seed) {
+  set_time_limit(120s)
+  expect_true_depth_with(each(Addition.all), seed)
+}
+
+test "a wide opening among clumps on very thin ground isn't a shadow" {
+  expect_true_depth_with(:clumps, 0)
 }
 
 test "ground between dense scan lines reads as untouched under strings" {

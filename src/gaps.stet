@@ -89,7 +89,7 @@ pub fn Gaps.nearest(self, point: Vector, reach: F64) -> Gap? {
 const roughness_cost = 4.0
 
 // In cells. In dense ground, a wider gap is a hole, or the air between two grid strings.
-pub const usual_limit = 40.0
+const usual_limit = 40.0
 
 // As a share of a limit. Where a patch is wider than this, the ground may need longer spans.
 const thin_radius = 0.55

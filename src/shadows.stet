@@ -9,28 +9,30 @@ import ./rigid { Vector }
 import ./spans
 import ./surface { Patch, Surface }
 
-// Whether `place` is in an opening that something made, or that's too wide to bridge.
+// In cells. A hole that's wider than this has no gaps across its edge.
+const rim_reach = 100.0
+
+// Whether `place` is in an opening that something over or under the ground has made.
 pub fn is_at(scan: Surface, place: Vector, gap: Gap) -> Bool {
   Patch { center, normal, radius } = gap.disc
   spot = Spot { scan, middle: place - normal * (place - center).dot(normal), up: normal }
-  reach = max(gaps.usual_limit * scan.cell_size, 3.0 * radius)
+  reach = max(rim_reach * scan.cell_size, 3.0 * radius)
   is_covered = spot.is_covered()
-  var rim = [spot.middle; 8], is_enclosed = true
+  var rim = [spot.middle; 8]
   for eighth in 0..4 {
     ends = [spot.next_ground(eighth, reach), spot.next_ground(eighth + 4, reach)]
     if not is_covered and spot.is_thin_ground(ends, reach) { return false }
-    for side, end in ends {
-      if end is some(point) { rim[eighth + 4 * side] = point } else { is_enclosed = false }
-    }
+    for side, end in ends { rim[eighth + 4 * side] = end else spot.middle }
   }
 
-  not is_enclosed or spot.has_object(rim) or spot.has_deep_floor(rim)
+  spot.has_object(rim) or spot.has_deep_floor(rim)
 }
 
 // A place in a gap's plane. `up` is that plane's normal, and may point to either side.
 type Spot { scan: read Surface, middle: Vector, up: Vector }
 
-// The next point of the ground, in each eighth of the directions around a spot.
+// The next point of the ground, in each eighth of the directions around a spot. Where
+// there's none, this has the spot's middle, so that nothing is looked for that way.
 type Rim = [Vector; 8]
 
 // Whether anything but string is close over or under the spot. The column is narrower than the way
