@@ -196,7 +196,7 @@ These limits apply to the marked ground too. Marks are the remedy for a lowered 
 - Placing a scan by the transform that its alignment returned, with the same older scan and options, gives that alignment's points and distances, bit for bit. That's so with marks or without. It's only tested that placing accepts that transform, and it doesn't if the shift is past 1e15.
 
 **Where the proofs stop:**
-- They don't say that the scan ends in the right place, or that a distance is true. They take the library's search, its measurements and its choice of strays as given. A fault in those could refuse a good scan or accept a misplaced one, and leave every rule above true. REVIEWS.md has the cases that reviews found in earlier versions.
+- They don't say that the scan ends in the right place, or that a distance is true. They take the library's search, its measurements and its choice of strays as given. A fault in those could refuse a good scan or accept a misplaced one, and leave every rule above true.
 - They cover only calls that return, so not one that panics or runs out of memory.
 - They leave it to Stet's geometry library to say whether a start, or a transform to place by, is nearly a rotation.
 - The bound on rounding in the moved points is loose: the square of the distance between two points changes by at most 0.0001. It's proved only for coordinates and shifts of up to 1,000, so not for survey coordinates.
