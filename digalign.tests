@@ -548,7 +548,14 @@ test "options that are out of range are refused" {
 test "a problem is described in words" {
   expect describe(:too_little_overlap(0.125)) == "too little overlap: 12.5% agrees"
   expect describe(:could_slide(0.004)) == "the scan could slide: its firmness is 0.004"
+  expect describe(:shapes_differ(0.25)) == "the surfaces differ in shape: their misfit is 0.25"
+  expect describe(:unsettled) == "the alignment didn't settle"
+  expect describe(:bad_start) == "the starting alignment isn't a rotation and a shift"
+  expect describe(:wrong_distance_count) == "there has to be one distance for each newer point"
   expect describe(:wrong_mark_count) == "there has to be one mark for each newer point"
+  expect describe(:bad_options) == "an option is out of range"
+  expect describe(:bad_older_point(9)) == "older point 9 has a coordinate that's NaN or too large"
+  expect describe(:bad_newer_point(5)) == "newer point 5 has a coordinate that's NaN or too large"
 }
 
 test "any small scans, at any scale, are refused or get finite distances" (
@@ -889,11 +896,7 @@ fn expect_could_slide(job: Job) {
 }
 
 fn Job.median_distance(self, is_counted: fn(Vector) -> Bool) -> F64 {
-  var counted = List<F64>()
-  for i, place in @truth {
-    if is_counted(place) { counted.push(@distances[i]) }
-  }
-
+  counted = @distances_where(is_counted)
   counted.sorted_by(distance => distance)[counted.size / 2]
 }
 
@@ -1723,7 +1726,7 @@ test "ground between dense scan lines reads as untouched under strings" {
   expect misread_count(lines + grid_strings(0.05, 0.03), level_grid(0.7, 0.02)) == 0
 }
 
-// The rest of this file is about things that the older scan saw from one side, and that are gone.
+// The next tests are about things that the older scan saw from one side, and that are gone.
 
 const near_tripod = Tripod { x: -1.5, y: -0.5, step: 0.002, half_side: 0.6 }
 const far_tripod = Tripod { x: -3.0, y: -1.0, step: 0.003, half_side: 0.6 }
@@ -1910,4 +1913,101 @@ test "neither a planning frame nor a short string is taken for a bone" {
   short_string = List.filled_by(100, i => vec3(0.05, 0.005 * F64(i - 50), 0.05))
   older = square_scan(edit rng, 1.5, 0.05, (_, _) => 0.0) + each(frame_strings(0.03), short_string)
   expect placed_share_changed(any_motion(edit rng), older, level_grid(0.4, 0.02)) == 0.0
+}
+
+// The rest of this file has the cases of the ticket that tidied the library.
+
+test "scans in millimeters are aligned and measured, with the options in millimeters" {
+  var rng = random.new(1)
+  older = square_scan(edit rng, 1.0, 0.012, wavy_bed)
+  newer =
+    square_scan(edit rng, 1.0, 0.012, (x, y) => wavy_bed(x, y) - if x > 0.4 { 0.1 } else { 0.0 })
+  var job = Job.in_place(older.map(spot => spot * 1000.0), newer.map(spot => spot * 1000.0), 30.0)
+  _ = job.run(Options { tolerance: 5.0, reach: 300.0 })
+  expect job.worst_error() < 2.0
+
+  left = job.distances_where(spot => spot.x < 350.0)
+  expect 100 * left.count(distance => distance > 5.0) < left.size
+  expect job.distances_where(spot => spot.x > 550.0).all(distance => distance > 50.0)
+}
+
+fn Job.distances_where(self, is_counted: fn(Vector) -> Bool) -> List<F64> {
+  var counted = List<F64>()
+  for i, place in @truth {
+    if is_counted(place) { counted.push(@distances[i]) }
+  }
+
+  expect not counted.is_empty()
+  counted
+}
+
+test "five rounds of digging, each aligned to the last, don't drift" {
+  var rng = random.new(1)
+  var last = square_scan(edit rng, 1.0, 0.012, wavy_bed)
+  for round in 1..=5 {
+    newer = square_scan(edit rng, 1.0, 0.012, (x, y) => {
+      wavy_bed(x, y) - if x.hypot(y) < 0.6 { 0.03 * F64(round) } else { 0.0 }
+    })
+
+    var job = Job.in_place(last, newer, 0.03)
+    _ = job.run()
+    expect job.worst_error() < 0.002
+    expect 0.025 <= job.median_distance(spot => spot.x.hypot(spot.y) < 0.5) <= 0.031
+    last = positions_of(job.newer)
+  }
+}
+
+test "from 4 m and 6 m away, most of the smallest bone and hole that README.md gives are found" {
+  var rng = random.new(each(0..2))
+  (range, bone_radius, hole_radius) = each((4.0, 0.02, 0.1), (6.0, 0.03, 0.25))
+  tripod = Tripod { ..far_tripod, x: -range, y: 0.0 }
+  (bone, hole) = (Bone { radius: bone_radius }, Hole { radius: hole_radius, depth: 0.3 })
+  with_bone = seen_from(edit rng, tripod, 2.0 * bone.radius, (x, y) => bone.height(x, y))
+  expect placed_share_changed(Pose.identity(), with_bone, bone.middle()) >= 2.0 / 3.0
+  with_hole = seen_from(edit rng, tripod, 0.0, (x, y) => hole.height(x, y))
+  expect placed_share_changed(Pose.identity(), with_hole, inside_rim(hole.radius, 0.005)) >= 0.75
+}
+
+test "the middle of a bare gap reads as untouched if that's 50 cm across, and as changed if 1 m" {
+  var rng = random.new(each(0..2))
+  (radius, share) = each((0.25, 0.0), (0.5, 1.0))
+  older = square_scan(edit rng, 0.8, 0.01, (_, _) => 0.0).filter(spot => spot.length() > radius)
+  newer = level_grid(0.1, 0.01).filter(spot => spot.length() <= 0.1)
+  expect placed_share_changed(Pose.identity(), older, newer) == share
+}
+
+test "an older close-up has to hold a wide newer scan only if the shared ground is marked" {
+  var rng = random.new(1)
+  older = square_scan(edit rng, 0.25, 0.012, wavy_bed)
+  var job = Job.in_place(older, square_scan(edit rng, 2.0, 0.012, wavy_bed))
+  var unmarked = copy job
+  expect unmarked.run() succeeds
+  job.mark(spot => is_in_square(spot.x, spot.y, 0.25))
+  expect_could_slide(job)
+}
+
+// A slab 20 m square, which is to be placed on itself by an even scale about its middle.
+fn wide_slab(scale: F64 = 1.0) -> Job {
+  var job = Job.in_place(level_grid(10.0, 0.2), level_grid(10.0, 0.2))
+  job.start.x_axis *= scale
+  job.start.y_axis *= scale
+  job.start.z_axis *= scale
+  job
+}
+
+test "placing takes out an even scale of up to 1.002, and refuses one of 1.003" {
+  var job = wide_slab(each(0.9996, 1.002))
+  _ = job.place()
+  expect job.worst_error() <= 1e-9
+  expect placing_problem_of(wide_slab(1.003)) == :bad_start
+}
+
+test "the reach is from the tolerance to 1e15, and the limits are at most 1" {
+  var job = wide_slab()
+  expect placing_problem_of(job, Options { reach: 0.0049 }) == :bad_options
+  expect placing_problem_of(job, Options { reach: 2e15 }) == :bad_options
+  expect placing_problem_of(job, Options { min_overlap: 1.001 }) == :bad_options
+  expect placing_problem_of(job, Options { min_firmness: 1.001 }) == :bad_options
+  expect placing_problem_of(job, Options { max_misfit: 1.001 }) == :bad_options
+  expect job.place(Options { reach: 1e15 }) succeeds
 }
