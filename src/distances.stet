@@ -2,12 +2,9 @@
 
 import extra/space { Mat3 }
 
-import ./gaps { Gaps }
-import ./hidden
+import ./gaps/gaps { Gaps }
 import ./kd_tree { KdTree, TurnedBoxes }
 import ./rigid { Vector, vector_of }
-import ./shadows
-import ./spans
 import ./surface { Patch, Surface }
 import ./symmetric { Matrix }
 
@@ -53,49 +50,17 @@ pub fn Gauge.distance_to(self, point: Vector) -> F64 {
     else @all_points.nearest_using(@level_boxes, point)
     else panic("the scan has a point at a finite distance")
   center = @all_points.points[near.index]
-  cell = (@surface.tree.nearest(center) else panic("the point's cell has a patch")).index
+  cell = @surface.nearest_center(center).index
   disc = Patch { ..@surface.patches[cell], center }
 
   to_center = near.distance_squared.sqrt()
-  to_disc = min(distance_to_disc(point, disc), to_center)
+  to_disc = min(disc.distance_to_ground(point), to_center)
   is_sheet = @surface.coverage[cell] is :solid | :enough
-  is_on_surface = to_center < @noise() or (is_sheet and to_disc < @noise())
-  in_gap = if is_on_surface { none } else { @distance_in_gap(point, disc, to_disc) }
+  noise = @surface.noise()
+  is_on_surface = to_center < noise or (is_sheet and to_disc < noise)
+  in_gap = if is_on_surface { none } else { @gaps.distance(@surface, point, disc, to_disc) }
   to_ground = in_gap else to_disc
 
   // The nearest point is surface too.
   if to_ground < to_center { to_ground } else { to_center }
-}
-
-fn Gauge.noise(self) -> F64 { spans.flat_roughness * @surface.cell_size }
-
-// From further away the gaps matter less, and a flat disc on curved ground does more harm. Half of
-// the radius still covers the gaps of an even grid.
-fn distance_to_disc(point: Vector, disc: Patch) -> F64 {
-  (height, _) = disc.height_and_offset(point)
-  Patch { ..disc, radius: max(disc.radius - height, disc.radius / 2.0) }.distance_to(point)
-}
-
-// Returns the point's height over a gap in the ground, if that's truer than `to_disc`, which is
-// how far it is from the disc around the scan's nearest point.
-fn Gauge.distance_in_gap(self, point: Vector, disc: Patch, to_disc: F64) -> F64? {
-  (cell_size, to_center) = (@surface.cell_size, (point - disc.center).length())
-  gap = try @gaps.nearest(point, to_center + cell_size)
-  (over_gap, _) = gap.disc.height_and_offset(point)
-  stands_on_gap =
-    gap.roughness < spans.gentle_roughness * cell_size and gap.is_clear_of(disc.center, cell_size)
-
-  // On curved ground, a gap only shows that the ground goes on, and the disc shows how it lies.
-  distance = if gap.roughness < @noise() {
-    over_gap
-  } else if stands_on_gap or not disc.is_alongside(gap.disc.normal) {
-    min(over_gap, to_disc)
-  } else {
-    distance_to_disc(point, Patch { ..disc, radius: max(disc.radius, 2.0 * gap.disc.radius) })
-  }
-
-  matters = (min(distance, to_center) - to_disc).abs() > @noise() / 4.0
-  if not matters { return none }
-  is_unseen = shadows.is_at(@surface, point, gap) or hidden.is_at(@surface, point, gap)
-  if is_unseen { none } else { distance }
 }

@@ -5,7 +5,7 @@ import parallel
 import vectors { vec3 }
 
 import ./cells { Cells }
-import ./coverage { Coverage }
+import ./gaps/coverage { Coverage }
 import ./kd_tree { KdTree, Neighbor }
 import ./rigid { Vector, vector_of }
 import ./symmetric { Matrix }
@@ -126,6 +126,16 @@ pub fn is_level(height: F64, offset: F64, cell_size: F64) -> Bool {
   height <= 0.5 * cell_size + 0.15 * offset
 }
 
+// In cells. A scan's points may be this far off the ground that they stand for.
+const noise_in_cells = 0.4
+
+pub fn Surface.noise(self) -> F64 { noise_in_cells * @cell_size }
+
+// The surface mustn't be empty, and `to` has to be finite.
+pub fn Surface.nearest_center(self, to: Vector) -> Neighbor {
+  @tree.nearest(to) else panic("the scan has a point at a finite distance")
+}
+
 // Returns the patch whose center is nearest, or none if no center is closer than `reach`.
 pub fn Surface.nearest_patch(self, to: Vector, reach: F64 = F64.infinity()) -> Patch? {
   @tree.nearest(to, reach).map(near => @patches[near.index])
@@ -152,6 +162,14 @@ pub fn Patch.distance_to(self, point: Vector) -> F64 {
   (height, offset) = @height_and_offset(point)
   past_rim = max(offset - @radius, 0.0)
   (height * height + past_rim * past_rim).sqrt()
+}
+
+// Returns the distance from a point to the ground that the disc stands for. From further away the
+// gaps matter less, and a flat disc on curved ground does more harm, so the disc shrinks. Half of
+// the radius still covers the gaps of an even grid.
+pub fn Patch.distance_to_ground(self, point: Vector) -> F64 {
+  (height, _) = @height_and_offset(point)
+  Patch { ..self, radius: max(@radius - height, @radius / 2.0) }.distance_to(point)
 }
 
 // Returns the normal of the plane that best fits the `neighbors` of `center`.

@@ -2,8 +2,8 @@
 
 import math { tau }
 
-import ./kd_tree { KdTree, Neighbor }
-import ./surface { Patch }
+import ../kd_tree { KdTree, Neighbor }
+import ../surface { Patch }
 
 pub type Coverage =
   // It's in the midst of a sheet.

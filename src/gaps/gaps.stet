@@ -1,13 +1,23 @@
 // Covers the gaps in a scan that its patches miss. A patch is fitted to the nearest points, so
 // beside a close-up, a peg or a string it sees only those, and not the thin ground beyond.
+//
+// A gap is surface if there's ground all round it, and nothing shows that the scanner couldn't see
+// it. This folder decides that in five steps. The first three are taken once for a scan.
+// 1. coverage.stet judges each patch. Gaps are only looked for beside the doubtful ones.
+// 2. spans.stet finds the ways from each of those to the next ground, all round.
+// 3. `Gaps.new` covers each span with a disc, which is a Gap.
+// 4. For a point that isn't on the nearest patch, `Gaps.distance` measures to the nearest Gap.
+// 5. If that would change the answer, unseen.stet checks that the place wasn't under a stone, over
+//    a pit or in a shadow. A Gap's disc can be ground in one place and not in another.
 
 import parallel
 
-import ./cells
-import ./kd_tree { KdTree }
-import ./rigid { Vector }
+import ../cells
+import ../kd_tree { KdTree }
+import ../rigid { Vector }
+import ../surface { Patch, Surface }
 import ./spans { Span }
-import ./surface { Patch, Surface }
+import ./unseen
 
 // A disc around the middle of each span. Each layer's discs have one radius, so that if any of them
 // covers a place, the nearest does.
@@ -68,8 +78,30 @@ fn Layer.new(members: [Span], radius: F64) -> Layer {
   Layer { tree, gaps, radius }
 }
 
+// Returns the point's height over a gap in the ground, if that's truer than `to_disc`, which is
+// how far it is from `disc`, around the nearest point of `scan`.
+pub fn Gaps.distance(self, scan: Surface, point: Vector, disc: Patch, to_disc: F64) -> F64? {
+  (cell_size, to_center) = (scan.cell_size, (point - disc.center).length())
+  gap = try @nearest(point, to_center + cell_size)
+  (over_gap, _) = gap.disc.height_and_offset(point)
+  stands_on_gap =
+    gap.roughness < spans.gentle_roughness * cell_size and gap.is_clear_of(disc.center, cell_size)
+
+  // On curved ground, a gap only shows that the ground goes on, and the disc shows how it lies.
+  distance = if gap.roughness < spans.flat_roughness * cell_size {
+    over_gap
+  } else if stands_on_gap or not disc.is_alongside(gap.disc.normal) {
+    min(over_gap, to_disc)
+  } else {
+    Patch { ..disc, radius: max(disc.radius, 2.0 * gap.disc.radius) }.distance_to_ground(point)
+  }
+
+  matters = (min(distance, to_center) - to_disc).abs() > scan.noise() / 4.0
+  if matters and not unseen.is_at(scan, point, gap) { distance } else { none }
+}
+
 // Returns the nearest gap that `point` is straight over or under, if that's closer than `reach`.
-pub fn Gaps.nearest(self, point: Vector, reach: F64) -> Gap? {
+fn Gaps.nearest(self, point: Vector, reach: F64) -> Gap? {
   var best: Gap? = none, least = F64.infinity()
   for layer in @layers {
     furthest = (reach * reach + layer.radius * layer.radius).sqrt()

@@ -1,7 +1,7 @@
 import vectors { vec3 }
 
-import ./rigid { Vector }
-import ./surface { Surface }
+import ../rigid { Vector }
+import ../surface { Surface }
 
 // A level grid, 21 points across, whose middle is at `middle`.
 fn grid(spacing: F64, middle: Vector = Vector.zero()) -> List<Vector> {

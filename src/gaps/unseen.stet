@@ -1,19 +1,69 @@
-// Finds whether a place in a gap is in a shadow. A bone or a hole that was scanned from one side
-// doesn't lie all round the place. But it leaves an opening that's far wider than the ground's
-// spacing, and what was seen of it is in that opening or at its rim.
+// Finds whether the ground at a place in a gap went unseen: under a bone or a stone, over a pit, or
+// in the shadow of one. The ground does go on beside a peg or a wall, and under a string.
+//
+// There are two signs of that, and each catches what the other misses.
+// - A shadow is an opening that's far wider than the ground's spacing, with something in it or at
+//   its rim. That catches a bone or a hole that was scanned from one side. It has to let a narrower
+//   opening pass, or else all thin ground beside a wall would read as dug.
+// - A place is surrounded if points that stand off the ground lie all round it, seen from above.
+//   That needs no wide opening, so it catches a stone that's hardly wider than the spacing. But a
+//   tripod sees only one side of a thing, and one side surrounds nothing.
 
+import ../kd_tree { Column, Wedge }
+import ../rigid { Vector }
+import ../surface { Patch, Surface }
 import ./gaps { Gap }
-import ./hidden
-import ./kd_tree { Column, Wedge }
-import ./rigid { Vector }
 import ./spans
-import ./surface { Patch, Surface }
+
+pub fn is_at(scan: Surface, place: Vector, gap: Gap) -> Bool {
+  is_in_shadow(scan, place, gap) or is_surrounded(scan, place, gap)
+}
+
+// In cells. Something that's further over the ground than this, such as a roof, doesn't hide it.
+const headroom = 100.0
+
+// Whether the scan's points that stand off a gap lie all round `place`, seen from above. One is
+// enough, if it may be all that a thin scan has of a stone.
+fn is_surrounded(scan: Surface, place: Vector, gap: Gap) -> Bool {
+  (up, cell_size) = (gap.disc.normal, scan.cell_size)
+  radius = gap.disc.radius.clamp(8.0 * cell_size, 16.0 * cell_size)
+  (reach, ways) = (headroom * cell_size, surface.ways_across(up))
+  var closed: u8 = 0
+  scan.tree.any_in_column(Column { middle: place, axis: up, radius, reach }, i => {
+    point = scan.tree.points[i]
+    if not gap.is_clear_of(point, cell_size) { return false }
+
+    // There's a bit for each way.
+    offset = (point - place).cross(up).length()
+    var closes: u8 = if is_thin(scan, point, up) { 255 } else { 0 }
+    for k, way in ways {
+      if (point - place).dot(way) > cos_65 * offset { closes |= u8(1) << k }
+    }
+
+    if (closes & ~closed) != 0 and not spans.is_on_string(scan, i, gap.disc.center, up) {
+      closed |= closes
+    }
+
+    closed == 255
+  })
+}
+
+// With this, a straight wall always leaves one of the eight ways open.
+const cos_65 = 0.42
+
+// Whether a point has no other close beside it, nor one over or under it, as on a peg.
+fn is_thin(scan: Surface, point: Vector, up: Vector) -> Bool {
+  not scan.tree.any_within(point, 4.0 * scan.cell_size, near => {
+    aside = (scan.tree.points[near.index] - point).cross(up).length()
+    near.distance_squared > 0.0 and aside < 1.5 * scan.cell_size
+  })
+}
 
 // In cells. A hole that's wider than this has no gaps across its edge.
 const rim_reach = 100.0
 
 // Whether `place` is in an opening that something over or under the ground has made.
-pub fn is_at(scan: Surface, place: Vector, gap: Gap) -> Bool {
+fn is_in_shadow(scan: Surface, place: Vector, gap: Gap) -> Bool {
   Patch { center, normal, radius } = gap.disc
   spot = Spot { scan, middle: place - normal * (place - center).dot(normal), up: normal }
   reach = max(rim_reach * scan.cell_size, 3.0 * radius)
@@ -38,8 +88,8 @@ type Rim = [Vector; 8]
 // Whether anything but string is close over or under the spot. The column is narrower than the way
 // to the nearest point, so it misses the ground and any upright wall.
 fn Spot.is_covered(self) -> Bool {
-  clearance = spans.nearest(@scan, @middle).distance_squared.sqrt()
-  radius = 0.85 * clearance - spans.flat_roughness * @scan.cell_size
+  clearance = @scan.nearest_center(@middle).distance_squared.sqrt()
+  radius = 0.85 * clearance - @scan.noise()
   column = Column { middle: @middle, axis: @up, radius, reach: 4.0 * clearance }
   @scan.tree.any_in_column(column, i => {
     not @is_on_short_string(@scan.tree.points[i]) and not spans.is_on_string(@scan, i, @middle, @up)
@@ -91,7 +141,7 @@ fn Spot.is_thin_ground(self, ends: [Vector?; 2], reach: F64) -> Bool {
   })
 }
 
-fn Spot.headroom(self) -> F64 { hidden.headroom * @scan.cell_size }
+fn Spot.headroom(self) -> F64 { headroom * @scan.cell_size }
 
 // Whether the opening has a bone, a stone or a hole's wall in it.
 fn Spot.has_object(self, rim: Rim) -> Bool {

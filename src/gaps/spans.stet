@@ -3,9 +3,9 @@
 
 import vectors { vec3 }
 
-import ./kd_tree { Column, Neighbor }
-import ./rigid { Vector }
-import ./surface { Patch, Surface }
+import ../kd_tree { Column, Neighbor }
+import ../rigid { Vector }
+import ../surface { Patch, Surface }
 
 // The way from one point of the ground to the next. The ground around the first is within
 // `roughness` of a plane with this normal.
@@ -47,7 +47,7 @@ fn plane_at(scan: Surface, index: Size, look: F64) -> Plane? {
   is_sheet = scan.coverage[index] is :lopsided
   if is_sheet and gentle_plane(scan, center, normal, look) is some(plane) { return plane }
 
-  around = all_ways.map(way => nearest(scan, center + way * look))
+  around = all_ways.map(way => scan.nearest_center(center + way * look))
   guess = surface.plane_normal(scan.tree, center, around)
   if gentle_plane(scan, center, guess, look) is some(plane) { return plane }
   if is_sheet {
@@ -79,7 +79,7 @@ fn felt_from(scan: Surface, center: Vector, side: Vector, look: F64) -> Plane? {
   // The corners alone rule out most rough ground.
   for asides in [[a + b, a - b, -a - b, b - a], [a, b, -a, -b]] {
     for aside in asides {
-      felt.push(nearest(scan, center + (side + aside / 2.0) * look))
+      felt.push(scan.nearest_center(center + (side + aside / 2.0) * look))
     }
 
     normal = surface.plane_normal(scan.tree, center, felt)
@@ -89,10 +89,6 @@ fn felt_from(scan: Surface, center: Vector, side: Vector, look: F64) -> Plane? {
 
   // The top of a rise may be nearest to all of the places.
   if Set.of(felt.map(near => near.index)).size < 6 { none } else { plane }
-}
-
-pub fn nearest(scan: Surface, place: Vector) -> Neighbor {
-  scan.tree.nearest(place) else panic("the scan has a point at a finite distance")
 }
 
 fn roughness_of(scan: Surface, center: Vector, normal: Vector, points: [Neighbor]) -> F64 {
