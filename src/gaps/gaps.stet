@@ -9,6 +9,9 @@
 // 4. For a point that isn't on the nearest patch, `Gaps.distance` measures to the nearest Gap.
 // 5. If that would change the answer, unseen.stet checks that the place wasn't under a stone, over
 //    a pit or in a shadow. A Gap's disc can be ground in one place and not in another.
+//
+// Steps 2 and 5 both use next_ground.stet to look around a place, and strings.stet to see past
+// grid strings.
 
 import parallel
 

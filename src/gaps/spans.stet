@@ -1,11 +1,12 @@
-// Looks in every direction from a point of the ground for the next one, however many other points
-// are nearer.
+// Finds the stretches of ground that lead from a scanned point to the next ones, all round it.
 
 import vectors { vec3 }
 
 import ../kd_tree { Column, Neighbor }
 import ../rigid { Vector }
 import ../surface { Patch, Surface }
+import ./next_ground
+import ./strings { is_on_long_string }
 
 // The way from one point of the ground to the next. The ground around the first is within
 // `roughness` of a plane with this normal.
@@ -24,7 +25,7 @@ pub const gentle_roughness = 0.8
 pub fn from(scan: Surface, index: Size, limit: F64) -> List<Span> {
   center = scan.patches[index].center
   plane = plane_at(scan, index, limit) else return []
-  ring = ring_around(scan, center, plane.normal, limit) else return []
+  ring = next_ground.ring_around(scan, center, plane.normal, limit) else return []
   is_flat = plane.roughness < flat_roughness * scan.cell_size
   normal = if is_flat { plane.normal } else { surface.plane_normal(scan.tree, center, ring) }
   roughness = max(plane.roughness, roughness_of(scan, center, normal, ring))
@@ -100,36 +101,6 @@ fn roughness_of(scan: Surface, center: Vector, normal: Vector, points: [Neighbor
   roughness
 }
 
-// A height of one cell counts as this many of distance, and it goes by the square. So noise hardly
-// matters, and the ground beats a string over it.
-const height_cost = 16.0
-
-// Returns the next point in each eighth of the directions around `center`, or none unless they're
-// all level with it.
-fn ring_around(scan: Surface, center: Vector, normal: Vector, limit: F64) -> List<Neighbor>? {
-  (across, along) = surface.axes_across(normal)
-  var best: [Neighbor?; 8] = [none; 8], costs = [F64.infinity(); 8], reach = limit
-  scan.tree.visit(center, limit, near => {
-    way = scan.tree.points[near.index] - center
-    (x, y, height) = (way.dot(across), way.dot(along), way.dot(normal).abs())
-    offset = (x * x + y * y).sqrt()
-    eighth = 4 * Int(x < 0.0) + 2 * Int(y < 0.0) + Int(x.abs() < y.abs())
-    cost = offset + height_cost * height * (height / scan.cell_size)
-
-    // A line that runs along the side of its cells has points that are side by side.
-    if offset >= 0.5 * scan.cell_size and cost < costs[eighth] {
-      best[eighth] = if surface.is_level(height, offset, scan.cell_size) { near } else { none }
-      costs[eighth] = cost
-      reach = min(costs.max() else panic("there are eight"), limit)
-    }
-
-    reach
-  })
-
-  ring = best.filter_map(near => near)
-  if ring.size == best.size { ring } else { none }
-}
-
 // Whether nothing but string is over or under the disc that would cover a span.
 fn is_bare(scan: Surface, center: Vector, normal: Vector, way: Vector) -> Bool {
   length = way.length()
@@ -137,42 +108,6 @@ fn is_bare(scan: Surface, center: Vector, normal: Vector, way: Vector) -> Bool {
   not scan.tree.any_in_column(column, i => {
     away = scan.tree.points[i] - center
     not surface.is_level(away.dot(normal).abs(), away.length(), scan.cell_size)
-      and not is_on_string(scan, i, center, normal)
-  })
-}
-
-// Whether a point isn't in a sheet, and a straight line of others runs on from it for 32 cells. A
-// bush has such lines too, but no air beside them, and a bone's aren't slender. `ground` is any
-// point of the ground's plane.
-pub fn is_on_string(scan: Surface, index: Size, ground: Vector, up: Vector) -> Bool {
-  (point, cell_size) = (scan.tree.points[index], scan.cell_size)
-  if scan.coverage[index] is :solid { return false }
-  scan.tree.any_within(point, 4.0 * cell_size, near => {
-    if near.distance_squared < (2.0 * cell_size).powi(2) { return false }
-    var last = near, places = [point; 4], airy_places = 0
-    for k, length in [8.0, 16.0, 24.0, 32.0] {
-      step = (scan.tree.points[last.index] - point).normalize_or_zero() * cell_size
-      ahead = point + step * length
-      last = scan.tree.nearest(ahead, 1.5 * cell_size) else return false
-      places[k] = scan.tree.points[last.index]
-      airy_places += Int(scan.tree.nearest(ahead + step.cross(up) * 4.0, 1.5 * cell_size) is none)
-    }
-
-    // Other strings may cross at some of the places.
-    way = (places[3] - point).normalize_or_zero()
-    airy_places >= 2 and places.count(place => is_slender(scan, place, way, ground, up)) >= 2
-  })
-}
-
-// Whether a slice through `place`, across `way`, shows only a thin line and the ground. The slice
-// is thin, so that it fits between the strings of a planning frame.
-pub fn is_slender(scan: Surface, place: Vector, way: Vector, ground: Vector, up: Vector) -> Bool {
-  cell_size = scan.cell_size
-  highest_ground = max(gentle_roughness * cell_size, 0.4 * (place - ground).dot(up).abs())
-  not scan.tree.any_within(place, 3.0 * cell_size, near => {
-    point = scan.tree.points[near.index]
-    (point - place).dot(way).abs() < cell_size
-      and (point - place).cross(way).length() > cell_size
-      and (point - ground).dot(up).abs() > highest_ground
+      and not is_on_long_string(scan, i, center, normal)
   })
 }

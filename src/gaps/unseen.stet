@@ -9,11 +9,12 @@
 //   That needs no wide opening, so it catches a stone that's hardly wider than the spacing. But a
 //   tripod sees only one side of a thing, and one side surrounds nothing.
 
-import ../kd_tree { Column, Wedge }
+import ../kd_tree { Column }
 import ../rigid { Vector }
 import ../surface { Patch, Surface }
 import ./gaps { Gap }
-import ./spans
+import ./next_ground
+import ./strings { is_on_long_string, is_on_short_string }
 
 pub fn is_at(scan: Surface, place: Vector, gap: Gap) -> Bool {
   is_in_shadow(scan, place, gap) or is_surrounded(scan, place, gap)
@@ -40,7 +41,7 @@ fn is_surrounded(scan: Surface, place: Vector, gap: Gap) -> Bool {
       if (point - place).dot(way) > cos_65 * offset { closes |= u8(1) << k }
     }
 
-    if (closes & ~closed) != 0 and not spans.is_on_string(scan, i, gap.disc.center, up) {
+    if (closes & ~closed) != 0 and not is_on_long_string(scan, i, gap.disc.center, up) {
       closed |= closes
     }
 
@@ -70,7 +71,11 @@ fn is_in_shadow(scan: Surface, place: Vector, gap: Gap) -> Bool {
   is_covered = spot.is_covered()
   var rim = [spot.middle; 8]
   for eighth in 0..4 {
-    ends = [spot.next_ground(eighth, reach), spot.next_ground(eighth + 4, reach)]
+    ends = [
+      next_ground.in_eighth(scan, spot.middle, normal, eighth, reach),
+      next_ground.in_eighth(scan, spot.middle, normal, eighth + 4, reach),
+    ]
+
     if not is_covered and spot.is_thin_ground(ends, reach) { return false }
     for side, end in ends { rim[eighth + 4 * side] = end else spot.middle }
   }
@@ -92,35 +97,8 @@ fn Spot.is_covered(self) -> Bool {
   radius = 0.85 * clearance - @scan.noise()
   column = Column { middle: @middle, axis: @up, radius, reach: 4.0 * clearance }
   @scan.tree.any_in_column(column, i => {
-    not @is_on_short_string(@scan.tree.points[i]) and not spans.is_on_string(@scan, i, @middle, @up)
+    not is_on_short_string(@scan, i, @middle, @up) and not is_on_long_string(@scan, i, @middle, @up)
   })
-}
-
-fn Spot.is_on_short_string(self, point: Vector) -> Bool {
-  @scan.tree.any_within(point, 4.0 * @scan.cell_size, near => {
-    way = @scan.tree.points[near.index] - point
-    way.length() > 2.0 * @scan.cell_size
-      and spans.is_slender(@scan, point, way.normalize_or_zero(), @middle, @up)
-  })
-}
-
-// A height of one cell counts as this many of distance, and it goes by the square. So the ground
-// beats a bone on it, and may still curve.
-const height_cost = 4.0
-
-fn Spot.next_ground(self, eighth: Int, reach: F64) -> Vector? {
-  ways = surface.ways_across(@up)
-  wedge = Wedge { tip: @middle, inward: [ways[eighth], ways[(eighth + 3) % 8]] }
-  var best: Vector? = none, least = F64.infinity()
-  @scan.tree.visit_wedge(wedge, reach, near => {
-    point = @scan.tree.points[near.index]
-    height = (point - @middle).dot(@up)
-    cost = near.distance_squared.sqrt() + height_cost * height * (height / @scan.cell_size)
-    if cost < least { (best, least) = (some(point), cost) }
-    min(least, reach)
-  })
-
-  best
 }
 
 // Thin ground's own openings are up to about this many times its spacing.
@@ -171,7 +149,7 @@ fn Spot.has_off_level(self, rim: Rim, reach: F64, height_of: fn(Vector) -> F64) 
 
       // Curved ground can slope this much to the gap's plane.
       is_level = height_of(point - edge) < 0.8 * cell_size + 0.3 * @across(point - edge)
-      if is_level or spans.is_on_string(@scan, i, @middle, @up) { return false }
+      if is_level or is_on_long_string(@scan, i, @middle, @up) { return false }
       if first is some(other) { return @across(point - other) > peg_width * cell_size }
       first = point
       false

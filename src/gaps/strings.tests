@@ -5,7 +5,8 @@ fn share_on_string(lines: [(F64, F64)]) -> F64 {
   points = lines.flat_map(((x, z)) => List.filled_by(200, i => vec3(x, 0.005 * F64(i), z)))
   scan = Surface.new(points, 0.01)
   cells = List.filled_by(scan.patches.size, i => i)
-  F64(cells.count(i => is_on_string(scan, i, Vector.zero(), vec3(0.0, 0.0, 1.0)))) / F64(cells.size)
+  F64(cells.count(i => is_on_long_string(scan, i, Vector.zero(), vec3(0.0, 0.0, 1.0))))
+    / F64(cells.size)
 }
 
 test "one line in the air is a string, and the scan lines along a bone aren't" {
