@@ -18,6 +18,9 @@ pub type Gauge {
   close_by: F64,
 }
 
+// A point is close by if it's within this many of the patches' mean radius.
+const close_radii = 20.0
+
 // `surface` has to be made from `points`. Every point is measured to, so leave out any strays.
 pub fn Gauge.new(surface: Surface, take points: List<Vector>) -> Gauge {
   require not points.is_empty()
@@ -25,7 +28,8 @@ pub fn Gauge.new(surface: Surface, take points: List<Vector>) -> Gauge {
   all_points = KdTree.new(points)
   level_boxes = all_points.turned_boxes(leveling(surface))
   mean_radius = surface.patches.sum(patch => patch.radius) / F64(surface.patches.size)
-  Gauge { surface, gaps: Gaps(surface), all_points, level_boxes, close_by: 20.0 * mean_radius }
+  close_by = close_radii * mean_radius
+  Gauge { surface, gaps: Gaps(surface), all_points, level_boxes, close_by }
 }
 
 // Returns a turn to coordinates in which most of the surface is level.
@@ -55,9 +59,9 @@ pub fn Gauge.distance_to(self, point: Vector) -> F64 {
 
   to_center = near.distance_squared.sqrt()
   to_disc = min(disc.distance_to_ground(point), to_center)
-  is_sheet = @surface.coverage[cell] is :solid | :enough
+  is_trusted = not @surface.coverage[cell].is_doubtful()
   noise = @surface.noise()
-  is_on_surface = to_center < noise or (is_sheet and to_disc < noise)
+  is_on_surface = to_center < noise or (is_trusted and to_disc < noise)
   in_gap = if is_on_surface { none } else { @gaps.distance(@surface, point, disc, to_disc) }
   to_ground = in_gap else to_disc
 

@@ -30,28 +30,29 @@ pub fn find(take points: List<Vector>, tolerance: F64) -> List<Vector> {
 }
 
 // Under grid strings, thin ground has only the strings for neighbors. So this returns the points of
-// `apart` that are ground by themselves, where much of that is bare. Dust has ground under it.
+// `apart` that are ground by themselves, where much of that has nothing over or under it. Dust has
+// ground under it.
 fn overlooked_ground(apart: [Vector], whole: Scan) -> List<Vector> {
   if apart.size <= neighbor_count { return [] }
   rest = Scan.new(apart, whole.tolerance)
-  is_bare = parallel.filled_by(apart.size, i => {
+  is_only_layer = parallel.filled_by(apart.size, i => {
     around = rest.neighborhoods[i]
     around.is_flat and not whole.overlies(rest.tree.points[i], around)
   })
 
-  bare = parallel.filter(rest.tree.points, point => {
+  sheets = parallel.filter(rest.tree.points, point => {
     neighbors = rest.tree.nearest_several(point, neighbor_count)
     level_with = neighbors.count(near => {
       height = (point - rest.tree.points[near.index]).dot(rest.neighborhoods[near.index].normal)
-      is_bare[near.index] and height.abs() < 2.0 * whole.tolerance
+      is_only_layer[near.index] and height.abs() < 2.0 * whole.tolerance
     })
 
     level_with > neighbor_count / 3
   })
 
-  if bare.size <= neighbor_count { return [] }
-  strays = Set.of(Outliers.of(Scan.new(bare, whole.tolerance)).unreached.map(cells.key_of))
-  bare.filter(point => not strays.has(cells.key_of(point)))
+  if sheets.size <= neighbor_count { return [] }
+  strays = Set.of(Outliers.of(Scan.new(sheets, whole.tolerance)).unreached.map(cells.key_of))
+  sheets.filter(point => not strays.has(cells.key_of(point)))
 }
 
 // Whether any of the scan is over or under a point of a sheet, to within a third of its spacing.

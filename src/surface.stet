@@ -121,9 +121,13 @@ pub fn ways_across(normal: Vector) -> [Vector; 8] {
   [a, c, b, d, -a, -c, -b, -d]
 }
 
-// Whether a point may be on the same ground as a plane, allowing for noise and a gentle curve.
-pub fn is_level(height: F64, offset: F64, cell_size: F64) -> Bool {
-  height <= 0.5 * cell_size + 0.15 * offset
+// In cells, and as a slope. These allow for noise and for a gentle curve.
+const plane_margin = 0.5
+const plane_slope = 0.15
+
+// Whether a point may be on the same ground as a plane, `offset` along it from where it was fitted.
+pub fn keeps_to_plane(height: F64, offset: F64, cell_size: F64) -> Bool {
+  height <= plane_margin * cell_size + plane_slope * offset
 }
 
 // In cells. A scan's points may be this far off the ground that they stand for.

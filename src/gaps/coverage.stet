@@ -15,6 +15,9 @@ pub type Coverage =
   // Its neighbors aren't one sheet, as beside a peg.
   | uneven
 
+// Whether there may be ground beside the patch that it misses.
+pub fn Coverage.is_doubtful(self) -> Bool { self is :lopsided | :uneven }
+
 // As shares of a patch's radius, these are the furthest that its rim may be from a neighbor. Where
 // two strings cross, the rim is 0.64 from both somewhere, so that isn't solid.
 const solid_rim_gap = 0.6
@@ -27,7 +30,7 @@ pub fn of(patch: Patch, tree: KdTree, neighbors: [Neighbor], cell_size: F64) -> 
   for near in neighbors {
     way = tree.points[near.index] - patch.center
     (x, y, height) = (way.dot(across), way.dot(along), way.dot(patch.normal).abs())
-    if not surface.is_level(height, (x * x + y * y).sqrt(), cell_size) { return :uneven }
+    if not surface.keeps_to_plane(height, (x * x + y * y).sqrt(), cell_size) { return :uneven }
     for i, (rim_x, rim_y) in rim {
       square = (x - rim_x * patch.radius).powi(2) + (y - rim_y * patch.radius).powi(2)
       squares[i] = if square < squares[i] { square } else { squares[i] }
@@ -51,20 +54,33 @@ fn places_on_rim() -> [(F64, F64); 9] {
   places
 }
 
+// In cells. Ground is thin if its points are further apart than this.
+pub const thin_spacing = 3.0
+
+// On even ground, the furthest neighbor's squared distance is at least this many times the squared
+// spacing.
+const min_extent = 2.0
+
+// Two neighbors are close if their squared distance is under the squared spacing by this factor.
+// One such pair may be chance.
+const close_factor = 9.0
+const min_close_pairs = 2
+
 // Whether something far denser than the ground is among the nearest neighbors, which are in order
 // from the center itself. They then end too soon, or some are too close together.
 fn is_crowded_out(tree: KdTree, neighbors: [Neighbor], cell_size: F64) -> Bool {
   if neighbors.size != surface.patch_points { return false }
   spacing_squared = neighbors[2].distance_squared
-  if neighbors[neighbors.size - 1].distance_squared < 2.0 * spacing_squared { return true }
-  if spacing_squared < (3.0 * cell_size).powi(2) { return false }
+  if neighbors[neighbors.size - 1].distance_squared < min_extent * spacing_squared { return true }
+  if spacing_squared < (thin_spacing * cell_size).powi(2) { return false }
 
   var close_pairs = 0
   for i, near in neighbors {
     close_pairs += neighbors[..i].count(other => {
-      (tree.points[near.index] - tree.points[other.index]).length_squared() < spacing_squared / 9.0
+      between = tree.points[near.index] - tree.points[other.index]
+      between.length_squared() < spacing_squared / close_factor
     })
   }
 
-  close_pairs >= 2
+  close_pairs >= min_close_pairs
 }

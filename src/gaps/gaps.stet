@@ -32,10 +32,16 @@ type Layer { tree: KdTree, gaps: List<Gap>, radius: F64 }
 // The ground around the disc is within `roughness` of its plane.
 pub data Gap { disc: Patch, roughness: F64 }
 
+// A point is clear of a gap if it's higher than the sum of a margin in cells, a multiple of the
+// roughness, and a slope from the gap's center.
+const clear_margin = 0.5
+const clear_roughness = 2.0
+const clear_slope = 0.02
+
 // Whether a point is further from the gap's plane than noise and roughness would explain.
 pub fn Gap.is_clear_of(self, point: Vector, cell_size: F64) -> Bool {
   (height, offset) = @disc.height_and_offset(point)
-  height > 0.5 * cell_size + 2.0 * @roughness + 0.02 * offset
+  height > clear_margin * cell_size + clear_roughness * @roughness + clear_slope * offset
 }
 
 // As a share of its span. A half would just cover the ground.
@@ -46,12 +52,11 @@ const growth = 1.5
 
 pub fn Gaps.new(scan: Surface) -> Gaps {
   limits = Limits(scan)
-  doubtful =
-    List.filled_by(scan.patches.size, i => i).filter(i => scan.coverage[i] is :lopsided | :uneven)
+  doubtful = List.filled_by(scan.patches.size, i => i).filter(i => scan.coverage[i].is_doubtful())
   found = parallel.map(doubtful, i => spans.from(scan, i, limits.at(scan.patches[i].center)))
   every_span = found.flat_map(from_one => from_one)
-  flat = every_span.filter(span => span.roughness < spans.flat_roughness * scan.cell_size)
-  curved = every_span.filter(span => span.roughness >= spans.flat_roughness * scan.cell_size)
+  flat = every_span.filter(span => spans.is_flat(span.roughness, scan.cell_size))
+  curved = every_span.filter(span => not spans.is_flat(span.roughness, scan.cell_size))
 
   // These are kept apart, so that a curved gap can't hide a flat one.
   Gaps { layers: layers_of(flat, scan.cell_size) + layers_of(curved, scan.cell_size) }
@@ -81,6 +86,9 @@ fn Layer.new(members: [Span], radius: F64) -> Layer {
   Layer { tree, gaps, radius }
 }
 
+// As a share of the noise. A smaller change to a distance isn't worth the search for a shadow.
+const least_change = 0.25
+
 // Returns the point's height over a gap in the ground, if that's truer than `to_disc`, which is
 // how far it is from `disc`, around the nearest point of `scan`.
 pub fn Gaps.distance(self, scan: Surface, point: Vector, disc: Patch, to_disc: F64) -> F64? {
@@ -88,18 +96,19 @@ pub fn Gaps.distance(self, scan: Surface, point: Vector, disc: Patch, to_disc: F
   gap = try @nearest(point, to_center + cell_size)
   (over_gap, _) = gap.disc.height_and_offset(point)
   stands_on_gap =
-    gap.roughness < spans.gentle_roughness * cell_size and gap.is_clear_of(disc.center, cell_size)
+    spans.is_gentle(gap.roughness, cell_size) and gap.is_clear_of(disc.center, cell_size)
 
   // On curved ground, a gap only shows that the ground goes on, and the disc shows how it lies.
-  distance = if gap.roughness < spans.flat_roughness * cell_size {
+  distance = if spans.is_flat(gap.roughness, cell_size) {
     over_gap
   } else if stands_on_gap or not disc.is_alongside(gap.disc.normal) {
     min(over_gap, to_disc)
   } else {
-    Patch { ..disc, radius: max(disc.radius, 2.0 * gap.disc.radius) }.distance_to_ground(point)
+    gap_width = 2.0 * gap.disc.radius
+    Patch { ..disc, radius: max(disc.radius, gap_width) }.distance_to_ground(point)
   }
 
-  matters = (min(distance, to_center) - to_disc).abs() > scan.noise() / 4.0
+  matters = (min(distance, to_center) - to_disc).abs() > least_change * scan.noise()
   if matters and not unseen.is_at(scan, point, gap) { distance } else { none }
 }
 
@@ -129,19 +138,20 @@ const usual_limit = 40.0
 // As a share of a limit. Where a patch is wider than this, the ground may need longer spans.
 const thin_radius = 0.55
 
+// In cells. A patch on a string can be wide too, but it has another point this close.
+const string_spacing = 1.5
+
 // How long a span may be. The limit is doubled near the first tree's points, which are on thin
 // ground, and doubled again near the next one's, which are on ground that's twice as thin.
 type Limits { usual: F64, thin_ground: List<KdTree> }
 
 fn Limits.new(scan: Surface) -> Limits {
   usual = usual_limit * scan.cell_size
-
-  // A patch on a string can be wide too, but it has a point close by.
   var wide = parallel.filter(scan.patches, patch => {
     patch.radius > thin_radius * usual
       and not scan.tree.any_within(
         patch.center,
-        1.5 * scan.cell_size,
+        string_spacing * scan.cell_size,
         near => near.distance_squared > 0.0,
       )
   })

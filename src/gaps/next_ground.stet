@@ -39,7 +39,12 @@ pub fn ring_around(scan: Surface, center: Vector, normal: Vector, limit: F64) ->
     eighth = 4 * Int(x < 0.0) + 2 * Int(y < 0.0) + Int(x.abs() < y.abs())
     cost = cost_of(offset, height, ring_penalty, scan.cell_size)
     if offset >= min_offset * scan.cell_size and cost < costs[eighth] {
-      best[eighth] = if surface.is_level(height, offset, scan.cell_size) { near } else { none }
+      best[eighth] = if surface.keeps_to_plane(height, offset, scan.cell_size) {
+        near
+      } else {
+        none
+      }
+
       costs[eighth] = cost
       reach = min(costs.max() else panic("there are eight"), limit)
     }
