@@ -7,6 +7,8 @@ import ./src/dig_site {
   Dig, DigShape, Ripples, RoughGround, Trench, Tripod, View, is_in_square, square_scan, wavy_bed,
 }
 
+const tolerance = Options {}.tolerance
+
 // Two scans, and the places where the newer one's points belong.
 data Job {
   older: List<Point>,
@@ -28,13 +30,32 @@ fn scanner() -> Pose {
   Pose { turn: Quat.from_rotation_vector(vec3(0.1, -0.2, 2.0)), at: vec3(3.0, -1.0, 1.6) }
 }
 
-// The newer scan is in its scanner's own coordinates, and the start is 3 degrees and 5 cm out.
-fn Job.new(edit rng: random.Rng, older: [Vector], take truth: List<Vector>) -> Job {
+// Both scans are given in their true places, and the start is shifted by so much in x.
+fn Job.in_place(older: [Vector], truth: [Vector], shift: F64 = 0.0) -> Job {
   Job {
     older: colored(older),
-    newer: colored(truth.map(place => scanner().inverse().transform_point(place))),
+    newer: colored(truth),
     distances: List.filled(truth.size, -1.0),
     truth,
+    start: Transform { ..identity(), shift: vec3(shift, 0.0, 0.0) },
+  }
+}
+
+// The newer scan is in coordinates that `transform` takes to their true places.
+fn Job.surveyed(older: [Vector], truth: [Vector], transform: Transform) -> Job {
+  newer = truth.map(spot => {
+    away = spot - transform.shift
+    vec3(away.dot(transform.x_axis), away.dot(transform.y_axis), away.dot(transform.z_axis))
+  })
+
+  Job { ..Job.in_place(older, truth), newer: colored(newer), start: transform }
+}
+
+// The newer scan is in its scanner's own coordinates, and the start is 3 degrees and 5 cm out.
+fn Job.new(edit rng: random.Rng, older: [Vector], truth: [Vector]) -> Job {
+  Job {
+    ..Job.in_place(older, truth),
+    newer: colored(moved_by(scanner().inverse(), truth)),
     start: Transform.of(dig_site.error(edit rng, 3.0, 0.05).times(scanner())),
   }
 }
@@ -42,8 +63,7 @@ fn Job.new(edit rng: random.Rng, older: [Vector], take truth: List<Vector>) -> J
 // No direction is up, so this turns the older scan's axes any way at all.
 fn Job.turned(edit rng: random.Rng, older: [Vector], truth: [Vector]) -> Job {
   axes = dig_site.error(edit rng, 180.0 * rng.float(), 0.0)
-  turned_older = older.map(place => axes.transform_point(place))
-  Job(edit rng, turned_older, truth.map(place => axes.transform_point(place)))
+  Job(edit rng, moved_by(axes, older), moved_by(axes, truth))
 }
 
 // How much was dug away: a sloping pit, over 40% of the bed.
@@ -59,9 +79,21 @@ fn dug_bed(seed: Int, view: View = View {}) -> Job {
   Job(edit rng, older, newer)
 }
 
-fn Job.run(edit self, options: Options = Options {}) -> Alignment {
+fn Job.align(edit self, options: Options = Options {}) -> Alignment {
   marks = @marks else return align(@older, edit @newer, edit @distances, @start, options)
   align_marked(@older, edit @newer, marks, edit @distances, @start, options)
+}
+
+// Places the newer scan by the job's start.
+fn Job.place(edit self, options: Options = Options {}) -> Transform {
+  place(@older, edit @newer, edit @distances, @start, options)
+}
+
+// Aligns a job that has to leave every point less than `bound` from its true place.
+fn Job.align_within(edit self, bound: F64, options: Options = Options {}) -> Alignment {
+  alignment = @align(options)
+  expect @worst_error() < bound
+  alignment
 }
 
 fn Job.worst_error(self) -> F64 {
@@ -76,22 +108,42 @@ fn Job.changeable_bits(self) -> (List<(u64, u64, u64, Color)>, List<u64>) {
   (points, @distances.map(distance => distance.bits()))
 }
 
-// Runs a job that has to be refused, and to change nothing.
-fn problem_of(job: Job, options: Options = Options {}) -> Problem {
+type Call = align | place
+
+// Makes a call that has to be refused, and to change nothing.
+fn problem_of(job: Job, options: Options = Options {}, call: Call = :align) -> Problem {
   var tried = copy job
-  _ = tried.run(options) catch problem {
+  tried.make(call, options) catch problem {
     expect tried.changeable_bits() == job.changeable_bits()
     return problem
   }
 
-  panic("it was aligned")
+  panic("the call succeeded")
+}
+
+// Returns the distances from a call on two scans that are already in place.
+fn distances_from(call: Call, older: [Vector], newer: [Vector]) -> List<F64> {
+  var job = Job.in_place(older, newer)
+  job.make(call)
+  job.distances
+}
+
+fn Job.make(edit self, call: Call, options: Options = Options {}) {
+  match call {
+    :align => _ = @align(options)
+    :place => _ = @place(options)
+  }
+}
+
+// Counts the distances that are `bound` or more from the `expected` one.
+fn misread_count(distances: [F64], expected: F64 = 0.0, bound: F64 = tolerance) -> Size {
+  distances.count(distance => not (distance - expected).abs() < bound)
 }
 
 test "a dug bed is aligned, and keeps its order and colors" {
   before = dug_bed(each(1, 2))
   var job = copy before
-  alignment = job.run()
-  expect job.worst_error() < 0.003
+  alignment = job.align_within(0.003)
   expect job.newer.map(point => point.color) == before.newer.map(point => point.color)
   expect job.newer[7].position == alignment.transform.apply(before.newer[7].position)
   expect alignment.evidence.overlap.is_near(0.6, 0.04)
@@ -127,7 +179,7 @@ test "on a bed scanned every centimeter, every distance is true to within the to
   // Neighbors have much the same distance, which would hide one that went to the wrong index.
   rng.shuffle(edit newer)
   var job = Job(edit rng, older, newer)
-  _ = job.run()
+  _ = job.align()
 
   var errors = List<F64>()
   for i, place in positions_of(job.newer) {
@@ -137,7 +189,7 @@ test "on a bed scanned every centimeter, every distance is true to within the to
     }
   }
 
-  expect errors.size > 1000 and errors.all(error => error < Options {}.tolerance)
+  expect errors.size > 1000 and errors.all(error => error < tolerance)
   expect errors.sum() / F64(errors.size) < 0.001
 }
 
@@ -145,7 +197,7 @@ test "on a bed scanned every centimeter, every distance is true to within the to
 test "the distances show the pit's depth, and next to nothing on untouched ground" {
   var job = dug_bed(1), rng = random.new(1)
   bed = dig_site.bed(edit rng)
-  _ = job.run()
+  _ = job.align()
 
   var untouched = List<F64>()
   for i, place in job.truth {
@@ -164,7 +216,7 @@ test "a copy of a scan goes back onto it" {
   var rng = random.new(1)
   positions = positions_of(dug_bed(1).older)
   var job = Job(edit rng, positions, positions)
-  _ = job.run()
+  _ = job.align()
 
   // It isn't exact, because the two scans' cells group a few close points differently.
   expect job.worst_error() < 1e-5
@@ -180,7 +232,7 @@ test "there has to be room for exactly one distance a point" {
 test "a start that's slightly stretched doesn't stretch the scan" {
   var job = dug_bed(1)
   job.start.x_axis *= 1.0005
-  _ = job.run()
+  _ = job.align()
   for i in 1..job.newer.size {
     span = (job.newer[i].position - job.newer[0].position).length()
     expect span.is_near((job.truth[i] - job.truth[0]).length(), 1e-12)
@@ -252,8 +304,7 @@ test "a thin layer that was brushed away doesn't tilt the scan unnoticed" {
   expect problem_of(job) is :shapes_differ(_)
 
   // A tolerance that suits this scanner tells the layer from the untouched ground.
-  _ = job.run(Options { tolerance: 0.002 })
-  expect job.worst_error() < 0.003
+  _ = job.align_within(0.003, Options { tolerance: 0.002 })
 }
 
 // Scans a trench, and again once it's been cut back and made 10 cm deeper. The older scan's axes
@@ -273,8 +324,7 @@ test "a trench in a level slab that was widened by 5 cm all round could slide" {
   trench = Trench(edit rng, 0.001)
   older = trench.scan(edit rng)
   newer = trench.widened(edit rng, [0.05; 4]).scan(edit rng)
-  job = Job { ..Job(edit rng, older, newer), newer: colored(newer), start: identity() }
-  expect problem_of(job) is :could_slide(_)
+  expect problem_of(Job.in_place(older, newer)) is :could_slide(_)
 }
 
 test "a trench that was cut back on opposite sides could slide, however rough or turned" {
@@ -331,8 +381,7 @@ test "a widened trench is aligned if the ground around it is rough" {
   older = trench.scan(edit rng).map(point => roughened(point, ground))
   newer = trench.widened(edit rng, [0.05; 4]).scan(edit rng).map(point => roughened(point, ground))
   var job = Job(edit rng, older, newer)
-  _ = job.run()
-  expect job.worst_error() < 0.003
+  _ = job.align_within(0.003)
 }
 
 test "walls that were only scraped don't count against rough ground that holds the scan" {
@@ -342,8 +391,7 @@ test "walls that were only scraped don't count against rough ground that holds t
   older = before.scan(edit rng, 0.02).map(point => roughened(point, ground))
   newer = after.scan(edit rng, 0.02).map(point => roughened(point, ground))
   var job = Job(edit rng, older, newer)
-  _ = job.run()
-  expect job.worst_error() < 0.003
+  _ = job.align_within(0.003)
 }
 
 fn roughened(point: Vector, ground: Ripples) -> Vector {
@@ -352,21 +400,18 @@ fn roughened(point: Vector, ground: Ripples) -> Vector {
 
 test "a trench that was only deepened is held by its walls" {
   var job = dug_trench(1, each(0.0, 0.002), [0.0; 4], each(Vector.zero(), vec3(0.9, -0.4, 0.3)))
-  _ = job.run()
-  expect job.worst_error() < 0.003
+  _ = job.align_within(0.003)
 }
 
 test "a rough wall that was left is told from the opposite one, which was cut back" {
   var job = dug_trench(each(0..3), 0.003, [0.2, 0.0, 0.0, 0.0])
-  _ = job.run()
-  expect job.worst_error() < 0.003
+  _ = job.align_within(0.003)
 }
 
 test "a smooth wall that was left only holds the scan if the cut opposite is out of reach" {
   var job = dug_trench(1, 0.0, [0.2, 0.0, 0.0, 0.0])
   expect problem_of(job) == :could_slide(0.0)
-  _ = job.run(Options { reach: 0.15 })
-  expect job.worst_error() < 0.003
+  _ = job.align_within(0.003, Options { reach: 0.15 })
 }
 
 // Each scene takes about a second. For a longer search, raise this limit.
@@ -425,8 +470,7 @@ test "any shape of pit that was only deepened is held by its walls" (seed: Seed)
   var after = copy site.pit
   after.depth += 0.02 + 0.02 * rng.float()
   var job = site.dug_to(edit rng, after)
-  _ = job.run()
-  expect job.worst_error() < Options {}.tolerance
+  _ = job.align_within(tolerance)
 }
 
 test "no shape of dig pulls a rough bed out of place" (seed: Seed) {
@@ -436,8 +480,7 @@ test "no shape of dig pulls a rough bed out of place" (seed: Seed) {
   older = view.scan(edit rng, (x, y) => bed.height(x, y))
   newer = view.scan(edit rng, (x, y) => bed.height(x, y) - dig.depth(x, y))
   var job = Job.turned(edit rng, older, newer)
-  _ = job.run()
-  expect job.worst_error() < 0.003
+  _ = job.align_within(0.003)
 }
 
 type SlidingShape = plane | furrows | bowl | rings
@@ -477,8 +520,7 @@ test "scans that share under a quarter are refused, and over a half are aligned"
 
   share = 0.5 + 0.5 * rng.float()
   var job = overlapping(edit rng, share)
-  expect job.run().evidence.overlap.is_near(share, 0.04)
-  expect job.worst_error() < Options {}.tolerance
+  expect job.align_within(tolerance).evidence.overlap.is_near(share, 0.04)
 }
 
 test "a corner whose rough walls were both cut back isn't aligned to them" {
@@ -615,30 +657,13 @@ fn grid_bed_with_middle_at(height: F64) -> List<Vector> {
   grid_bed().map(place => if is_in_middle(place) { vec3(place.x, place.y, height) } else { place })
 }
 
-// Aligns two scans that are already in place.
-fn aligned(older: [Vector], newer: [Vector]) -> Job {
-  var job = Job {
-    older: colored(older),
-    newer: colored(newer),
-    distances: List.filled(newer.size, -1.0),
-    truth: newer,
-    start: identity(),
-  }
-
-  _ = job.run()
-  job
-}
-
 // Counts the points of a middle at `height` that don't read their distance from the level bed.
 fn misread_in_middle(older: [Vector], height: F64) -> Int {
-  job = aligned(older, grid_bed_with_middle_at(height))
-  var readings = List<F64>()
-  for i, place in job.truth {
-    if is_in_middle(place) { readings.push(job.distances[i]) }
-  }
-
+  var job = Job.in_place(older, grid_bed_with_middle_at(height))
+  _ = job.align()
+  readings = job.distances_where(is_in_middle)
   expect readings.size == 5025
-  readings.count(distance => not distance.is_near(height.abs(), 0.003))
+  misread_count(readings, height.abs(), bound: 0.003)
 }
 
 test "a stray under the older ground doesn't hide a pit's depth" {
@@ -669,12 +694,13 @@ test "thinly scanned ground is surface" {
 
 test "a peg is surface" {
   scan = grid_bed() + List.filled_by(75, k => vec3(1.0, 1.0, 0.002 * F64(k + 1)))
-  expect aligned(scan, scan).distances.last_items(75).all(distance => distance <= 0.003)
+  expect distances_from(:align, scan, scan).last_items(75).all(distance => distance <= 0.003)
 }
 
 test "a stray in the newer scan keeps its index and color, and gets its distance" {
   newer = grid_bed() + [vec3(1.0, 1.0, 0.3)]
-  job = aligned(grid_bed(), newer)
+  var job = Job.in_place(grid_bed(), newer)
+  _ = job.align()
   last = newer.size - 1
   expect (job.newer[last].position - newer[last]).length() <= 0.003
   expect job.newer[last].color == colored(newer)[last].color
@@ -683,7 +709,7 @@ test "a stray in the newer scan keeps its index and color, and gets its distance
 
 test "every point of the thin ground is surface, right up to the dense ground" {
   scan = grid_bed(thinning: each(5, 10))
-  expect aligned(scan, scan).distances.all(distance => distance <= 0.003)
+  expect distances_from(:align, scan, scan).all(distance => distance <= 0.003)
 }
 
 test "a stray under thinly scanned ground doesn't hide a pit's depth" {
@@ -693,8 +719,7 @@ test "a stray under thinly scanned ground doesn't hide a pit's depth" {
 test "an older scan of nothing but strays has no overlap, even with itself" {
   var rng = random.new(1)
   dust = List.filled_by(each(1, 16, 17, 2000), _ => vec3(rng.float(), rng.float(), rng.float()))
-  job = Job { ..Job(edit rng, dust, dust), newer: colored(dust), start: identity() }
-  expect problem_of(job) == :too_little_overlap(0.0)
+  expect problem_of(Job.in_place(dust, dust)) == :too_little_overlap(0.0)
 }
 
 // Lone points and clumps of up to four, from 0.16 to about 0.3 clear of a scan of the bed. They lie
@@ -731,9 +756,9 @@ test "strays that are well clear of the older ground change no distance" {
 
   var mixed = older + strays_around(edit rng, bed, older, each(10, 500))
   rng.shuffle(edit mixed)
-  (clean, dusty) = (aligned(older, newer).distances, aligned(mixed, newer).distances)
+  (clean, dusty) = (distances_from(:align, older, newer), distances_from(:align, mixed, newer))
   changes = List.filled_by(newer.size, i => (dusty[i] - clean[i]).abs())
-  expect changes.count(change => change > Options {}.tolerance) == 0
+  expect changes.count(change => change > tolerance) == 0
 }
 
 // A peg and a ridge of bone, which stand on the ground near (x, y).
@@ -755,11 +780,11 @@ fn misread_as_dug(edit rng: random.Rng, bed: dig_site.Ground, spacing: F64) -> L
   thin = View { left: 0.6, width: 0.9, spacing }.scan(edit rng, (x, y) => bed.height(x, y))
   dense = near + detail_on(bed, 0.2, rng.float()) + detail_on(bed, 1.1, rng.float())
   scan = dense + thin
-  job = aligned(scan + strays_around(edit rng, bed, scan, 10), scan)
+  distances = distances_from(:align, scan + strays_around(edit rng, bed, scan, 10), scan)
 
   var gaps = List<F64>()
-  for i, distance in job.distances {
-    if distance <= Options {}.tolerance { continue }
+  for i, distance in distances {
+    if distance <= tolerance { continue }
     gaps.push(dense.map(point => (point - scan[i]).length()).min() else panic("there are points"))
   }
 
@@ -786,7 +811,7 @@ test "where steep ground suddenly thins out, nine tenths of its 135 points read 
 fn misread_from_tripod(seed: Int, roughness: F64, angle_step: F64) -> List<F64> {
   var rng = random.new(seed)
   scan = Ripples(edit rng, 0.7, roughness).scan_from_tripod(edit rng, angle_step)
-  aligned(scan, scan).distances.filter(distance => distance > Options {}.tolerance)
+  distances_from(:align, scan, scan).filter(distance => distance > tolerance)
 }
 
 // A crest that only just shows over a shadow can be taken for strays. The limits in these tests are
@@ -820,8 +845,8 @@ test "strays among a tripod's rings and shadows change no distance" {
 
   // The newer scan has a point at each stray, where that would do the most harm.
   newer = scan + dust
-  (clean, dusty) = (aligned(scan, newer).distances, aligned(scan + dust, newer).distances)
-  expect every i in 0..newer.size { dusty[i].is_near(clean[i], Options {}.tolerance) }
+  (clean, dusty) = (distances_from(:align, scan, newer), distances_from(:align, scan + dust, newer))
+  expect every i in 0..newer.size { dusty[i].is_near(clean[i], tolerance) }
 }
 
 // The ground is rough for 3 m around the origin, which holds the scan, and level beyond that.
@@ -839,9 +864,9 @@ test "level ground between a tripod's far rings reads as untouched" {
   rings = level.scan_from_tripod(edit rng, 0.012)
   older = level_far_out(rings, ground)
   newer = level_far_out(rings.map(point => point + vec3(1.5, 1.0, 0.0)), ground)
-  job = aligned(older, newer)
+  distances = distances_from(:align, older, newer)
   expect every i in 0..newer.size {
-    not (4.0 < newer[i].length() < 14.0) or job.distances[i] < Options {}.tolerance
+    not (4.0 < newer[i].length() < 14.0) or distances[i] < tolerance
   }
 }
 
@@ -883,14 +908,6 @@ fn Plot.dug(self, seed: Int, cut: Cut, is_left: fn(Vector) -> Bool) -> Job {
   job
 }
 
-// Runs a job that has to put every point within 2 mm of its true place.
-fn expect_aligned(job: Job, options: Options = Options {}) -> Alignment {
-  var tried = copy job
-  alignment = tried.run(options)
-  expect tried.worst_error() < 0.002
-  alignment
-}
-
 fn expect_could_slide(job: Job) {
   expect problem_of(job) is :could_slide(firmness) and 0.0 <= firmness < Options {}.min_firmness
 }
@@ -907,8 +924,7 @@ fn thin_layer_off_most(seed: Int) -> Job {
 test "a thin layer off most of a bed reads as dug, once the rest is marked" {
   before = thin_layer_off_most(each(0..3))
   var job = copy before
-  transform = job.run().transform
-  expect job.worst_error() < 0.002
+  transform = job.align_within(0.002).transform
   expect 0.025 <= job.median_distance(place => place.x <= 1.2) <= 0.031
   expect job.median_distance(place => place.x > 1.2) < 0.002
   expect job.newer
@@ -917,7 +933,8 @@ test "a thin layer off most of a bed reads as dug, once the rest is marked" {
 
 test "an unmarked layer that's about as thin as the tolerance doesn't tilt the scan" {
   cut = Cut.lowered(each(0.004, 0.008))
-  _ = expect_aligned(Plot { side: 2.0 }.dug(1, cut, place => place.x > 0.8))
+  var job = Plot { side: 2.0 }.dug(1, cut, place => place.x > 0.8)
+  _ = job.align_within(0.002)
 }
 
 fn bits_of(transform: Transform) -> List<u64> {
@@ -927,7 +944,7 @@ fn bits_of(transform: Transform) -> List<u64> {
 
 fn transform_bits(job: Job) -> List<u64> {
   var tried = copy job
-  bits_of(tried.run().transform)
+  bits_of(tried.align().transform)
 }
 
 // Returns the true places of the marked points, and of the unmarked ones.
@@ -972,9 +989,9 @@ fn inset(place: Vector, side: F64) -> F64 {
 
 test "a narrow rim is enough, and is measured as if it were the whole newer scan" {
   var rng = random.new(1)
-  job = Plot { side: 3.0 }.dug(each(0..3), :reshaped(0.1), place => inset(place, 3.0) < 0.15)
+  var job = Plot { side: 3.0 }.dug(each(0..3), :reshaped(0.1), place => inset(place, 3.0) < 0.15)
   var cropped = Job { ..job.with_unmarked(edit rng, []), marks: none }
-  expect expect_aligned(job) == cropped.run()
+  expect job.align_within(0.002) == cropped.align()
 }
 
 // A level slab 2.6 m square, with a smooth trench whose east wall is cut back from 0.7 to 0.75.
@@ -994,7 +1011,8 @@ fn east_wall_cut_back(seed: Int, is_scanned: fn(Vector) -> Bool) -> Job {
 fn from_wall(place: Vector, x: F64) -> F64 { (place.x - x).hypot(max(place.y.abs() - 0.7, 0.0)) }
 
 test "a smooth wall that's marked holds the scan, though the opposite one was cut back" {
-  _ = expect_aligned(east_wall_cut_back(each(0..3), _ => true))
+  var job = east_wall_cut_back(each(0..3), _ => true)
+  _ = job.align_within(0.002)
 }
 
 test "a wall that was cut back and isn't marked doesn't hold the scan" {
@@ -1010,14 +1028,14 @@ fn wrongly_marked(seed: Int) -> Job {
 }
 
 test "marked ground that turns out to have been dug is discarded" {
-  alignment = expect_aligned(wrongly_marked(each(0..3)))
-  expect alignment.evidence.overlap.is_near(0.4 / 0.55, 0.04)
+  var job = wrongly_marked(each(0..3))
+  expect job.align_within(0.002).evidence.overlap.is_near(0.4 / 0.55, 0.04)
 }
 
 test "with every point marked, by any byte but 0, the answer is that of a call without marks" {
   var plain = Job { ..wrongly_marked(1), marks: none }
   var marked = Job { ..plain, marks: List.filled_by(plain.newer.size, i => u8(1 + i % 255)) }
-  (expected, found) = (plain.run(), marked.run())
+  (expected, found) = (plain.align(), marked.align())
   expect bits_of(found.transform) == bits_of(expected.transform)
   expect found.evidence == expected.evidence
   expect marked.changeable_bits() == plain.changeable_bits()
@@ -1056,7 +1074,8 @@ fn is_in_a_corner(place: Vector, plot_side: F64, side: F64) -> Bool {
 
 test "a patch in each corner holds a wide site" {
   set_time_limit(120s)
-  _ = expect_aligned(wide_site.dug(1, :reshaped(0.1), place => is_in_a_corner(place, 8.0, 0.5)))
+  var job = wide_site.dug(1, :reshaped(0.1), place => is_in_a_corner(place, 8.0, 0.5))
+  _ = job.align_within(0.002)
 }
 
 test "a patch in one corner doesn't hold a wide site" {
@@ -1085,7 +1104,7 @@ test "one loose point is enough to refuse a scan, unless it's far beyond the old
   job = one_corner_left(:reshaped(0.1))
   beside = List.filled_by(5000, _ => vec3(0.3 + 0.1 * rng.float(), 0.3 * rng.float(), -0.1))
   var accepted = job.with_unmarked(edit rng, beside + [vec3(7.0, 3.0, 0.0)])
-  expect accepted.run() succeeds
+  expect accepted.align() succeeds
   expect_could_slide(job.with_unmarked(edit rng, beside + [vec3(each(3.0, 5.0), 3.0, 0.0)]))
 }
 
@@ -1099,15 +1118,16 @@ test "a distant building has to be held only if the older scan has it too" {
 
   nearer_building = building.map(place => place - vec3(190.0, 0.0, 0.0))
   var accepted = job.with_unmarked(edit rng, nearer_building)
-  expect accepted.run() succeeds
+  expect accepted.align() succeeds
 }
 
 test "a rim that's only just firm enough holds whatever was dug inside it" {
   var rng = random.new(1)
   plot = Plot { side: 3.0, slope: each(0.07, 0.3) }
-  job = plot.dug(1, :reshaped(each(0.1, 2.0)), place => inset(place, 3.0) < 0.15)
-  firmness = expect_aligned(job.with_unmarked(edit rng, [])).evidence.firmness
-  _ = expect_aligned(job, Options { min_firmness: firmness })
+  var job = plot.dug(1, :reshaped(each(0.1, 2.0)), place => inset(place, 3.0) < 0.15)
+  var rim = job.with_unmarked(edit rng, [])
+  firmness = rim.align_within(0.002).evidence.firmness
+  _ = job.align_within(0.002, Options { min_firmness: firmness })
 }
 
 test "ground that isn't held comes after too little overlap, and before a misfit" {
@@ -1127,12 +1147,12 @@ test "a patch or a strip of any size is refused, or holds every point to the tol
   depth = if seed % 4 == 0 { side } else { width }
   plot = Plot { side, degrees_off: 0.3, slope: 0.1 + 0.4 * rng.float() }
   var job = plot.dug(seed, :reshaped(0.1), place => place.x < width and place.y < depth)
-  _ = job.run() catch problem {
+  _ = job.align() catch problem {
     expect problem is :could_slide(_)
     return
   }
 
-  expect job.worst_error() < Options {}.tolerance
+  expect job.worst_error() < tolerance
 }
 
 test "at any scale, unmarked points anywhere are refused, or don't change the transform" (
@@ -1144,12 +1164,12 @@ test "at any scale, unmarked points anywhere are refused, or don't change the tr
   view = View { width: 0.2, depth: 0.2, spacing: 0.02 }
   bed = view.scan(edit rng, (x, y) => ground.height(x, y)).map(place => place * unit)
   options = Options { tolerance: 0.005 * unit, reach: 0.3 * unit, min_firmness: 0.01 }
-  var cropped = Job { ..Job(edit rng, bed, bed), newer: colored(bed), start: identity() }
+  var cropped = Job.in_place(bed, bed)
   newer = bed + positions_in(each(0.01 * unit, 7e12), steps)
   marks = List.filled_by(newer.size, i => u8(Int(i < bed.size)))
-  var job = Job { ..Job(edit rng, bed, newer), newer: colored(newer), start: identity(), marks }
-  expected = cropped.run(options)
-  found = job.run(options) catch problem {
+  var job = Job { ..Job.in_place(bed, newer), marks }
+  expected = cropped.align(options)
+  found = job.align(options) catch problem {
     expect problem is :could_slide(firmness) and 0.0 <= firmness < options.min_firmness
     return
   }
@@ -1158,37 +1178,7 @@ test "at any scale, unmarked points anywhere are refused, or don't change the tr
   expect job.distances.all(distance => distance.is_finite() and distance >= 0.0)
 }
 
-// The next tests are about placing a scan, by the job's start.
-fn Job.place(edit self, options: Options = Options {}) -> Transform {
-  place(@older, edit @newer, edit @distances, @start, options)
-}
-
-// Places a job that has to be refused, and to change nothing.
-fn placing_problem_of(job: Job, options: Options = Options {}) -> Problem {
-  var tried = copy job
-  _ = tried.place(options) catch problem {
-    expect tried.changeable_bits() == job.changeable_bits()
-    return problem
-  }
-
-  panic("it was placed")
-}
-
-// The newer scan is in coordinates that `transform` takes to their true places.
-fn Job.surveyed(older: [Vector], take truth: List<Vector>, transform: Transform) -> Job {
-  newer = truth.map(spot => {
-    away = spot - transform.shift
-    vec3(away.dot(transform.x_axis), away.dot(transform.y_axis), away.dot(transform.z_axis))
-  })
-
-  Job {
-    older: colored(older),
-    newer: colored(newer),
-    distances: List.filled(newer.size, -1.0),
-    truth,
-    start: transform,
-  }
-}
+// The next tests are about placing a scan.
 
 // This takes (x, y, z) to (5 - y, x - 3, z + 1.5).
 const quarter_turn = Transform {
@@ -1255,7 +1245,7 @@ test "a bed that's placed 3 cm too high stays there, and reads as changed" {
 }
 
 test "a slab that hardly overlaps is placed, and measured to the older one's edge" {
-  var job = Job.surveyed(slab(), shifted(slab(), vec3(1.8, 0.0, 0.0)), identity())
+  var job = Job.in_place(slab(), shifted(slab(), vec3(1.8, 0.0, 0.0)))
   _ = job.place()
   expect job.worst_error() == 0.0
 
@@ -1278,41 +1268,42 @@ test "with an empty scan, or an older one of nothing but strays, there's nothing
   var rng = random.new(1)
   dust = List.filled_by(each(0, 1, 17, 2000), _ => vec3(rng.float(), rng.float(), rng.float()))
   job = dug_slab()
-  expect placing_problem_of(Job { ..job, older: colored(dust) }) == :too_little_overlap(0.0)
-  expect placing_problem_of(Job { ..job, newer: [], distances: [] }) == :too_little_overlap(0.0)
+  expect problem_of(Job { ..job, older: colored(dust) }, call: :place) == :too_little_overlap(0.0)
+  empty = Job { ..job, newer: [], distances: [] }
+  expect problem_of(empty, call: :place) == :too_little_overlap(0.0)
 }
 
 test "placing names a wrong number of distances, a bad option and a bad point" {
   var job = dug_slab()
   short = Job { ..job, distances: copy job.distances[1..] }
-  expect placing_problem_of(short, Options { tolerance: 0.0 }) == :wrong_distance_count
-  expect placing_problem_of(job, Options { tolerance: 0.0 }) == :bad_options
-  expect placing_problem_of(job, Options { reach: 0.001 }) == :bad_options
-  expect placing_problem_of(job, Options { min_overlap: 0.0 }) == :bad_options
-  expect placing_problem_of(job, Options { min_firmness: 0.0 }) == :bad_options
-  expect placing_problem_of(job, Options { max_misfit: 0.0 }) == :bad_options
+  expect problem_of(short, Options { tolerance: 0.0 }, call: :place) == :wrong_distance_count
+  expect problem_of(job, Options { tolerance: 0.0 }, call: :place) == :bad_options
+  expect problem_of(job, Options { reach: 0.001 }, call: :place) == :bad_options
+  expect problem_of(job, Options { min_overlap: 0.0 }, call: :place) == :bad_options
+  expect problem_of(job, Options { min_firmness: 0.0 }, call: :place) == :bad_options
+  expect problem_of(job, Options { max_misfit: 0.0 }, call: :place) == :bad_options
 
   last = job.newer.size - 1
   job.newer[last].position.y = F64.nan()
-  expect placing_problem_of(job) == :bad_newer_point(last)
+  expect problem_of(job, call: :place) == :bad_newer_point(last)
 }
 
 // The older scan is only a stray, so even a call with good arguments is refused.
 test "any mix of bad arguments has the same problem in placing as in aligning" {
-  var job = Job.surveyed(slab()[..1], copy slab()[..each(0, 3)], quarter_turn)
+  var job = Job.surveyed(slab()[..1], slab()[..each(0, 3)], quarter_turn)
   job.distances.grow_by(each(0, 1), -1.0)
   options = Options { reach: each(0.3, 0.0) }
   job.start.shift.x = each(5.0, 2e15, F64.nan())
   job.start.z_axis *= each(1.0, -1.0, 1.02, F64.nan(), F64.infinity())
   job.older[0].position.x = each(0.0, F64.infinity())
   for edit point in job.newer { point.position.z = each(0.0, F64.nan()) }
-  expect placing_problem_of(job, options) == problem_of(job, options)
+  expect problem_of(job, options, call: :place) == problem_of(job, options)
 }
 
 // Aligns one copy of the job, and places another by the transform that came back.
 fn expect_placed_as_aligned(job: Job, options: Options = Options {}) {
   var first = copy job
-  transform = first.run(options).transform
+  transform = first.align(options).transform
   var second = Job { ..job, start: transform }
   expect bits_of(second.place(options)) == bits_of(transform)
   expect second.changeable_bits() == first.changeable_bits()
@@ -1374,25 +1365,12 @@ test "an alignment that ends with a shift past the limit can't be placed again" 
   job.start.shift.x = max_length
   options = Options { tolerance: 5e3, reach: 3e5 }
   var first = copy job
-  job.start = first.run(options).transform
+  job.start = first.align(options).transform
   expect job.start.shift.x > max_length
-  expect placing_problem_of(job, options) == :bad_start
+  expect problem_of(job, options, call: :place) == :bad_start
 }
 
 // The next tests are about scans whose spacing is uneven.
-
-// Both scans are given in their true places, and the start is shifted by so much in x.
-fn Job.in_place(older: [Vector], newer: [Vector], shift: F64 = 0.0) -> Job {
-  start = Transform { ..identity(), shift: vec3(shift, 0.0, 0.0) }
-  Job { ..Job.surveyed(older, newer, identity()), start }
-}
-
-// Runs a job that has to put every point within the tolerance of its true place.
-fn Job.run_rightly(edit self, options: Options = Options {}) -> Alignment {
-  alignment = @run(options)
-  expect @worst_error() < options.tolerance
-  alignment
-}
 
 // A square site, with a square in its middle that's scanned more densely.
 data DenseMiddle { half_side: F64, spacing: F64, dense_half_side: F64, dense_spacing: F64 }
@@ -1410,7 +1388,7 @@ test "a ninth of the site that's lowered and densely scanned doesn't pull the sc
   older = site.scan(edit rng, wavy_bed)
   var job = Job.in_place(older, site.scan(edit rng, (x, y) => wavy_bed(x, y) - 0.05))
   if each(false, true) { job.mark(spot => spot.x < 2.5) }
-  _ = job.run_rightly()
+  _ = job.align_within(tolerance)
   expect 0.043 <= job.median_distance(spot => is_in_square(spot.x, spot.y, 1.0)) <= 0.053
   expect job.median_distance(spot => not is_in_square(spot.x, spot.y, 1.0)) < 0.005
 }
@@ -1432,7 +1410,7 @@ test "a dig around the tripod neither pulls the scan nor leaves too little overl
   })
 
   var job = Job.in_place(older, newer)
-  _ = job.run_rightly()
+  _ = job.align_within(tolerance)
 }
 
 test "ground counts by its area, however densely the dug part was scanned" (seed: Seed) {
@@ -1453,14 +1431,14 @@ test "ground counts by its area, however densely the dug part was scanned" (seed
   })
 
   var job = Job.turned(edit rng, older, newer)
-  expect job.run_rightly().evidence.overlap.is_near(1.0 - dug_share, 0.05)
+  expect job.align_within(tolerance).evidence.overlap.is_near(1.0 - dug_share, 0.05)
 }
 
 // The next tests are about ground that repeats.
 
 fn expect_right_or_could_slide(job: Job) {
   var tried = copy job
-  _ = tried.run_rightly() catch problem {
+  _ = tried.align_within(tolerance) catch problem {
     expect problem is :could_slide(_)
     expect tried.changeable_bits() == job.changeable_bits()
   }
@@ -1490,7 +1468,7 @@ test "ripples with a mound aren't aligned a ripple out" {
 test "ripples with a mound are aligned from a start in the right ripple" {
   set_time_limit(120s)
   var job = rippled(has_mound: true, shift: each(0.0, 0.03), is_marked: each(false, true))
-  _ = job.run_rightly()
+  _ = job.align_within(tolerance)
 }
 
 test "bare ripples could slide, whatever the start" {
@@ -1501,7 +1479,7 @@ test "bare ripples could slide, whatever the start" {
 
 test "bare ripples are aligned if the reach is under half the repeat" {
   var job = rippled(has_mound: false, shift: 0.01, is_marked: false)
-  _ = job.run_rightly(Options { reach: 0.04 })
+  _ = job.align_within(tolerance, Options { reach: 0.04 })
 }
 
 type Pattern = ripples | paving | studs | rippled_trough
@@ -1533,7 +1511,7 @@ test "a pattern is aligned only where a mound tells its repeats apart, and then 
       length * pattern.height(x / length, y / width) + if has_mound { mound(x, y) } else { 0.0 }
     })
 
-    scan.map(spot => axes.transform_point(spot))
+    moved_by(axes, scan)
   })
 
   var job = Job.in_place(scans[0], scans[1])
@@ -1541,8 +1519,8 @@ test "a pattern is aligned only where a mound tells its repeats apart, and then 
   var slid = Job { ..job, start: Transform { ..identity(), shift: slide } }
 
   // From there the search may end at no repeat, such as a quarter turn round, where shapes differ.
-  _ = slid.run_rightly() catch :could_slide(_) | :shapes_differ(_) {}
-  if has_mound { _ = job.run_rightly() } else { expect_could_slide(job) }
+  _ = slid.align_within(tolerance) catch :could_slide(_) | :shapes_differ(_) {}
+  if has_mound { _ = job.align_within(tolerance) } else { expect_could_slide(job) }
 }
 
 // The next tests are about thin walls.
@@ -1582,7 +1560,7 @@ test "the back of a thin wall isn't aligned to its front" {
 test "thin walls that were scanned from the same side hold the scan" {
   set_time_limit(120s)
   var job = formwork_from(-2.0, -1.2)
-  _ = job.run_rightly()
+  _ = job.align_within(tolerance)
 }
 
 test "no thin wall misplaces a scan, whichever sides it was seen from" (seed: Seed) {
@@ -1614,13 +1592,6 @@ fn level_grid(half_side: F64, spacing: F64) -> List<Vector> {
   )
 }
 
-// Places a scan that's already in place, and counts the distances that are 5 mm or more out.
-fn misread_count(older: [Vector], newer: [Vector], expected: F64 = 0.0) -> Size {
-  var job = Job.in_place(older, newer)
-  _ = job.place()
-  job.distances.count(distance => not (distance - expected).abs() < 0.005)
-}
-
 // Lines at z = 0 that are `gap` apart, from 0 to 2 in x and y, with 1 mm of noise each way.
 fn scan_lines(edit rng: random.Rng, gap: F64, spacing: F64) -> List<Vector> {
   lines = 1 + ((2.0 / gap).round().to_int() else panic("the gap is over 0"))
@@ -1635,7 +1606,8 @@ test "ground between scan lines reads as untouched, however close the points alo
   var rng = random.new(1)
   lift = vec3(0.0, 0.0, each(0.0, 0.005))
   older = shifted(scan_lines(edit rng, 0.1, each(0.001, 0.002)), lift)
-  expect misread_count(older, shifted(level_grid(0.7, 0.01), vec3(1.0, 1.0, 0.0) + lift)) == 0
+  newer = shifted(level_grid(0.7, 0.01), vec3(1.0, 1.0, 0.0) + lift)
+  expect misread_count(placed(older, newer)) == 0
 }
 
 // Gaps and shifts of whole centimeters put the lines along the edges of the library's cubes.
@@ -1651,7 +1623,7 @@ test "wherever both scans lie, ground between lines up to 12 cm apart reads as u
     at: vec3(F64(rng.below(100)), F64(rng.below(100)), F64(rng.below(100))) * 0.005,
   }
 
-  expect misread_count(moved_by(motion, older), moved_by(motion, newer)) == 0
+  expect misread_count(placed(older, newer, motion)) == 0
 }
 
 fn moved_by(motion: Pose, points: [Vector]) -> List<Vector> {
@@ -1661,7 +1633,8 @@ fn moved_by(motion: Pose, points: [Vector]) -> List<Vector> {
 test "thin ground reads the same with a close-up merged in" {
   depth = each(0.0, 0.03)
   older = level_grid(2.0, 0.1) + shifted(level_grid(0.3, 0.005), vec3(0.01, 0.01, 0.0))
-  expect misread_count(older, shifted(level_grid(1.0, 0.01), vec3(0.0, 0.0, -depth)), depth) == 0
+  newer = shifted(level_grid(1.0, 0.01), vec3(0.0, 0.0, -depth))
+  expect misread_count(placed(older, newer), depth) == 0
 }
 
 fn peg_at(x: F64, y: F64) -> List<Vector> { List.filled_by(61, i => vec3(x, y, 0.005 * F64(i))) }
@@ -1677,8 +1650,9 @@ fn grid_strings(middle: F64, height: F64) -> List<Vector> {
 test "thin ground reads the same beside a peg and under strings, which are surface too" {
   (detail, depth) = (each(peg_at(0.05, 0.05), grid_strings(0.05, 0.03)), each(0.0, 0.03))
   older = level_grid(2.0, 0.1) + detail
-  expect misread_count(older, shifted(level_grid(1.0, 0.01), vec3(0.0, 0.0, -depth)), depth) == 0
-  expect misread_count(older, detail) == 0
+  newer = shifted(level_grid(1.0, 0.01), vec3(0.0, 0.0, -depth))
+  expect misread_count(placed(older, newer), depth) == 0
+  expect misread_count(placed(older, detail)) == 0
 }
 
 type Addition = close_ups | clumps | lines | scatter | pegs | strings
@@ -1706,9 +1680,9 @@ fn expect_true_depth_with(addition: Addition, seed: Seed) {
     .map(spot => spot + vec3(rng.float(), rng.float(), 0.0) * jitter)
   motion = dig_site.error(edit rng, if seed % 4 < 2 { 0.0 } else { 180.0 * rng.float() }, 1.0)
   depth = if seed % 8 < 4 { 0.0 } else { 0.03 }
-  older = moved_by(motion, ground + addition.points(edit rng))
-  newer = moved_by(motion, shifted(level_grid(1.0, 0.03), vec3(0.0, 0.0, -depth)))
-  expect misread_count(older, newer, depth) == 0
+  older = ground + addition.points(edit rng)
+  newer = shifted(level_grid(1.0, 0.03), vec3(0.0, 0.0, -depth))
+  expect misread_count(placed(older, newer, motion), depth) == 0
 }
 
 test "whatever is added to thin, flat ground, it reads its true depth" (seed: Seed) {
@@ -1723,7 +1697,7 @@ test "a wide opening among clumps on very thin ground isn't a shadow" {
 test "ground between dense scan lines reads as untouched under strings" {
   var rng = random.new(each(0..3))
   lines = shifted(scan_lines(edit rng, 0.1, 0.001), vec3(-1.0, -1.0, 0.0))
-  expect misread_count(lines + grid_strings(0.05, 0.03), level_grid(0.7, 0.02)) == 0
+  expect misread_count(placed(lines + grid_strings(0.05, 0.03), level_grid(0.7, 0.02))) == 0
 }
 
 // The next tests are about things that the older scan saw from one side, and that are gone.
@@ -1745,11 +1719,9 @@ fn share_changed(distances: [F64]) -> F64 {
   F64(distances.count(distance => distance > 0.005)) / F64(distances.size)
 }
 
-// Moves both scans together, places the newer one, and returns the share that reads as changed.
-fn placed_share_changed(motion: Pose, older: [Vector], newer: [Vector]) -> F64 {
-  var job = Job.in_place(moved_by(motion, older), moved_by(motion, newer))
-  _ = job.place()
-  share_changed(job.distances)
+// Moves two scans that are in place by one motion, and returns the distances from placing them.
+fn placed(older: [Vector], newer: [Vector], motion: Pose = Pose.identity()) -> List<F64> {
+  distances_from(:place, moved_by(motion, older), moved_by(motion, newer))
 }
 
 fn any_motion(edit rng: random.Rng) -> Pose {
@@ -1759,7 +1731,7 @@ fn any_motion(edit rng: random.Rng) -> Pose {
 // This tries the scans where they are, and turned and shifted together.
 fn expect_changed(edit rng: random.Rng, older: [Vector], newer: [Vector], share: F64) {
   for motion in [Pose.identity(), any_motion(edit rng)] {
-    expect placed_share_changed(motion, older, newer) >= share
+    expect share_changed(placed(older, newer, motion)) >= share
   }
 }
 
@@ -1787,7 +1759,7 @@ test "a bone that was left reads as untouched" {
   bone = Bone { radius: each(0.02, 0.015) }
   older = seen_from(edit rng, far_tripod, 0.04, (x, y) => bone.height(x, y))
   newer = seen_from(edit rng, far_tripod, 0.04, (x, y) => bone.height(x, y))
-  expect placed_share_changed(Pose.identity(), older, newer) < 0.001
+  expect share_changed(placed(older, newer)) < 0.001
 }
 
 // It stands to any side, and its lines are from 1 to 2.4 cm apart at the origin.
@@ -1851,14 +1823,9 @@ test "a filled hole in a wavy bed reads as changed once it's aligned, with marks
   older = seen_from(edit rng, tripod, 0.05, (x, y) => wavy_bed(x, y) + hole.height(x, y))
   var job = Job.in_place(older, square_scan(edit rng, 1.2, 0.01, wavy_bed))
   if each(false, true) { job.mark(spot => spot.x.hypot(spot.y) > 0.5) }
-  _ = job.run_rightly()
+  _ = job.align_within(tolerance)
 
-  var in_mouth = List<F64>()
-  for i, spot in job.truth {
-    if is_in_square(spot.x, spot.y, 0.07) { in_mouth.push(job.distances[i]) }
-  }
-
-  expect share_changed(in_mouth) >= 0.95
+  expect share_changed(job.distances_where(spot => is_in_square(spot.x, spot.y, 0.07))) >= 0.95
 }
 
 test "any filled hole of 10 cm or more reads as changed, whatever was seen of it" (seed: Seed) {
@@ -1879,7 +1846,7 @@ test "a wall casts no shadow on thin ground that was scanned, on one side of it 
   last_x = each(0.03, 2.0)
   older = level_grid(2.0, each(0.06, 0.1, 0.2)).filter(spot => spot.x < last_x) + wall
   newer = level_grid(0.5, 0.02).filter(spot => spot.x < last_x)
-  expect placed_share_changed(any_motion(edit rng), older, newer) == 0.0
+  expect share_changed(placed(older, newer, any_motion(edit rng))) == 0.0
 }
 
 // A densely scanned slab, with no points within 12 cm of the origin.
@@ -1890,14 +1857,14 @@ fn slab_with_puddle(edit rng: random.Rng) -> List<Vector> {
 test "neither a peg nor strings make a shadow of a bare gap in dense ground" {
   var rng = random.new(each(0..2))
   older = slab_with_puddle(edit rng) + each(peg_at(0.12, 0.0), grid_strings(0.03, 0.05))
-  expect placed_share_changed(any_motion(edit rng), older, inside_rim(0.12, 0.01)) == 0.0
+  expect share_changed(placed(older, inside_rim(0.12, 0.01), any_motion(edit rng))) == 0.0
 }
 
 test "a roof isn't taken for a deep floor, and doesn't hide one" {
   var rng = random.new(each(0..2))
   roof = square_scan(edit rng, 1.0, each(0.02, 0.08), (x, _) => 2.0 + 0.3 * x)
   (older, mouth) = (slab_with_puddle(edit rng) + roof, inside_rim(0.12, 0.01))
-  expect placed_share_changed(any_motion(edit rng), older, mouth) == 0.0
+  expect share_changed(placed(older, mouth, any_motion(edit rng))) == 0.0
   expect_changed(edit rng, older + shifted(mouth, vec3(0.0, 0.0, -2.0)), mouth, 0.95)
 }
 
@@ -1912,7 +1879,7 @@ test "neither a planning frame nor a short string is taken for a bone" {
   var rng = random.new(1)
   short_string = List.filled_by(100, i => vec3(0.05, 0.005 * F64(i - 50), 0.05))
   older = square_scan(edit rng, 1.5, 0.05, (_, _) => 0.0) + each(frame_strings(0.03), short_string)
-  expect placed_share_changed(any_motion(edit rng), older, level_grid(0.4, 0.02)) == 0.0
+  expect share_changed(placed(older, level_grid(0.4, 0.02), any_motion(edit rng))) == 0.0
 }
 
 // The rest of this file has the cases of the ticket that tidied the library.
@@ -1923,8 +1890,7 @@ test "scans in millimeters are aligned and measured, with the options in millime
   newer =
     square_scan(edit rng, 1.0, 0.012, (x, y) => wavy_bed(x, y) - if x > 0.4 { 0.1 } else { 0.0 })
   var job = Job.in_place(older.map(spot => spot * 1000.0), newer.map(spot => spot * 1000.0), 30.0)
-  _ = job.run(Options { tolerance: 5.0, reach: 300.0 })
-  expect job.worst_error() < 2.0
+  _ = job.align_within(2.0, Options { tolerance: 5.0, reach: 300.0 })
 
   left = job.distances_where(spot => spot.x < 350.0)
   expect 100 * left.count(distance => distance > 5.0) < left.size
@@ -1950,8 +1916,7 @@ test "five rounds of digging, each aligned to the last, don't drift" {
     })
 
     var job = Job.in_place(last, newer, 0.03)
-    _ = job.run()
-    expect job.worst_error() < 0.002
+    _ = job.align_within(0.002)
     expect 0.025 <= job.median_distance(spot => spot.x.hypot(spot.y) < 0.5) <= 0.031
     last = positions_of(job.newer)
   }
@@ -1963,9 +1928,9 @@ test "from 4 m and 6 m away, most of the smallest bone and hole that README.md g
   tripod = Tripod { ..far_tripod, x: -range, y: 0.0 }
   (bone, hole) = (Bone { radius: bone_radius }, Hole { radius: hole_radius, depth: 0.3 })
   with_bone = seen_from(edit rng, tripod, 2.0 * bone.radius, (x, y) => bone.height(x, y))
-  expect placed_share_changed(Pose.identity(), with_bone, bone.middle()) >= 2.0 / 3.0
+  expect share_changed(placed(with_bone, bone.middle())) >= 2.0 / 3.0
   with_hole = seen_from(edit rng, tripod, 0.0, (x, y) => hole.height(x, y))
-  expect placed_share_changed(Pose.identity(), with_hole, inside_rim(hole.radius, 0.005)) >= 0.75
+  expect share_changed(placed(with_hole, inside_rim(hole.radius, 0.005))) >= 0.75
 }
 
 test "the middle of a bare gap reads as untouched if that's 50 cm across, and as changed if 1 m" {
@@ -1973,7 +1938,7 @@ test "the middle of a bare gap reads as untouched if that's 50 cm across, and as
   (radius, share) = each((0.25, 0.0), (0.5, 1.0))
   older = square_scan(edit rng, 0.8, 0.01, (_, _) => 0.0).filter(spot => spot.length() > radius)
   newer = level_grid(0.1, 0.01).filter(spot => spot.length() <= 0.1)
-  expect placed_share_changed(Pose.identity(), older, newer) == share
+  expect share_changed(placed(older, newer)) == share
 }
 
 test "an older close-up has to hold a wide newer scan only if the shared ground is marked" {
@@ -1981,7 +1946,7 @@ test "an older close-up has to hold a wide newer scan only if the shared ground 
   older = square_scan(edit rng, 0.25, 0.012, wavy_bed)
   var job = Job.in_place(older, square_scan(edit rng, 2.0, 0.012, wavy_bed))
   var unmarked = copy job
-  expect unmarked.run() succeeds
+  expect unmarked.align() succeeds
   job.mark(spot => is_in_square(spot.x, spot.y, 0.25))
   expect_could_slide(job)
 }
@@ -1999,15 +1964,15 @@ test "placing takes out an even scale of up to 1.002, and refuses one of 1.003" 
   var job = wide_slab(each(0.9996, 1.002))
   _ = job.place()
   expect job.worst_error() <= 1e-9
-  expect placing_problem_of(wide_slab(1.003)) == :bad_start
+  expect problem_of(wide_slab(1.003), call: :place) == :bad_start
 }
 
 test "the reach is from the tolerance to 1e15, and the limits are at most 1" {
   var job = wide_slab()
-  expect placing_problem_of(job, Options { reach: 0.0049 }) == :bad_options
-  expect placing_problem_of(job, Options { reach: 2e15 }) == :bad_options
-  expect placing_problem_of(job, Options { min_overlap: 1.001 }) == :bad_options
-  expect placing_problem_of(job, Options { min_firmness: 1.001 }) == :bad_options
-  expect placing_problem_of(job, Options { max_misfit: 1.001 }) == :bad_options
+  expect problem_of(job, Options { reach: 0.0049 }, call: :place) == :bad_options
+  expect problem_of(job, Options { reach: 2e15 }, call: :place) == :bad_options
+  expect problem_of(job, Options { min_overlap: 1.001 }, call: :place) == :bad_options
+  expect problem_of(job, Options { min_firmness: 1.001 }, call: :place) == :bad_options
+  expect problem_of(job, Options { max_misfit: 1.001 }, call: :place) == :bad_options
   expect job.place(Options { reach: 1e15 }) succeeds
 }
