@@ -4,140 +4,13 @@ import vectors { vec3 }
 import extra/space { Quat }
 
 import ./src/dig_site {
-  Dig, DigShape, Ripples, RoughGround, Trench, Tripod, View, is_in_square, square_scan, wavy_bed,
+  Dig, DigShape, Ripples, RoughGround, Trench, Tripod, View, any_motion, grid_strings, inset,
+  is_in_square, level_grid, moved_by, peg_at, shifted, square_scan, wavy_bed,
 }
-
-const tolerance = Options {}.tolerance
-
-// Two scans, and the places where the newer one's points belong.
-data Job {
-  older: List<Point>,
-  newer: List<Point>,
-  distances: List<F64>,
-  truth: List<Vector>,
-  start: Transform,
-  marks: List<u8>? = none,
-}
-
-fn colored(positions: [Vector]) -> List<Point> {
-  List.filled_by(positions.size, i => Point {
-    position: positions[i],
-    color: Color { red: u8.wrap(i), green: u8.wrap(i >> 8), blue: 255, alpha: u8.wrap(i * 7) },
-  })
-}
-
-fn scanner() -> Pose {
-  Pose { turn: Quat.from_rotation_vector(vec3(0.1, -0.2, 2.0)), at: vec3(3.0, -1.0, 1.6) }
-}
-
-// Both scans are given in their true places, and the start is shifted by so much in x.
-fn Job.in_place(older: [Vector], truth: [Vector], shift: F64 = 0.0) -> Job {
-  Job {
-    older: colored(older),
-    newer: colored(truth),
-    distances: List.filled(truth.size, -1.0),
-    truth,
-    start: Transform { ..identity(), shift: vec3(shift, 0.0, 0.0) },
-  }
-}
-
-// The newer scan is in coordinates that `transform` takes to their true places.
-fn Job.surveyed(older: [Vector], truth: [Vector], transform: Transform) -> Job {
-  newer = truth.map(spot => {
-    away = spot - transform.shift
-    vec3(away.dot(transform.x_axis), away.dot(transform.y_axis), away.dot(transform.z_axis))
-  })
-
-  Job { ..Job.in_place(older, truth), newer: colored(newer), start: transform }
-}
-
-// The newer scan is in its scanner's own coordinates, and the start is 3 degrees and 5 cm out.
-fn Job.new(edit rng: random.Rng, older: [Vector], truth: [Vector]) -> Job {
-  Job {
-    ..Job.in_place(older, truth),
-    newer: colored(moved_by(scanner().inverse(), truth)),
-    start: Transform.of(dig_site.error(edit rng, 3.0, 0.05).times(scanner())),
-  }
-}
-
-// No direction is up, so this turns the older scan's axes any way at all.
-fn Job.turned(edit rng: random.Rng, older: [Vector], truth: [Vector]) -> Job {
-  axes = dig_site.error(edit rng, 180.0 * rng.float(), 0.0)
-  Job(edit rng, moved_by(axes, older), moved_by(axes, truth))
-}
-
-// How much was dug away: a sloping pit, over 40% of the bed.
-fn depth_dug(x: F64, y: F64) -> F64 {
-  if x > 0.9 { 0.08 + 0.05 * y } else { 0.0 }
-}
-
-fn dug_bed(seed: Int, view: View = View {}) -> Job {
-  var rng = random.new(seed)
-  bed = dig_site.bed(edit rng)
-  older = View {}.scan(edit rng, (x, y) => bed.height(x, y))
-  newer = view.scan(edit rng, (x, y) => bed.height(x, y) - depth_dug(x, y))
-  Job(edit rng, older, newer)
-}
-
-fn Job.align(edit self, options: Options = Options {}) -> Alignment {
-  marks = @marks else return align(@older, edit @newer, edit @distances, @start, options)
-  align_marked(@older, edit @newer, marks, edit @distances, @start, options)
-}
-
-// Places the newer scan by the job's start.
-fn Job.place(edit self, options: Options = Options {}) -> Transform {
-  place(@older, edit @newer, edit @distances, @start, options)
-}
-
-// Aligns a job that has to leave every point less than `bound` from its true place.
-fn Job.align_within(edit self, bound: F64, options: Options = Options {}) -> Alignment {
-  alignment = @align(options)
-  expect @worst_error() < bound
-  alignment
-}
-
-fn Job.worst_error(self) -> F64 {
-  var worst = 0.0
-  for i, point in @newer { worst = max(worst, (point.position - @truth[i]).length()) }
-  worst
-}
-
-// Bits can be compared even where there's a NaN.
-fn Job.changeable_bits(self) -> (List<(u64, u64, u64, Color)>, List<u64>) {
-  points = @newer.map(p => (p.position.x.bits(), p.position.y.bits(), p.position.z.bits(), p.color))
-  (points, @distances.map(distance => distance.bits()))
-}
-
-type Call = align | place
-
-// Makes a call that has to be refused, and to change nothing.
-fn problem_of(job: Job, options: Options = Options {}, call: Call = :align) -> Problem {
-  var tried = copy job
-  tried.make(call, options) catch problem {
-    expect tried.changeable_bits() == job.changeable_bits()
-    return problem
-  }
-
-  panic("the call succeeded")
-}
-
-// Returns the distances from a call on two scans that are already in place.
-fn distances_from(call: Call, older: [Vector], newer: [Vector]) -> List<F64> {
-  var job = Job.in_place(older, newer)
-  job.make(call)
-  job.distances
-}
-
-fn Job.make(edit self, call: Call, options: Options = Options {}) {
-  match call {
-    :align => _ = @align(options)
-    :place => _ = @place(options)
-  }
-}
-
-// Counts the distances that are `bound` or more from the `expected` one.
-fn misread_count(distances: [F64], expected: F64 = 0.0, bound: F64 = tolerance) -> Size {
-  distances.count(distance => not (distance - expected).abs() < bound)
+import ./tests/jobs {
+  Cut, Job, Plot, Seed, bits_of, close_spacing, colored, depth_dug, distances_from, dug_bed,
+  expect_could_slide, expect_right_or_could_slide, misread_count, placed, positions_in, problem_of,
+  scanner, share_changed, tolerance,
 }
 
 test "a dug bed is aligned, and keeps its order and colors" {
@@ -414,9 +287,6 @@ test "a smooth wall that was left only holds the scan if the cut opposite is out
   _ = job.align_within(0.003, Options { reach: 0.15 })
 }
 
-// Each scene takes about a second. For a longer search, raise this limit.
-type Seed = Int where 0 <= it < 32
-
 test "any trench in a level slab that was widened all round could slide" (seed: Seed) {
   var rng = random.new(seed)
   before = Trench(edit rng, 0.003 * rng.float())
@@ -622,10 +492,6 @@ test "any small scans, at any scale, are refused or get finite distances" (
   }
 
   expect distances.all(distance => distance.is_finite() and distance >= 0.0)
-}
-
-fn positions_in(unit: F64, steps: [(i8, i8, i8)]) -> List<Vector> {
-  steps.map(((x, y, z)) => vec3(F64(x), F64(y), F64(z) / 8.0) * unit)
 }
 
 // How far a place is from (1, 1), in whole centimeters squared, so that a rim is exact.
@@ -870,53 +736,6 @@ test "level ground between a tripod's far rings reads as untouched" {
   }
 }
 
-// The next tests are about marks. This spacing gives about 7,000 points to the square meter.
-const close_spacing = 0.012
-
-// Puts the start 5 cm and `degrees` out, about `middle`.
-fn Job.start_off(edit self, edit rng: random.Rng, degrees: F64, middle: Vector) {
-  @start = Transform.of(dig_site.error(edit rng, degrees, 0.05, middle).times(scanner()))
-}
-
-// Marks the points whose true places pass the test.
-fn Job.mark(edit self, is_marked: fn(Vector) -> Bool) {
-  @marks = @truth.map(place => u8(Int(is_marked(place))))
-}
-
-// A square of rough ground, with a corner at the origin.
-data Plot { side: F64, degrees_off: F64 = 2.0, spacing: F64 = close_spacing, slope: F64 = 0.3 }
-
-// How the dug part of a plot is left: lowered by so much with its shape kept, or to a new shape
-// that's about so far down.
-type Cut = lowered(F64) | reshaped(F64)
-
-// Scans the plot before and after it's dug, and marks the ground that was left.
-fn Plot.dug(self, seed: Int, cut: Cut, is_left: fn(Vector) -> Bool) -> Job {
-  var rng = random.new(seed)
-  (ground, floor) = (RoughGround(edit rng, @slope), RoughGround(edit rng, @slope))
-  view = View { width: @side, depth: @side, spacing: @spacing }
-  older = view.scan(edit rng, (x, y) => ground.height(x, y))
-  newer = view.scan(edit rng, (x, y) => match cut {
-    _ if is_left(vec3(x, y, 0.0)) => ground.height(x, y)
-    :lowered(depth) => ground.height(x, y) - depth
-    :reshaped(depth) => floor.height(x, y) - depth
-  })
-
-  var job = Job(edit rng, older, newer)
-  job.start_off(edit rng, @degrees_off, vec3(@side, @side, 0.0) / 2.0)
-  job.mark(is_left)
-  job
-}
-
-fn expect_could_slide(job: Job) {
-  expect problem_of(job) is :could_slide(firmness) and 0.0 <= firmness < Options {}.min_firmness
-}
-
-fn Job.median_distance(self, is_counted: fn(Vector) -> Bool) -> F64 {
-  counted = @distances_where(is_counted)
-  counted.sorted_by(distance => distance)[counted.size / 2]
-}
-
 fn thin_layer_off_most(seed: Int) -> Job {
   Plot { side: 2.0 }.dug(seed, :lowered(0.03), place => place.x > 1.2)
 }
@@ -935,11 +754,6 @@ test "an unmarked layer that's about as thin as the tolerance doesn't tilt the s
   cut = Cut.lowered(each(0.004, 0.008))
   var job = Plot { side: 2.0 }.dug(1, cut, place => place.x > 0.8)
   _ = job.align_within(0.002)
-}
-
-fn bits_of(transform: Transform) -> List<u64> {
-  columns = [transform.x_axis, transform.y_axis, transform.z_axis, transform.shift]
-  columns.flat_map(column => [column.x, column.y, column.z].map(part => part.bits()))
 }
 
 fn transform_bits(job: Job) -> List<u64> {
@@ -980,11 +794,6 @@ test "lowering, shuffling, adding or dropping unmarked points doesn't change the
   building = List.filled_by(1000, _ => vec3(200.0, 10.0 * rng.float(), 10.0 * rng.float()))
   other = job.with_unmarked(edit rng, each(lower, unmarked, unmarked + building, []))
   expect transform_bits(other) == transform_bits(job)
-}
-
-// How far a place is from the nearest side of a plot.
-fn inset(place: Vector, side: F64) -> F64 {
-  min(min(place.x, side - place.x), min(place.y, side - place.y))
 }
 
 test "a narrow rim is enough, and is measured as if it were the whole newer scan" {
@@ -1178,8 +987,6 @@ test "at any scale, unmarked points anywhere are refused, or don't change the tr
   expect job.distances.all(distance => distance.is_finite() and distance >= 0.0)
 }
 
-// The next tests are about placing a scan.
-
 // This takes (x, y, z) to (5 - y, x - 3, z + 1.5).
 const quarter_turn = Transform {
   x_axis: vec3(0.0, 1.0, 0.0),
@@ -1192,8 +999,6 @@ const quarter_turn = Transform {
 fn slab() -> List<Vector> {
   List.filled_by(101 * 101, i => vec3(F64(i % 101), F64(i / 101), 0.0) / 50.0)
 }
-
-fn shifted(points: [Vector], shift: Vector) -> List<Vector> { points.map(point => point + shift) }
 
 // The slab before and after its middle square meter is dug. Its first corner is at `corner`.
 fn dug_slab(depth: F64 = 0.1, corner: Vector = Vector.zero()) -> Job {
@@ -1370,8 +1175,6 @@ test "an alignment that ends with a shift past the limit can't be placed again" 
   expect problem_of(job, options, call: :place) == :bad_start
 }
 
-// The next tests are about scans whose spacing is uneven.
-
 // A square site, with a square in its middle that's scanned more densely.
 data DenseMiddle { half_side: F64, spacing: F64, dense_half_side: F64, dense_spacing: F64 }
 
@@ -1432,16 +1235,6 @@ test "ground counts by its area, however densely the dug part was scanned" (seed
 
   var job = Job.turned(edit rng, older, newer)
   expect job.align_within(tolerance).evidence.overlap.is_near(1.0 - dug_share, 0.05)
-}
-
-// The next tests are about ground that repeats.
-
-fn expect_right_or_could_slide(job: Job) {
-  var tried = copy job
-  _ = tried.align_within(tolerance) catch problem {
-    expect problem is :could_slide(_)
-    expect tried.changeable_bits() == job.changeable_bits()
-  }
 }
 
 fn mound(x: F64, y: F64) -> F64 { 0.08 * (-(x * x + y * y) / 0.02).exp() }
@@ -1523,8 +1316,6 @@ test "a pattern is aligned only where a mound tells its repeats apart, and then 
   if has_mound { _ = job.align_within(tolerance) } else { expect_could_slide(job) }
 }
 
-// The next tests are about thin walls.
-
 // A level slab with a hollow, and two upright walls 1.5 m long, along x = -0.6 and y = -0.6.
 data Formwork { thickness: F64 = 0.1, height: F64 = 0.6, hollow_depth: F64 = 0.1 }
 
@@ -1580,18 +1371,6 @@ test "no thin wall misplaces a scan, whichever sides it was seen from" (seed: Se
   expect_right_or_could_slide(job)
 }
 
-// The next tests are about the ground between the older scan's points.
-
-// An exact grid at z = 0, from `-half_side` to `half_side` in x and y.
-fn level_grid(half_side: F64, spacing: F64) -> List<Vector> {
-  steps = (half_side / spacing).round().to_int() else panic("the spacing is over 0")
-  across = 2 * steps + 1
-  List.filled_by(
-    across * across,
-    i => vec3(F64(i % across - steps), F64(i / across - steps), 0.0) * spacing,
-  )
-}
-
 // Lines at z = 0 that are `gap` apart, from 0 to 2 in x and y, with 1 mm of noise each way.
 fn scan_lines(edit rng: random.Rng, gap: F64, spacing: F64) -> List<Vector> {
   lines = 1 + ((2.0 / gap).round().to_int() else panic("the gap is over 0"))
@@ -1626,25 +1405,11 @@ test "wherever both scans lie, ground between lines up to 12 cm apart reads as u
   expect misread_count(placed(older, newer, motion)) == 0
 }
 
-fn moved_by(motion: Pose, points: [Vector]) -> List<Vector> {
-  points.map(point => motion.transform_point(point))
-}
-
 test "thin ground reads the same with a close-up merged in" {
   depth = each(0.0, 0.03)
   older = level_grid(2.0, 0.1) + shifted(level_grid(0.3, 0.005), vec3(0.01, 0.01, 0.0))
   newer = shifted(level_grid(1.0, 0.01), vec3(0.0, 0.0, -depth))
   expect misread_count(placed(older, newer), depth) == 0
-}
-
-fn peg_at(x: F64, y: F64) -> List<Vector> { List.filled_by(61, i => vec3(x, y, 0.005 * F64(i))) }
-
-// Three strings each way, 50 cm apart and 4 m long. The middle ones are where x or y is `middle`.
-fn grid_strings(middle: F64, height: F64) -> List<Vector> {
-  List.filled_by(6 * 801, i => {
-    (across, along) = (middle + 0.5 * F64(i % 3 - 1), 0.005 * F64(i / 6 - 400))
-    if i % 6 < 3 { vec3(across, along, height) } else { vec3(along, across, height) }
-  })
 }
 
 test "thin ground reads the same beside a peg and under strings, which are surface too" {
@@ -1700,8 +1465,6 @@ test "ground between dense scan lines reads as untouched under strings" {
   expect misread_count(placed(lines + grid_strings(0.05, 0.03), level_grid(0.7, 0.02))) == 0
 }
 
-// The next tests are about things that the older scan saw from one side, and that are gone.
-
 const near_tripod = Tripod { x: -1.5, y: -0.5, step: 0.002, half_side: 0.6 }
 const far_tripod = Tripod { x: -3.0, y: -1.0, step: 0.003, half_side: 0.6 }
 
@@ -1713,19 +1476,6 @@ fn seen_from(
   height: fn(F64, F64) -> F64,
 ) -> List<Vector> {
   tripod.scan(edit rng, top + 0.001, 0.001, spot => spot.z < height(spot.x, spot.y))
-}
-
-fn share_changed(distances: [F64]) -> F64 {
-  F64(distances.count(distance => distance > 0.005)) / F64(distances.size)
-}
-
-// Moves two scans that are in place by one motion, and returns the distances from placing them.
-fn placed(older: [Vector], newer: [Vector], motion: Pose = Pose.identity()) -> List<F64> {
-  distances_from(:place, moved_by(motion, older), moved_by(motion, newer))
-}
-
-fn any_motion(edit rng: random.Rng) -> Pose {
-  dig_site.error(edit rng, 180.0 * rng.float(), 100.0 * rng.float())
 }
 
 // This tries the scans where they are, and turned and shifted together.
@@ -1882,8 +1632,6 @@ test "neither a planning frame nor a short string is taken for a bone" {
   expect share_changed(placed(older, level_grid(0.4, 0.02), any_motion(edit rng))) == 0.0
 }
 
-// The rest of this file has the cases of the ticket that tidied the library.
-
 test "scans in millimeters are aligned and measured, with the options in millimeters" {
   var rng = random.new(1)
   older = square_scan(edit rng, 1.0, 0.012, wavy_bed)
@@ -1895,16 +1643,6 @@ test "scans in millimeters are aligned and measured, with the options in millime
   left = job.distances_where(spot => spot.x < 350.0)
   expect 100 * left.count(distance => distance > 5.0) < left.size
   expect job.distances_where(spot => spot.x > 550.0).all(distance => distance > 50.0)
-}
-
-fn Job.distances_where(self, is_counted: fn(Vector) -> Bool) -> List<F64> {
-  var counted = List<F64>()
-  for i, place in @truth {
-    if is_counted(place) { counted.push(@distances[i]) }
-  }
-
-  expect not counted.is_empty()
-  counted
 }
 
 test "five rounds of digging, each aligned to the last, don't drift" {

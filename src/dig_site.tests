@@ -284,3 +284,42 @@ fn Tripod.looks_away(self, bearing: F64) -> Bool {
   to_closest = max(-(@x * bearing.cos() + @y * bearing.sin()), 0.0)
   (@x + to_closest * bearing.cos()).hypot(@y + to_closest * bearing.sin()) > 1.5 * @half_side
 }
+
+pub fn any_motion(edit rng: random.Rng) -> Pose {
+  error(edit rng, 180.0 * rng.float(), 100.0 * rng.float())
+}
+
+pub fn moved_by(motion: Pose, points: [Vector]) -> List<Vector> {
+  points.map(point => motion.transform_point(point))
+}
+
+pub fn shifted(points: [Vector], shift: Vector) -> List<Vector> {
+  points.map(point => point + shift)
+}
+
+// An exact grid at z = 0, from `-half_side` to `half_side` in x and y.
+pub fn level_grid(half_side: F64, spacing: F64) -> List<Vector> {
+  steps = (half_side / spacing).round().to_int() else panic("the spacing is over 0")
+  across = 2 * steps + 1
+  List.filled_by(
+    across * across,
+    i => vec3(F64(i % across - steps), F64(i / across - steps), 0.0) * spacing,
+  )
+}
+
+// How far a place is from the nearest side of a plot.
+pub fn inset(place: Vector, side: F64) -> F64 {
+  min(min(place.x, side - place.x), min(place.y, side - place.y))
+}
+
+pub fn peg_at(x: F64, y: F64) -> List<Vector> {
+  List.filled_by(61, i => vec3(x, y, 0.005 * F64(i)))
+}
+
+// Three strings each way, 50 cm apart and 4 m long. The middle ones are where x or y is `middle`.
+pub fn grid_strings(middle: F64, height: F64) -> List<Vector> {
+  List.filled_by(6 * 801, i => {
+    (across, along) = (middle + 0.5 * F64(i % 3 - 1), 0.005 * F64(i / 6 - 400))
+    if i % 6 < 3 { vec3(across, along, height) } else { vec3(along, across, height) }
+  })
+}
