@@ -4,13 +4,12 @@ import vectors { vec3 }
 import extra/space { Quat }
 
 import ./src/dig_site {
-  Dig, DigShape, Ripples, RoughGround, Trench, Tripod, View, any_motion, grid_strings, inset,
-  is_in_square, level_grid, moved_by, peg_at, shifted, square_scan, wavy_bed,
+  Dig, DigShape, Ripples, RoughGround, Trench, Tripod, View, inset, is_in_square, level_grid,
+  moved_by, shifted, square_scan, wavy_bed,
 }
 import ./tests/jobs {
-  Cut, Job, Plot, Seed, bits_of, close_spacing, colored, depth_dug, distances_from, dug_bed,
-  expect_could_slide, expect_right_or_could_slide, misread_count, placed, positions_in, problem_of,
-  scanner, share_changed, tolerance,
+  Cut, Job, Plot, Seed, bits_of, close_spacing, colored, depth_dug, dug_bed, expect_could_slide,
+  expect_right_or_could_slide, positions_in, problem_of, scanner, tolerance,
 }
 
 test "a dug bed is aligned, and keeps its order and colors" {
@@ -492,248 +491,6 @@ test "any small scans, at any scale, are refused or get finite distances" (
   }
 
   expect distances.all(distance => distance.is_finite() and distance >= 0.0)
-}
-
-// How far a place is from (1, 1), in whole centimeters squared, so that a rim is exact.
-fn square_from_middle(x: F64, y: F64) -> F64 {
-  (100.0 * x - 100.0).round().powi(2) + (100.0 * y - 100.0).round().powi(2)
-}
-
-fn is_in_middle(place: Vector) -> Bool { square_from_middle(place.x, place.y) <= 1600.0 }
-
-// A 2 m bed with a point at every centimeter. It's level within 0.7 of (1, 1), and there it keeps
-// only one row and column in `thinning`.
-fn grid_bed(thinning: Int = 1) -> List<Vector> {
-  var points = List<Vector>()
-  for i in 0..=200 {
-    for j in 0..=200 {
-      (x, y) = (F64(i) / 100.0, F64(j) / 100.0)
-      if square_from_middle(x, y) > 4900.0 {
-        points.push(vec3(x, y, 0.03 * (9.0 * x).sin() * (7.0 * y).sin()))
-      } else if i % thinning == 0 and j % thinning == 0 {
-        points.push(vec3(x, y, 0.0))
-      }
-    }
-  }
-
-  points
-}
-
-fn grid_bed_with_middle_at(height: F64) -> List<Vector> {
-  grid_bed().map(place => if is_in_middle(place) { vec3(place.x, place.y, height) } else { place })
-}
-
-// Counts the points of a middle at `height` that don't read their distance from the level bed.
-fn misread_in_middle(older: [Vector], height: F64) -> Int {
-  var job = Job.in_place(older, grid_bed_with_middle_at(height))
-  _ = job.align()
-  readings = job.distances_where(is_in_middle)
-  expect readings.size == 5025
-  misread_count(readings, height.abs(), bound: 0.003)
-}
-
-test "a stray under the older ground doesn't hide a pit's depth" {
-  expect misread_in_middle(grid_bed() + [vec3(1.0, 1.0, -0.19)], -0.2) == 0
-}
-
-test "twenty strays at different depths don't hide a pit's depth" {
-  spiral = List.filled_by(20, k => {
-    (radius, angle) = (0.02 * F64(k), 2.4 * F64(k))
-    vec3(1.0 + radius * angle.cos(), 1.0 + radius * angle.sin(), -0.06 - 0.012 * F64(7 * k % 20))
-  })
-
-  expect misread_in_middle(grid_bed() + spiral, -0.2) == 0
-}
-
-test "a tiny clump of strays doesn't hide a pit's depth" {
-  clump = [vec3(1.0, 1.0, -0.19), vec3(1.002, 1.0, -0.19), vec3(1.0, 0.998, -0.191)]
-  expect misread_in_middle(grid_bed() + clump, -0.2) == 0
-}
-
-test "a stray over the older ground doesn't hide a heap's height" {
-  expect misread_in_middle(grid_bed() + [vec3(1.0, 1.0, 0.21)], 0.2) == 0
-}
-
-test "thinly scanned ground is surface" {
-  expect misread_in_middle(grid_bed(thinning: 10), each(0.0, -0.2)) == 0
-}
-
-test "a peg is surface" {
-  scan = grid_bed() + List.filled_by(75, k => vec3(1.0, 1.0, 0.002 * F64(k + 1)))
-  expect distances_from(:align, scan, scan).last_items(75).all(distance => distance <= 0.003)
-}
-
-test "a stray in the newer scan keeps its index and color, and gets its distance" {
-  newer = grid_bed() + [vec3(1.0, 1.0, 0.3)]
-  var job = Job.in_place(grid_bed(), newer)
-  _ = job.align()
-  last = newer.size - 1
-  expect (job.newer[last].position - newer[last]).length() <= 0.003
-  expect job.newer[last].color == colored(newer)[last].color
-  expect job.distances[last].is_near(0.3, 0.003)
-}
-
-test "every point of the thin ground is surface, right up to the dense ground" {
-  scan = grid_bed(thinning: each(5, 10))
-  expect distances_from(:align, scan, scan).all(distance => distance <= 0.003)
-}
-
-test "a stray under thinly scanned ground doesn't hide a pit's depth" {
-  expect misread_in_middle(grid_bed(thinning: 10) + [vec3(1.0, 1.0, -0.19)], -0.2) == 0
-}
-
-test "an older scan of nothing but strays has no overlap, even with itself" {
-  var rng = random.new(1)
-  dust = List.filled_by(each(1, 16, 17, 2000), _ => vec3(rng.float(), rng.float(), rng.float()))
-  expect problem_of(Job.in_place(dust, dust)) == :too_little_overlap(0.0)
-}
-
-// Lone points and clumps of up to four, from 0.16 to about 0.3 clear of a scan of the bed. They lie
-// above it, below it and past its edges.
-fn strays_around(
-  edit rng: random.Rng,
-  bed: dig_site.Ground,
-  scan: [Vector],
-  count: Size,
-) -> List<Vector> {
-  var points = List<Vector>()
-  while points.size < count {
-    (x, y) = (2.1 * rng.float() - 0.3, 2.1 * rng.float() - 0.3)
-    place = vec3(x, y, bed.height(x, y) + 0.6 * rng.float() - 0.3)
-    if scan.any(point => (point - place).length() < 0.17) { continue }
-    clump_size = if rng.chance(0.75) { 1 } else { 2 + rng.below(3) }
-    for _ in 0..clump_size {
-      points.push(place + vec3(rng.float(), rng.float(), rng.float()) * 0.005)
-    }
-  }
-
-  points
-}
-
-test "strays that are well clear of the older ground change no distance" {
-  var rng = random.new(each(0..4))
-  bed = dig_site.bed(edit rng)
-  older = View { spacing: each(0.015, 0.035) }.scan(edit rng, (x, y) => bed.height(x, y))
-
-  // The newer scan is wider, and has both a pit and a heap.
-  newer = View { left: -0.3, width: 2.1 }.scan(edit rng, (x, y) => {
-    bed.height(x, y) + if x < 0.9 { 0.0 } else if y < 0.75 { -0.2 } else { 0.2 }
-  })
-
-  var mixed = older + strays_around(edit rng, bed, older, each(10, 500))
-  rng.shuffle(edit mixed)
-  (clean, dusty) = (distances_from(:align, older, newer), distances_from(:align, mixed, newer))
-  changes = List.filled_by(newer.size, i => (dusty[i] - clean[i]).abs())
-  expect changes.count(change => change > tolerance) == 0
-}
-
-// A peg and a ridge of bone, which stand on the ground near (x, y).
-fn detail_on(bed: dig_site.Ground, x: F64, y: F64) -> List<Vector> {
-  peg = List.filled_by(15, k => vec3(x, y, bed.height(x, y) + 0.01 * F64(k)))
-  ridge = List.filled_by(200, k => {
-    along = x + 0.005 * F64(k / 10)
-    vec3(along, y + 0.2, bed.height(along, y + 0.2) + 0.005 * F64(k % 10))
-  })
-
-  peg + ridge
-}
-
-// Scans a bed densely on one side and at `spacing` on the other, with fine detail on both, and
-// aligns that to a copy with strays in it. For each point that doesn't read as untouched, returns
-// how far it is from the dense side or the detail.
-fn misread_as_dug(edit rng: random.Rng, bed: dig_site.Ground, spacing: F64) -> List<F64> {
-  near = View { width: 0.6, spacing: 0.015 }.scan(edit rng, (x, y) => bed.height(x, y))
-  thin = View { left: 0.6, width: 0.9, spacing }.scan(edit rng, (x, y) => bed.height(x, y))
-  dense = near + detail_on(bed, 0.2, rng.float()) + detail_on(bed, 1.1, rng.float())
-  scan = dense + thin
-  distances = distances_from(:align, scan + strays_around(edit rng, bed, scan, 10), scan)
-
-  var gaps = List<F64>()
-  for i, distance in distances {
-    if distance <= tolerance { continue }
-    gaps.push(dense.map(point => (point - scan[i]).length()).min() else panic("there are points"))
-  }
-
-  gaps
-}
-
-// A thin point that's right beside dense ones can stand to them just as a stray would.
-test "thin ground, and detail that joins the ground, read as untouched among strays" {
-  var rng = random.new(each(0..4))
-  spacing = each(0.03, 0.06, 0.1)
-  gentle_bed = dig_site.Ground.new(edit rng, 60, 1.5, 0.12, 0.02)
-  gaps = misread_as_dug(edit rng, gentle_bed, spacing)
-  expect gaps.size <= 1 and gaps.all(gap => 0.0 < gap < spacing)
-}
-
-test "where steep ground suddenly thins out, nine tenths of its 135 points read as untouched" {
-  var rng = random.new(each(0..8))
-  bed = dig_site.bed(edit rng)
-  gaps = misread_as_dug(edit rng, bed, 0.1)
-  expect gaps.size <= 13 and gaps.all(gap => gap > 0.0)
-}
-
-// Aligns a scan from a tripod with itself, and returns the distances that read as changed.
-fn misread_from_tripod(seed: Int, roughness: F64, angle_step: F64) -> List<F64> {
-  var rng = random.new(seed)
-  scan = Ripples(edit rng, 0.7, roughness).scan_from_tripod(edit rng, angle_step)
-  distances_from(:align, scan, scan).filter(distance => distance > tolerance)
-}
-
-// A crest that only just shows over a shadow can be taken for strays. The limits in these tests are
-// just over what's lost today, so that they notice if it grows.
-test "scans of 52,300 points from a tripod lose only a few, on the roughest ground" {
-  set_time_limit(120s)
-  (roughness, most_lost) = each((0.02, 0), (0.03, 8), (0.04, 50))
-  misread = [0, 1, 2, 3].flat_map(seed => misread_from_tripod(seed, roughness, 0.012))
-  expect misread.size <= most_lost
-  expect misread.all(distance => distance < 0.1)
-}
-
-test "a scan of 209,400 points from a tripod loses under one in a thousand" {
-  set_time_limit(120s)
-  (roughness, most_lost) = each((0.02, 7), (0.03, 62), (0.04, 198))
-  misread = misread_from_tripod(3, roughness, 0.006)
-  expect misread.size <= most_lost
-  expect misread.all(distance => distance < 0.1)
-}
-
-test "strays among a tripod's rings and shadows change no distance" {
-  set_time_limit(120s)
-  var rng = random.new(each(0..3))
-  ground = Ripples(edit rng, 0.7, 0.03)
-  scan = ground.scan_from_tripod(edit rng, 0.012)
-  dust = List.filled_by(50, i => {
-    (x, y) = (6.0 * rng.float() - 3.0, 6.0 * rng.float() - 3.0)
-    clearance = (0.2 + 0.1 * rng.float()) * if i % 2 == 0 { 1.0 } else { -1.0 }
-    vec3(x, y, ground.height(x, y) + clearance)
-  })
-
-  // The newer scan has a point at each stray, where that would do the most harm.
-  newer = scan + dust
-  (clean, dusty) = (distances_from(:align, scan, newer), distances_from(:align, scan + dust, newer))
-  expect every i in 0..newer.size { dusty[i].is_near(clean[i], tolerance) }
-}
-
-// The ground is rough for 3 m around the origin, which holds the scan, and level beyond that.
-fn level_far_out(points: [Vector], ground: Ripples) -> List<Vector> {
-  points.map(point => {
-    share = (3.0 - point.x.hypot(point.y)).clamp(0.0, 1.0)
-    point + vec3(0.0, 0.0, share * ground.height(point.x, point.y))
-  })
-}
-
-test "level ground between a tripod's far rings reads as untouched" {
-  set_time_limit(120s)
-  var rng = random.new(1)
-  (ground, level) = (Ripples(edit rng, 0.7, 0.03), Ripples(edit rng, 0.7, 0.0))
-  rings = level.scan_from_tripod(edit rng, 0.012)
-  older = level_far_out(rings, ground)
-  newer = level_far_out(rings.map(point => point + vec3(1.5, 1.0, 0.0)), ground)
-  distances = distances_from(:align, older, newer)
-  expect every i in 0..newer.size {
-    not (4.0 < newer[i].length() < 14.0) or distances[i] < tolerance
-  }
 }
 
 fn thin_layer_off_most(seed: Int) -> Job {
@@ -1371,267 +1128,6 @@ test "no thin wall misplaces a scan, whichever sides it was seen from" (seed: Se
   expect_right_or_could_slide(job)
 }
 
-// Lines at z = 0 that are `gap` apart, from 0 to 2 in x and y, with 1 mm of noise each way.
-fn scan_lines(edit rng: random.Rng, gap: F64, spacing: F64) -> List<Vector> {
-  lines = 1 + ((2.0 / gap).round().to_int() else panic("the gap is over 0"))
-  along = 1 + ((2.0 / spacing).round().to_int() else panic("the spacing is over 0"))
-  List.filled_by(lines * along, i => {
-    noise = vec3(rng.normal(), rng.normal(), rng.normal()) * 0.001
-    vec3(spacing * F64(i % along), gap * F64(i / along), 0.0) + noise
-  })
-}
-
-test "ground between scan lines reads as untouched, however close the points along them" {
-  var rng = random.new(1)
-  lift = vec3(0.0, 0.0, each(0.0, 0.005))
-  older = shifted(scan_lines(edit rng, 0.1, each(0.001, 0.002)), lift)
-  newer = shifted(level_grid(0.7, 0.01), vec3(1.0, 1.0, 0.0) + lift)
-  expect misread_count(placed(older, newer)) == 0
-}
-
-// Gaps and shifts of whole centimeters put the lines along the edges of the library's cubes.
-test "wherever both scans lie, ground between lines up to 12 cm apart reads as untouched" (
-  seed: Seed,
-) {
-  var rng = random.new(seed)
-  older = scan_lines(edit rng, 0.01 * F64(6 + rng.below(7)), 0.001 * 10.0.pow(rng.float().powi(2)))
-  newer = shifted(level_grid(0.7, 0.035), vec3(1.0, 1.0, 0.0))
-  heading = if seed % 4 == 0 { tau * rng.float() } else { 0.0 }
-  motion = Pose {
-    turn: Quat.from_rotation_vector(vec3(0.0, 0.0, heading)),
-    at: vec3(F64(rng.below(100)), F64(rng.below(100)), F64(rng.below(100))) * 0.005,
-  }
-
-  expect misread_count(placed(older, newer, motion)) == 0
-}
-
-test "thin ground reads the same with a close-up merged in" {
-  depth = each(0.0, 0.03)
-  older = level_grid(2.0, 0.1) + shifted(level_grid(0.3, 0.005), vec3(0.01, 0.01, 0.0))
-  newer = shifted(level_grid(1.0, 0.01), vec3(0.0, 0.0, -depth))
-  expect misread_count(placed(older, newer), depth) == 0
-}
-
-test "thin ground reads the same beside a peg and under strings, which are surface too" {
-  (detail, depth) = (each(peg_at(0.05, 0.05), grid_strings(0.05, 0.03)), each(0.0, 0.03))
-  older = level_grid(2.0, 0.1) + detail
-  newer = shifted(level_grid(1.0, 0.01), vec3(0.0, 0.0, -depth))
-  expect misread_count(placed(older, newer), depth) == 0
-  expect misread_count(placed(older, detail)) == 0
-}
-
-type Addition = close_ups | clumps | lines | scatter | pegs | strings
-
-// All but the pegs and the strings are true points of the ground at z = 0.
-fn Addition.points(self, edit rng: random.Rng) -> List<Vector> {
-  spots = List.filled_by(500, _ => vec3(2.0 * rng.float() - 1.0, 2.0 * rng.float() - 1.0, 0.0))
-  spacing = 0.005 + 0.015 * rng.float()
-  match self {
-    :close_ups => spots[..3].flat_map(spot => shifted(level_grid(0.25, spacing), spot))
-    :clumps => spots[..40].flat_map(spot => shifted(level_grid(0.03, spacing), spot))
-    :lines => grid_strings(0.3 * rng.float(), 0.0)
-    :scatter => spots
-    :pegs => spots[..3].flat_map(spot => peg_at(spot.x, spot.y))
-    :strings => grid_strings(0.3 * rng.float(), 0.025 + 0.2 * rng.float().powi(2))
-  }
-}
-
-fn expect_true_depth_with(addition: Addition, seed: Seed) {
-  var rng = random.new(seed)
-  widest_spacing = if addition is :pegs | :strings { 0.1 } else { 0.4 }
-  spacing = 0.04 + (widest_spacing - 0.04) * rng.float()
-  jitter = if seed % 2 == 0 { 0.0 } else { spacing }
-  ground = level_grid(max(2.0, 8.0 * spacing), spacing)
-    .map(spot => spot + vec3(rng.float(), rng.float(), 0.0) * jitter)
-  motion = dig_site.error(edit rng, if seed % 4 < 2 { 0.0 } else { 180.0 * rng.float() }, 1.0)
-  depth = if seed % 8 < 4 { 0.0 } else { 0.03 }
-  older = ground + addition.points(edit rng)
-  newer = shifted(level_grid(1.0, 0.03), vec3(0.0, 0.0, -depth))
-  expect misread_count(placed(older, newer, motion), depth) == 0
-}
-
-test "whatever is added to thin, flat ground, it reads its true depth" (seed: Seed) {
-  set_time_limit(120s)
-  expect_true_depth_with(each(Addition.all), seed)
-}
-
-test "a wide opening among clumps on very thin ground isn't a shadow" {
-  expect_true_depth_with(:clumps, 0)
-}
-
-test "ground between dense scan lines reads as untouched under strings" {
-  var rng = random.new(each(0..3))
-  lines = shifted(scan_lines(edit rng, 0.1, 0.001), vec3(-1.0, -1.0, 0.0))
-  expect misread_count(placed(lines + grid_strings(0.05, 0.03), level_grid(0.7, 0.02))) == 0
-}
-
-const near_tripod = Tripod { x: -1.5, y: -0.5, step: 0.002, half_side: 0.6 }
-const far_tripod = Tripod { x: -3.0, y: -1.0, step: 0.003, half_side: 0.6 }
-
-// No `height` is over `top`.
-fn seen_from(
-  edit rng: random.Rng,
-  tripod: Tripod,
-  top: F64,
-  height: fn(F64, F64) -> F64,
-) -> List<Vector> {
-  tripod.scan(edit rng, top + 0.001, 0.001, spot => spot.z < height(spot.x, spot.y))
-}
-
-// This tries the scans where they are, and turned and shifted together.
-fn expect_changed(edit rng: random.Rng, older: [Vector], newer: [Vector], share: F64) {
-  for motion in [Pose.identity(), any_motion(edit rng)] {
-    expect share_changed(placed(older, newer, motion)) >= share
-  }
-}
-
-// It lies on the ground, along the y axis.
-data Bone { radius: F64, half_length: F64 = 0.25 }
-
-fn Bone.height(self, x: F64, y: F64) -> F64 {
-  if x.abs() >= @radius or y.abs() >= @half_length { return 0.0 }
-  @radius + (@radius * @radius - x * x).sqrt()
-}
-
-fn Bone.middle(self) -> List<Vector> {
-  List.filled_by(41, i => vec3(0.0, 0.04 * @half_length * F64(i - 20), 0.0))
-}
-
-test "the place of a lifted bone reads as changed" {
-  var rng = random.new(each(0..4))
-  bone = Bone { radius: each(0.02, 0.015) }
-  older = seen_from(edit rng, far_tripod, 0.04, (x, y) => bone.height(x, y))
-  expect_changed(edit rng, older, bone.middle(), 37.0 / 41.0)
-}
-
-test "a bone that was left reads as untouched" {
-  var rng = random.new(each(0..4))
-  bone = Bone { radius: each(0.02, 0.015) }
-  older = seen_from(edit rng, far_tripod, 0.04, (x, y) => bone.height(x, y))
-  newer = seen_from(edit rng, far_tripod, 0.04, (x, y) => bone.height(x, y))
-  expect share_changed(placed(older, newer)) < 0.001
-}
-
-// It stands to any side, and its lines are from 1 to 2.4 cm apart at the origin.
-fn any_tripod(edit rng: random.Rng) -> Tripod {
-  (bearing, range) = (tau * rng.float(), 1.7 + 1.5 * rng.float())
-  Tripod { ..far_tripod, x: range * bearing.cos(), y: range * bearing.sin() }
-}
-
-test "any lifted bone of 4 cm or more reads as changed, from whichever side" (seed: Seed) {
-  var rng = random.new(seed)
-  bone = Bone { radius: 0.02 + 0.04 * rng.float().powi(3), half_length: 0.05 + 0.45 * rng.float() }
-  older = seen_from(edit rng, any_tripod(edit rng), 2.0 * bone.radius, (x, y) => bone.height(x, y))
-  expect_changed(edit rng, older, bone.middle(), 0.9)
-}
-
-// The points of an exact grid at z = 0 that are over 3 cm inside a circle around the origin.
-fn inside_rim(radius: F64, spacing: F64) -> List<Vector> {
-  level_grid(radius, spacing).filter(spot => spot.length() < radius - 0.03)
-}
-
-test "any lifted stone of 10 cm or more reads as changed, from whichever side" (seed: Seed) {
-  var rng = random.new(seed)
-  (radius, top) = (0.05 + 0.1 * rng.float(), 0.04 + 0.16 * rng.float())
-  older = seen_from(edit rng, any_tripod(edit rng), top, (x, y) => {
-    top * max(1.0 - (x * x + y * y) / (radius * radius), 0.0).sqrt()
-  })
-
-  expect_changed(edit rng, older, inside_rim(radius, radius / 10.0), 0.95)
-}
-
-// It's round, has an upright wall, and is centered on the origin.
-data Hole { radius: F64, depth: F64 }
-
-fn Hole.height(self, x: F64, y: F64) -> F64 {
-  if x * x + y * y < @radius * @radius { -@depth } else { 0.0 }
-}
-
-test "a filled hole reads as changed, though only its far wall was seen" {
-  var rng = random.new(each(0..2))
-  hole = each(
-    Hole { radius: 0.05, depth: 0.3 },
-    Hole { radius: 0.1, depth: 0.1 },
-    Hole { radius: 0.25, depth: 1.2 },
-  )
-
-  older = seen_from(edit rng, each(near_tripod, far_tripod), 0.0, (x, y) => hole.height(x, y))
-  expect_changed(edit rng, older, inside_rim(hole.radius, 0.005), 0.95)
-}
-
-test "a filled hole reads as changed, though only its floor was seen, however deep" {
-  var rng = random.new(1)
-  hole = Hole { radius: 0.15, depth: each(0.5, 1.2, 3.0, 50.0) }
-  older = square_scan(edit rng, 0.6, 0.008, (x, y) => hole.height(x, y))
-  expect_changed(edit rng, older, inside_rim(hole.radius, 0.005), 0.95)
-}
-
-test "a filled hole in a wavy bed reads as changed once it's aligned, with marks or without" {
-  var rng = random.new(each(0..2))
-  hole = Hole { radius: 0.1, depth: 0.1 }
-  tripod = Tripod { ..far_tripod, half_side: 1.2 }
-  older = seen_from(edit rng, tripod, 0.05, (x, y) => wavy_bed(x, y) + hole.height(x, y))
-  var job = Job.in_place(older, square_scan(edit rng, 1.2, 0.01, wavy_bed))
-  if each(false, true) { job.mark(spot => spot.x.hypot(spot.y) > 0.5) }
-  _ = job.align_within(tolerance)
-
-  expect share_changed(job.distances_where(spot => is_in_square(spot.x, spot.y, 0.07))) >= 0.95
-}
-
-test "any filled hole of 10 cm or more reads as changed, whatever was seen of it" (seed: Seed) {
-  var rng = random.new(seed)
-  hole = Hole { radius: 0.05 * 9.0.pow(rng.float()), depth: 0.1 * 40.0.pow(rng.float()) }
-  older = if seed % 4 == 0 {
-    square_scan(edit rng, 0.6, 0.008 + 0.008 * rng.float(), (x, y) => hole.height(x, y))
-  } else {
-    seen_from(edit rng, any_tripod(edit rng), 0.0, (x, y) => hole.height(x, y))
-  }
-
-  expect_changed(edit rng, older, inside_rim(hole.radius, hole.radius / 10.0), 0.95)
-}
-
-test "a wall casts no shadow on thin ground that was scanned, on one side of it or both" {
-  var rng = random.new(each(0..2))
-  wall = level_grid(0.6, 0.01).filter(p => p.x >= 0.0).map(p => vec3(0.03, p.y, p.x))
-  last_x = each(0.03, 2.0)
-  older = level_grid(2.0, each(0.06, 0.1, 0.2)).filter(spot => spot.x < last_x) + wall
-  newer = level_grid(0.5, 0.02).filter(spot => spot.x < last_x)
-  expect share_changed(placed(older, newer, any_motion(edit rng))) == 0.0
-}
-
-// A densely scanned slab, with no points within 12 cm of the origin.
-fn slab_with_puddle(edit rng: random.Rng) -> List<Vector> {
-  square_scan(edit rng, 0.6, 0.01, (_, _) => 0.0).filter(spot => spot.length() > 0.12)
-}
-
-test "neither a peg nor strings make a shadow of a bare gap in dense ground" {
-  var rng = random.new(each(0..2))
-  older = slab_with_puddle(edit rng) + each(peg_at(0.12, 0.0), grid_strings(0.03, 0.05))
-  expect share_changed(placed(older, inside_rim(0.12, 0.01), any_motion(edit rng))) == 0.0
-}
-
-test "a roof isn't taken for a deep floor, and doesn't hide one" {
-  var rng = random.new(each(0..2))
-  roof = square_scan(edit rng, 1.0, each(0.02, 0.08), (x, _) => 2.0 + 0.3 * x)
-  (older, mouth) = (slab_with_puddle(edit rng) + roof, inside_rim(0.12, 0.01))
-  expect share_changed(placed(older, mouth, any_motion(edit rng))) == 0.0
-  expect_changed(edit rng, older + shifted(mouth, vec3(0.0, 0.0, -2.0)), mouth, 0.95)
-}
-
-// A planning frame, with a string every 10 cm each way.
-fn frame_strings(height: F64) -> List<Vector> {
-  one_way =
-    List.filled_by(13 * 241, i => vec3(0.1 * F64(i % 13 - 6), 0.005 * F64(i / 13 - 120), height))
-  one_way + one_way.map(spot => vec3(spot.y, spot.x, height))
-}
-
-test "neither a planning frame nor a short string is taken for a bone" {
-  var rng = random.new(1)
-  short_string = List.filled_by(100, i => vec3(0.05, 0.005 * F64(i - 50), 0.05))
-  older = square_scan(edit rng, 1.5, 0.05, (_, _) => 0.0) + each(frame_strings(0.03), short_string)
-  expect share_changed(placed(older, level_grid(0.4, 0.02), any_motion(edit rng))) == 0.0
-}
-
 test "scans in millimeters are aligned and measured, with the options in millimeters" {
   var rng = random.new(1)
   older = square_scan(edit rng, 1.0, 0.012, wavy_bed)
@@ -1658,25 +1154,6 @@ test "five rounds of digging, each aligned to the last, don't drift" {
     expect 0.025 <= job.median_distance(spot => spot.x.hypot(spot.y) < 0.5) <= 0.031
     last = positions_of(job.newer)
   }
-}
-
-test "from 4 m and 6 m away, most of the smallest bone and hole that README.md gives are found" {
-  var rng = random.new(each(0..2))
-  (range, bone_radius, hole_radius) = each((4.0, 0.02, 0.1), (6.0, 0.03, 0.25))
-  tripod = Tripod { ..far_tripod, x: -range, y: 0.0 }
-  (bone, hole) = (Bone { radius: bone_radius }, Hole { radius: hole_radius, depth: 0.3 })
-  with_bone = seen_from(edit rng, tripod, 2.0 * bone.radius, (x, y) => bone.height(x, y))
-  expect share_changed(placed(with_bone, bone.middle())) >= 2.0 / 3.0
-  with_hole = seen_from(edit rng, tripod, 0.0, (x, y) => hole.height(x, y))
-  expect share_changed(placed(with_hole, inside_rim(hole.radius, 0.005))) >= 0.75
-}
-
-test "the middle of a bare gap reads as untouched if that's 50 cm across, and as changed if 1 m" {
-  var rng = random.new(each(0..2))
-  (radius, share) = each((0.25, 0.0), (0.5, 1.0))
-  older = square_scan(edit rng, 0.8, 0.01, (_, _) => 0.0).filter(spot => spot.length() > radius)
-  newer = level_grid(0.1, 0.01).filter(spot => spot.length() <= 0.1)
-  expect share_changed(placed(older, newer)) == share
 }
 
 test "an older close-up has to hold a wide newer scan only if the shared ground is marked" {

@@ -31,6 +31,8 @@ pub fn colored(positions: [Vector]) -> List<Point> {
   })
 }
 
+pub fn positions_of(points: [Point]) -> List<Vector> { points.map(point => point.position) }
+
 pub fn scanner() -> Pose {
   Pose { turn: Quat.from_rotation_vector(vec3(0.1, -0.2, 2.0)), at: vec3(3.0, -1.0, 1.6) }
 }
