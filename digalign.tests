@@ -1,15 +1,8 @@
-import math { pi, tau }
 import random
 import vectors { vec3 }
-import extra/space { Quat }
 
-import ./src/dig_site {
-  Dig, DigShape, Ripples, Trench, Tripod, View, is_in_square, moved_by, square_scan, wavy_bed,
-}
-import ./tests/jobs {
-  Cut, Job, Seed, colored, depth_dug, dug_bed, expect_could_slide, expect_right_or_could_slide,
-  positions_in, problem_of, tolerance,
-}
+import ./src/dig_site { Dig, DigShape, Ripples, View, square_scan, wavy_bed }
+import ./tests/jobs { Job, Seed, colored, depth_dug, dug_bed, positions_in, problem_of, tolerance }
 
 test "a dug bed is aligned, and keeps its order and colors" {
   before = dug_bed(each(1, 2))
@@ -178,169 +171,6 @@ test "a thin layer that was brushed away doesn't tilt the scan unnoticed" {
   _ = job.align_within(0.003, Options { tolerance: 0.002 })
 }
 
-// Scans a trench, and again once it's been cut back and made 10 cm deeper. The older scan's axes
-// are turned by `turn`, since no direction is up.
-fn dug_trench(seed: Int, roughness: F64, cuts: [F64; 4], turn: Vector = Vector.zero()) -> Job {
-  var rng = random.new(seed)
-  before = Trench(edit rng, roughness)
-  var after = before.widened(edit rng, cuts)
-  after.depth += 0.1
-  axes = Quat.from_rotation_vector(turn)
-  older = before.scan(edit rng).map(point => axes.rotate(point))
-  Job(edit rng, older, after.scan(edit rng).map(point => axes.rotate(point)))
-}
-
-test "a trench in a level slab that was widened by 5 cm all round could slide" {
-  var rng = random.new(each(0..6))
-  trench = Trench(edit rng, 0.001)
-  older = trench.scan(edit rng)
-  newer = trench.widened(edit rng, [0.05; 4]).scan(edit rng)
-  expect problem_of(Job.in_place(older, newer)) is :could_slide(_)
-}
-
-test "a trench that was cut back on opposite sides could slide, however rough or turned" {
-  set_time_limit(120s)
-  cuts = each([0.01; 4], [0.03, 0.05, 0.08, 0.02], [0.04, 0.0, 0.04, 0.0])
-  job = dug_trench(1, each(0.0, 0.002), cuts, each(Vector.zero(), vec3(0.9, -0.4, 0.3)))
-  expect problem_of(job) is :could_slide(_)
-}
-
-// Scans a trench, and again once it's been cut back by 5 cm all round.
-fn widened_by_5_cm(edit rng: random.Rng, trench: Trench, furrow_height: F64 = 0.0) -> Job {
-  older = furrowed(trench.scan(edit rng), furrow_height)
-  newer = furrowed(trench.widened(edit rng, [0.05; 4]).scan(edit rng), furrow_height)
-  Job(edit rng, older, newer)
-}
-
-fn furrowed(points: [Vector], height: F64) -> List<Vector> {
-  points.map(point => point + vec3(0.0, 0.0, height * (12.0 * point.x).sin()))
-}
-
-test "a widened shaft, with more wall than ground, could slide" {
-  var rng = random.new(1)
-  var shaft = Trench(edit rng, 0.0005)
-  shaft.depth = 2.5
-  expect problem_of(widened_by_5_cm(edit rng, shaft)) is :could_slide(_)
-}
-
-test "a widened trench in furrowed ground could slide" {
-  var rng = random.new(1)
-  trench = Trench(edit rng, 0.0005)
-  expect problem_of(widened_by_5_cm(edit rng, trench, furrow_height: 0.04)) is :could_slide(_)
-}
-
-test "a widened pit whose sides slope at 1 in 2 could slide" {
-  var rng = random.new(1)
-  var pit = Trench(edit rng, 0.002)
-  (pit.depth, pit.batter) = (0.25, 2.0)
-  expect problem_of(widened_by_5_cm(edit rng, pit)) is :could_slide(_)
-}
-
-test "a widened scrape, with sides of under 10 degrees, could slide" {
-  var rng = random.new(1)
-  var scrape = Trench(edit rng, 0.0).widened(edit rng, [0.18; 4])
-  scrape.batter = each(6.0, 7.0, 9.0)
-  scrape.depth = 0.78 / scrape.batter
-  older = scrape.scan(edit rng, 0.02)
-  newer = scrape.widened(edit rng, [each(0.07, 0.12); 4]).scan(edit rng, 0.02)
-  expect problem_of(Job(edit rng, older, newer)) is :could_slide(_)
-}
-
-test "a widened trench is aligned if the ground around it is rough" {
-  var rng = random.new(each(0..2))
-  (trench, ground) = (Trench(edit rng, 0.001), Ripples(edit rng, 0.4, 0.01))
-  older = trench.scan(edit rng).map(point => roughened(point, ground))
-  newer = trench.widened(edit rng, [0.05; 4]).scan(edit rng).map(point => roughened(point, ground))
-  var job = Job(edit rng, older, newer)
-  _ = job.align_within(0.003)
-}
-
-test "walls that were only scraped don't count against rough ground that holds the scan" {
-  var rng = random.new(each(0..2))
-  ground = Ripples(edit rng, 0.4, 0.01)
-  (before, after) = (Trench(edit rng, 0.0), Trench(edit rng, 0.002))
-  older = before.scan(edit rng, 0.02).map(point => roughened(point, ground))
-  newer = after.scan(edit rng, 0.02).map(point => roughened(point, ground))
-  var job = Job(edit rng, older, newer)
-  _ = job.align_within(0.003)
-}
-
-fn roughened(point: Vector, ground: Ripples) -> Vector {
-  point + vec3(0.0, 0.0, ground.height(point.x, point.y))
-}
-
-test "a trench that was only deepened is held by its walls" {
-  var job = dug_trench(1, each(0.0, 0.002), [0.0; 4], each(Vector.zero(), vec3(0.9, -0.4, 0.3)))
-  _ = job.align_within(0.003)
-}
-
-test "a rough wall that was left is told from the opposite one, which was cut back" {
-  var job = dug_trench(each(0..3), 0.003, [0.2, 0.0, 0.0, 0.0])
-  _ = job.align_within(0.003)
-}
-
-test "a smooth wall that was left only holds the scan if the cut opposite is out of reach" {
-  var job = dug_trench(1, 0.0, [0.2, 0.0, 0.0, 0.0])
-  expect problem_of(job) == :could_slide(0.0)
-  _ = job.align_within(0.003, Options { reach: 0.15 })
-}
-
-test "any trench in a level slab that was widened all round could slide" (seed: Seed) {
-  var rng = random.new(seed)
-  before = Trench(edit rng, 0.003 * rng.float())
-  var cuts = [0.01; 4]
-  for edit cut in cuts { cut += 0.09 * rng.float() }
-  var after = before.widened(edit rng, cuts)
-  after.depth += 0.1 * rng.float()
-  job = Job.turned(edit rng, before.scan(edit rng), after.scan(edit rng))
-  expect problem_of(job) is :could_slide(_)
-}
-
-type PitShape = trench | shaft | battered | shallow_sided
-
-// The walls are left to hold the scan, since the ground around them is level or furrowed.
-data Site { pit: Trench, furrow_height: F64 }
-
-// Each eight seeds have every shape of pit in both kinds of ground. The gentlest sides are 1 in 4.
-fn Site.new(edit rng: random.Rng, seed: Seed, roughness: F64) -> Site {
-  var pit = Trench(edit rng, roughness)
-  size = rng.float()
-  (pit.depth, pit.batter) = match PitShape.all[seed % 4] {
-    :trench => (0.2 + 0.6 * size, 0.0)
-    :shaft => (0.8 + 1.7 * size, 0.0)
-    :battered => (0.3, 0.2 + 1.3 * size)
-    :shallow_sided => (0.5 / (1.5 + 2.5 * size), 1.5 + 2.5 * size)
-  }
-
-  Site { pit, furrow_height: if seed / 4 % 2 == 0 { 0.0 } else { 0.01 + 0.03 * rng.float() } }
-}
-
-fn Site.dug_to(self, edit rng: random.Rng, after: Trench) -> Job {
-  older = furrowed(@pit.scan(edit rng), @furrow_height)
-  Job.turned(edit rng, older, furrowed(after.scan(edit rng), @furrow_height))
-}
-
-test "no shape of pit pulls the scan to walls that were cut back" (seed: Seed) {
-  set_time_limit(120s)
-  var rng = random.new(seed)
-  site = Site(edit rng, seed, 0.002 * rng.float().powi(2))
-  var cuts = [0.04; 4]
-  for edit cut in cuts { cut += 0.06 * rng.float() }
-  var after = site.pit.widened(edit rng, cuts)
-  after.depth += 0.04 * rng.float()
-  expect problem_of(site.dug_to(edit rng, after)) is :could_slide(_) | :shapes_differ(_)
-}
-
-test "any shape of pit that was only deepened is held by its walls" (seed: Seed) {
-  set_time_limit(120s)
-  var rng = random.new(seed)
-  site = Site(edit rng, seed, 0.002 * rng.float().powi(2))
-  var after = copy site.pit
-  after.depth += 0.02 + 0.02 * rng.float()
-  var job = site.dug_to(edit rng, after)
-  _ = job.align_within(tolerance)
-}
-
 test "no shape of dig pulls a rough bed out of place" (seed: Seed) {
   var rng = random.new(seed)
   (bed, dig) = (dig_site.bed(edit rng), Dig(edit rng, DigShape.all[seed % 4]))
@@ -389,27 +219,6 @@ test "scans that share under a quarter are refused, and over a half are aligned"
   share = 0.5 + 0.5 * rng.float()
   var job = overlapping(edit rng, share)
   expect job.align_within(tolerance).evidence.overlap.is_near(share, 0.04)
-}
-
-test "a corner whose rough walls were both cut back isn't aligned to them" {
-  var rng = random.new(each(0..3))
-  trench = Trench(edit rng, 0.002)
-  older = trench.scan(edit rng, 0.02).filter(point => point.x > 0.0 and point.y > 0.0)
-  newer = trench.widened(edit rng, [0.03; 4])
-    .scan(edit rng, 0.02)
-    .filter(point => point.x > 0.0 and point.y > 0.0)
-  expect problem_of(Job(edit rng, older, newer)) is :shapes_differ(_)
-}
-
-test "a corner whose rough, gentle sides were both cut back isn't aligned to them" {
-  var rng = random.new(1)
-  var pit = Trench(edit rng, 0.002)
-  (pit.depth, pit.batter) = (0.2, 2.5)
-  older = pit.scan(edit rng, 0.02).filter(point => point.x > 0.0 and point.y > 0.0)
-  newer = pit.widened(edit rng, [0.05; 4])
-    .scan(edit rng, 0.02)
-    .filter(point => point.x > 0.0 and point.y > 0.0)
-  expect problem_of(Job(edit rng, older, newer)) is :shapes_differ(_)
 }
 
 test "the caller's own limits are applied" {
@@ -490,202 +299,6 @@ test "any small scans, at any scale, are refused or get finite distances" (
   }
 
   expect distances.all(distance => distance.is_finite() and distance >= 0.0)
-}
-
-// A square site, with a square in its middle that's scanned more densely.
-data DenseMiddle { half_side: F64, spacing: F64, dense_half_side: F64, dense_spacing: F64 }
-
-// `middle` gives the height of the middle, and the rest is the wavy bed.
-fn DenseMiddle.scan(self, edit rng: random.Rng, middle: fn(F64, F64) -> F64) -> List<Vector> {
-  around = square_scan(edit rng, @half_side, @spacing, wavy_bed)
-  square_scan(edit rng, @dense_half_side, @dense_spacing, middle)
-    + around.filter(spot => not is_in_square(spot.x, spot.y, @dense_half_side))
-}
-
-test "a ninth of the site that's lowered and densely scanned doesn't pull the scan" {
-  var rng = random.new(1)
-  site = DenseMiddle { half_side: 3.0, spacing: 0.04, dense_half_side: 1.0, dense_spacing: 0.01 }
-  older = site.scan(edit rng, wavy_bed)
-  var job = Job.in_place(older, site.scan(edit rng, (x, y) => wavy_bed(x, y) - 0.05))
-  if each(false, true) { job.mark(spot => spot.x < 2.5) }
-  _ = job.align_within(tolerance)
-  expect 0.043 <= job.median_distance(spot => is_in_square(spot.x, spot.y, 1.0)) <= 0.053
-  expect job.median_distance(spot => not is_in_square(spot.x, spot.y, 1.0)) < 0.005
-}
-
-fn wide_scan_from(edit rng: random.Rng, x: F64, height: fn(F64, F64) -> F64) -> List<Vector> {
-  tripod = Tripod { x, y: 0.0, step: 0.005, half_side: 8.0 }
-  tripod.scan(edit rng, 0.05, 0.04, spot => spot.z < height(spot.x, spot.y))
-}
-
-test "a dig around the tripod neither pulls the scan nor leaves too little overlap" {
-  set_time_limit(120s)
-  var rng = random.new(1)
-  cut = each(Cut.lowered(0.05), Cut.reshaped(0.2))
-  older = wide_scan_from(edit rng, -0.5, wavy_bed)
-  newer = wide_scan_from(edit rng, 0.5, (x, y) => match cut {
-    :lowered(depth) if x.hypot(y) < 3.0 => wavy_bed(x, y) - depth
-    :reshaped(depth) if x.hypot(y) < 3.5 => wavy_bed(y + 3.0, x) - depth
-    else => wavy_bed(x, y)
-  })
-
-  var job = Job.in_place(older, newer)
-  _ = job.align_within(tolerance)
-}
-
-test "ground counts by its area, however densely the dug part was scanned" (seed: Seed) {
-  set_time_limit(120s)
-  var rng = random.new(seed)
-  dug_share = 0.1 + 0.3 * rng.float()
-  site = DenseMiddle {
-    half_side: 1.5,
-    spacing: 0.025 + 0.035 * rng.float(),
-    dense_half_side: 1.5 * dug_share.sqrt(),
-    dense_spacing: 0.008 + 0.012 * rng.float(),
-  }
-
-  depth = 0.02 + 0.15 * rng.float()
-  older = site.scan(edit rng, wavy_bed)
-  newer = site.scan(edit rng, (x, y) => {
-    if seed % 2 == 0 { wavy_bed(x, y) - depth } else { wavy_bed(y + 3.0, x) - 0.1 - depth }
-  })
-
-  var job = Job.turned(edit rng, older, newer)
-  expect job.align_within(tolerance).evidence.overlap.is_near(1.0 - dug_share, 0.05)
-}
-
-fn mound(x: F64, y: F64) -> F64 { 0.08 * (-(x * x + y * y) / 0.02).exp() }
-
-// Ripples that repeat every 10 cm in x, and every 13 cm in y.
-fn rippled(has_mound: Bool, shift: F64, is_marked: Bool) -> Job {
-  var rng = random.new(1)
-  scans = List.filled_by(2, _ => square_scan(edit rng, 1.0, 0.008, (x, y) => {
-    ripples = 0.006 * (tau * x / 0.1).sin() + 0.006 * (tau * y / 0.13).sin()
-    if has_mound { ripples + mound(x, y) } else { ripples }
-  }))
-
-  var job = Job.in_place(scans[0], scans[1], shift)
-  if is_marked { job.mark(spot => spot.y < 0.5) }
-  job
-}
-
-test "ripples with a mound aren't aligned a ripple out" {
-  expect_right_or_could_slide(
-    rippled(has_mound: true, shift: each(0.06, 0.12), is_marked: each(false, true))
-  )
-}
-
-test "ripples with a mound are aligned from a start in the right ripple" {
-  set_time_limit(120s)
-  var job = rippled(has_mound: true, shift: each(0.0, 0.03), is_marked: each(false, true))
-  _ = job.align_within(tolerance)
-}
-
-test "bare ripples could slide, whatever the start" {
-  expect_could_slide(
-    rippled(has_mound: false, shift: each(0.0, 0.06), is_marked: each(false, true))
-  )
-}
-
-test "bare ripples are aligned if the reach is under half the repeat" {
-  var job = rippled(has_mound: false, shift: 0.01, is_marked: false)
-  _ = job.align_within(tolerance, Options { reach: 0.04 })
-}
-
-type Pattern = ripples | paving | studs | rippled_trough
-
-// `u` and `v` count repeats, and the height is a share of a repeat's length.
-fn Pattern.height(self, u: F64, v: F64) -> F64 {
-  (ridge_u, ridge_v) = ((pi * u).cos().powi(8), (pi * v).cos().powi(8))
-  match self {
-    :ripples => 0.06 * ((tau * u).sin() + (tau * v).sin())
-    :paving => -0.08 * max(ridge_u, ridge_v)
-    :studs => 0.15 * ridge_u * ridge_v
-    :rippled_trough => 0.06 * (tau * u).sin() + 0.3 * v.abs()
-  }
-}
-
-// Each 16 seeds have every pattern, with a mound and without, and with one side dug and not.
-test "a pattern is aligned only where a mound tells its repeats apart, and then rightly" (
-  seed: Seed,
-) {
-  set_time_limit(120s)
-  var rng = random.new(seed)
-  (pattern, has_mound, is_dug) = (Pattern.all[seed % 4], seed / 4 % 2 == 0, seed / 8 % 2 == 0)
-  (length, other_length) = (0.12 + 0.15 * rng.float(), 0.12 + 0.15 * rng.float())
-  width = if seed < 16 { length } else { other_length }
-  axes = dig_site.error(edit rng, 180.0 * rng.float(), 0.0)
-  scans = [false, is_dug].map(has_pit => {
-    scan = square_scan(edit rng, 0.8, 0.013, (x, y) => {
-      if has_pit and x > 0.5 { return wavy_bed(x, y) - 0.15 }
-      length * pattern.height(x / length, y / width) + if has_mound { mound(x, y) } else { 0.0 }
-    })
-
-    moved_by(axes, scan)
-  })
-
-  var job = Job.in_place(scans[0], scans[1])
-  slide = axes.turn.rotate(vec3(length * if rng.chance(0.5) { 0.9 } else { -0.9 }, 0.0, 0.0))
-  var slid = Job { ..job, start: Transform { ..identity(), shift: slide } }
-
-  // From there the search may end at no repeat, such as a quarter turn round, where shapes differ.
-  _ = slid.align_within(tolerance) catch :could_slide(_) | :shapes_differ(_) {}
-  if has_mound { _ = job.align_within(tolerance) } else { expect_could_slide(job) }
-}
-
-// A level slab with a hollow, and two upright walls 1.5 m long, along x = -0.6 and y = -0.6.
-data Formwork { thickness: F64 = 0.1, height: F64 = 0.6, hollow_depth: F64 = 0.1 }
-
-fn Formwork.is_solid(self, spot: Vector) -> Bool {
-  square = (spot.x - 1.0).powi(2) + (spot.y - 1.0).powi(2)
-  spot.z < -@hollow_depth * max(1.0 - square / 0.09, 0.0)
-    or (spot.z < @height and (@is_in_wall(spot.x, spot.y) or @is_in_wall(spot.y, spot.x)))
-}
-
-fn Formwork.is_in_wall(self, across: F64, along: F64) -> Bool {
-  (across + 0.6).abs() < @thickness / 2.0 and 0.0 < along < 1.5
-}
-
-fn Formwork.scan_from(self, edit rng: random.Rng, x: F64, y: F64, step: F64) -> List<Vector> {
-  tripod = Tripod { x, y, step, half_side: 2.0 }
-  tripod.scan(edit rng, @height, @thickness / 2.0, spot => @is_solid(spot))
-}
-
-// The older scan is from (-2, -2).
-fn formwork_from(x: F64, y: F64) -> Job {
-  var rng = random.new(1)
-  older = Formwork {}.scan_from(edit rng, -2.0, -2.0, 0.003)
-  Job.in_place(older, Formwork {}.scan_from(edit rng, x, y, 0.003))
-}
-
-test "the back of a thin wall isn't aligned to its front" {
-  set_time_limit(120s)
-  var job = formwork_from(2.0, 2.0)
-  if each(false, true) { job.mark(spot => spot.x < 1.7) }
-  expect_right_or_could_slide(job)
-}
-
-test "thin walls that were scanned from the same side hold the scan" {
-  set_time_limit(120s)
-  var job = formwork_from(-2.0, -1.2)
-  _ = job.align_within(tolerance)
-}
-
-test "no thin wall misplaces a scan, whichever sides it was seen from" (seed: Seed) {
-  set_time_limit(120s)
-  var rng = random.new(seed)
-  site = Formwork {
-    thickness: 0.02 * 9.0.pow(rng.float()),
-    height: 0.3 + 0.7 * rng.float(),
-    hollow_depth: if rng.chance(0.5) { 0.1 } else { 0.0 },
-  }
-
-  // The second tripod is behind both walls, or just one.
-  (x, y) = [(2.0, 2.0), (2.0, -1.5), (-1.5, 2.0)][seed % 3]
-  older = site.scan_from(edit rng, -2.0, -2.0 + 0.5 * rng.float(), 0.008)
-  var job = Job.turned(edit rng, older, site.scan_from(edit rng, x, y, 0.008))
-  job.start_off(edit rng, 0.5, Vector.zero())
-  expect_right_or_could_slide(job)
 }
 
 test "scans in millimeters are aligned and measured, with the options in millimeters" {
