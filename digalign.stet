@@ -2,16 +2,13 @@
 
 import parallel
 
+import ./src/attempts { Attempt, are_held, hold_at, holding, locate, refusal }
 import ./src/cells { Cells }
 import ./src/distances { Gauge }
 import ./src/evidence { Evidence }
-import ./src/faces
 import ./src/hold { Hold }
 import ./src/pairs { Scans }
-import ./src/repeats
-import ./src/rigid { Pose }
-import ./src/rivals
-import ./src/search
+import ./src/rigid
 import ./src/strays
 import ./src/surface { Surface }
 
@@ -83,9 +80,6 @@ Problem is Shown {
 
 // The largest coordinate, shift or reach. Past this, a double can't hold a tenth of a unit.
 export const max_length = 1e15
-
-// A start that's within reach settles in ten rounds or so.
-const max_rounds = 50
 
 // Returns the transform that leaves every point where it is.
 export fn identity() -> Transform { Transform.identity() }
@@ -326,84 +320,6 @@ fn without_strays(points: [Point], options: Options) -> (Surface, List<Vector>) 
   (Surface.around(cells.means(), options.cell_size()), kept)
 }
 
-// The best pose that the search found, and what was measured there.
-data Attempt { pose: Pose, evidence: Evidence, is_settled: Bool }
-
-fn locate(scans: Scans, start: Transform, options: Options) -> Attempt {
-  middle = scans.newer.patches[scans.newer.patches.size / 2]
-  first_pose = start.to_pose(middle.center) else panic("the start is nearly rigid")
-  found = search.best_pose(scans, first_pose, options.tolerance, max_rounds)
-  Attempt {
-    pose: found.pose,
-    evidence: weigh(scans, first_pose, found.pose, options),
-    is_settled: found.is_settled,
-  }
-}
-
-// If the scan could slide until other walls, another repeat or the other face of a wall match,
-// nothing holds it.
-fn weigh(scans: Scans, start: Pose, pose: Pose, options: Options) -> Evidence {
-  Options { tolerance, max_misfit, .. } = options
-  pairing = scans.pair_up(pose, search.fine_sample)
-  support = Evidence.of(pairing, scans.pair_by_area(pose, search.area_sample), tolerance)
-  loose = Evidence { ..support, firmness: 0.0 }
-  if not rivals.find(scans, pose, pairing.from_older, tolerance, max_misfit).is_empty() {
-    return loose
-  }
-
-  // These are refused anyway, and on ground that isn't firm, every slide would pass for a repeat.
-  if support.overlap < options.min_overlap or support.firmness < options.min_firmness {
-    return support
-  }
-
-  held = pairing.agreeing(tolerance)
-  could_slide = faces.could_slide(scans, pose, held, tolerance)
-    or repeats.could_slide(scans, start, pose, held, tolerance, max_misfit)
-  if could_slide { loose } else { support }
-}
-
-// Ground that's firm in itself may not hold the unmarked points. The attempt then has the firmness
-// at the loosest of them.
-fn holding(unmarked: [Vector], scans: Scans, attempt: Attempt, options: Options) -> Attempt {
-  claim identical(result.pose, attempt.pose) and result.is_settled == attempt.is_settled
-  claim identical(result.evidence.overlap, attempt.evidence.overlap)
-  claim identical(result.evidence.misfit, attempt.evidence.misfit)
-
-  // The attempt is left as it is, unless it's firm in itself and an unmarked point isn't held.
-  claim if attempt.evidence.firmness >= options.min_firmness
-      and not are_held(
-        unmarked,
-        Transform.of(attempt.pose),
-        hold_at(scans, attempt.pose, options),
-        options,
-      ) {
-    not result.evidence.firmness >= options.min_firmness
-  } else {
-    identical(result, attempt)
-  }
-
-  if unmarked.is_empty() or not attempt.evidence.firmness >= options.min_firmness { return attempt }
-
-  transform = Transform.of(attempt.pose)
-  places = unmarked.map(position => transform.apply(position))
-  firmness = hold_at(scans, attempt.pose, options).shortfall(places, options.min_firmness)
-    else return attempt
-  Attempt { ..attempt, evidence: Evidence { ..attempt.evidence, firmness } }
-}
-
-fn hold_at(scans: Scans, pose: Pose, options: Options) -> Hold {
-  found = scans.pair_up(pose, search.fine_sample).all()
-  Hold.new(scans.older, found.filter(pair => pair.agrees(options.tolerance)))
-}
-
-// A scan that can slide seldom settles, so that's reported first, as the cause.
-fn refusal(support: Evidence, is_settled: Bool, options: Options) -> Problem? {
-  if not support.overlap >= options.min_overlap { return :too_little_overlap(support.overlap) }
-  if not support.firmness >= options.min_firmness { return :could_slide(support.firmness) }
-  if not support.misfit <= options.max_misfit { return :shapes_differ(support.misfit) }
-  if is_settled { none } else { :unsettled }
-}
-
 // Each point has kept its index and its color, and the one transform has moved them all.
 spec fn is_moved(after: [Point], before: [Point], transform: Transform) -> Bool {
   after.size == before.size and every i in 0..after.size {
@@ -545,10 +461,6 @@ spec fn hold_for(older: [Point], marked: [Vector], start: Transform, options: Op
   newer_surface = surface_of(marked, options)
   scans = Scans { older: older_surface, newer: newer_surface, reach: options.reach }
   hold_at(scans, locate(scans, start, options).pose, options)
-}
-
-spec fn are_held(unmarked: [Vector], transform: Transform, hold: Hold, options: Options) -> Bool {
-  every position in unmarked { hold.holds(transform.apply(position), options.min_firmness) }
 }
 
 // The problem is true of the attempt and has its measurement, and none that comes before it is

@@ -12,8 +12,10 @@ pub data Evidence {
   // It's the larger of the two scans' shares, so a close-up inside a wide scan can reach 1.
   overlap: F64,
   // How far the agreeing surfaces would part for each unit that the scan moved in its loosest
-  // direction. It's 0 for a plane, a trough or a bowl, and around 0.2 for a rough bed. `align`
-  // also makes it 0 if the scan could slide to a place where other walls match instead.
+  // direction. It's 0 for a plane, a trough or a bowl, and around 0.2 for a rough bed. Aligning
+  // also makes it 0 if the scan could slide until other walls, the other face of a thin wall, or
+  // another repeat of a pattern match instead. Where marked ground doesn't hold the unmarked
+  // points, `could_slide` has the firmness at the loosest of those.
   firmness: F64,
   // The part of the agreeing ground's gap that isn't noise, as a share of the tolerance. It's under
   // 0.1 for a true match, and more where different shapes only happen to lie close together. Where

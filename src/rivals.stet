@@ -28,15 +28,20 @@ const max_rounds = 10
 // trench equally well.
 const min_grip_share = 0.25
 
-// Returns the poses along the ground at which walls match that don't match at `pose`, and the
-// shapes aren't clearly worse. `from_older` has the pairs of the older scan at `pose`.
-pub fn find(
+// Whether the scan has a rival to `pose`. `from_older` has the pairs of the older scan there.
+pub fn could_slide(
   scans: Scans,
   pose: Pose,
   from_older: Side,
   tolerance: F64,
   max_misfit: F64,
-) -> List<Pose> {
+) -> Bool {
+  not find(scans, pose, from_older, tolerance, max_misfit).is_empty()
+}
+
+// Returns the poses along the ground at which walls match that don't match at `pose`, and the
+// shapes aren't clearly worse.
+fn find(scans: Scans, pose: Pose, from_older: Side, tolerance: F64, max_misfit: F64) -> List<Pose> {
   held = from_older.agreeing(tolerance)
   Axes { along, across, up } = level.find_axes(from_older.pairs) else return []
 
