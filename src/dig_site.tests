@@ -59,6 +59,18 @@ pub fn Dig.depth(self, x: F64, y: F64) -> F64 {
   }
 }
 
+// An exact grid at z = 0, row by row, whose first corner is at the origin.
+pub fn grid(columns: Size, rows: Size, spacing: F64 = 1.0) -> List<Vector> {
+  List.filled_by(columns * rows, i => vec3(F64(i % columns), F64(i / columns), 0.0) * spacing)
+}
+
+// The same, from `-half_side` to `half_side` in x and y.
+pub fn centered_grid(half_side: F64, spacing: F64) -> List<Vector> {
+  steps = (half_side / spacing).round().to_int() else panic("the spacing is over 0")
+  middle = vec3(F64(steps), F64(steps), 0.0)
+  grid(2 * steps + 1, 2 * steps + 1).map(point => (point - middle) * spacing)
+}
+
 // What a scanner sees: a rectangle, with about one point for each `spacing`.
 pub data View {
   left: F64 = 0.0,
@@ -295,16 +307,6 @@ pub fn moved_by(motion: Pose, points: [Vector]) -> List<Vector> {
 
 pub fn shifted(points: [Vector], shift: Vector) -> List<Vector> {
   points.map(point => point + shift)
-}
-
-// An exact grid at z = 0, from `-half_side` to `half_side` in x and y.
-pub fn level_grid(half_side: F64, spacing: F64) -> List<Vector> {
-  steps = (half_side / spacing).round().to_int() else panic("the spacing is over 0")
-  across = 2 * steps + 1
-  List.filled_by(
-    across * across,
-    i => vec3(F64(i % across - steps), F64(i / across - steps), 0.0) * spacing,
-  )
 }
 
 // How far a place is from the nearest side of a plot.

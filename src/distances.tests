@@ -1,12 +1,7 @@
 import random
 import vectors { vec3 }
 
-import ./dig_site
-
-// The square from 0 to 19 on the plane z = 0, with a point at each whole x and y.
-fn floor_points() -> List<Vector> {
-  List.filled_by(400, i => vec3(F64(i % 20), F64(i / 20), 0.0))
-}
+import ./dig_site { grid, moved_by }
 
 fn distance(points: [Vector], cell_size: F64, point: Vector) -> F64 {
   surface = Surface.new(points, cell_size)
@@ -15,20 +10,20 @@ fn distance(points: [Vector], cell_size: F64, point: Vector) -> F64 {
 
 test "between the samples, the distance is straight to the surface, from either side" {
   height = each(0.0, 0.1, -0.1, 30.0)
-  expect distance(floor_points(), 0.5, vec3(7.5, 8.5, height)).is_near(height.abs(), 1e-12)
+  expect distance(grid(20, 20), 0.5, vec3(7.5, 8.5, height)).is_near(height.abs(), 1e-12)
 }
 
 test "the surface ends within two samples of the scan's edge" {
-  expect 8.0 < distance(floor_points(), 0.5, vec3(29.0, 8.0, 0.0)) <= 10.0
+  expect 8.0 < distance(grid(20, 20), 0.5, vec3(29.0, 8.0, 0.0)) <= 10.0
 }
 
 test "detail that's finer than a cell is kept" {
   ridge = vec3(7.2, 8.2, 0.9)
-  expect distance(floor_points() + [ridge], 2.0, ridge) == 0.0
+  expect distance(grid(20, 20) + [ridge], 2.0, ridge) == 0.0
 }
 
 test "a lone point that's given as surface isn't taken for a sheet of ground" {
-  with_point = floor_points() + [vec3(10.0, 10.0, 40.0)]
+  with_point = grid(20, 20) + [vec3(10.0, 10.0, 40.0)]
   aside = each(vec3(6.0, 0.0, 0.0), vec3(0.0, 6.0, 0.0), vec3(0.0, 0.0, 6.0))
   expect distance(with_point, 0.5, vec3(10.0, 10.0, 40.0) + aside).is_near(6.0, 1e-12)
 }
@@ -41,7 +36,7 @@ test "level ground between scan lines reads as untouched" {
 test "a tilted surface is measured in coordinates that lay it level" {
   var rng = random.new(each(0..4))
   axes = dig_site.error(edit rng, 50.0, 1.0)
-  points = floor_points().map(point => axes.transform_point(point))
+  points = moved_by(axes, grid(20, 20))
   turn = leveling(Surface.new(points, 0.5))
   for point in points {
     away = point - points[0]
@@ -89,7 +84,7 @@ test "there's no ground under a stone, or across the mouth of a pit" {
 }
 
 test "thin ground goes right up to a densely scanned wall" {
-  thin = floor_points().map(point => point * 0.1)
+  thin = grid(20, 20, 0.1)
   wall = List.filled_by(3000, i => vec3(0.93, 0.5 + 0.01 * F64(i % 100), 0.01 * F64(i / 100)))
   expect distance(thin + wall, 0.01, vec3(each(0.85, 0.91, 0.95, 1.05), 0.95, 0.0)) < 0.005
 }

@@ -2,6 +2,8 @@ import random
 import vectors { vec3 }
 import extra/space { Quat }
 
+import ./dig_site { grid }
+
 // Whole coordinates under `spread` give many ties and duplicates when it's small.
 fn random_point(edit rng: random.Rng, spread: Int) -> Vector {
   vec3(F64(rng.below(spread)), F64(rng.below(spread)), F64(rng.below(spread)))
@@ -62,7 +64,7 @@ test "neither turned boxes nor a reach change which point is found, at any scale
 
 test "from far above a tilted sheet, turned boxes rule out nearly all of its leaves" {
   tilt = Mat3.from_quat(Quat.from_rotation_vector(vec3(0.9, -0.4, 0.3)))
-  tree = KdTree.new(List.filled_by(10_000, i => tilt.apply(vec3(F64(i % 100), F64(i / 100), 0.0))))
+  tree = KdTree.new(grid(100, 100).map(point => tilt.apply(point)))
   turned = tree.turned_boxes(tilt.transpose())
   above = vec3(50.0, 50.0, 10_000.0)
   leaves = List.filled_by(tree.leaf_count, leaf => tree.leaf_count + leaf)

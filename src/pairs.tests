@@ -1,15 +1,12 @@
 import vectors { vec3 }
 import extra/space { Quat }
 
-// A level square of `side` by `side` points, one unit apart.
-fn level_floor(side: Size) -> Surface {
-  Surface.new(List.filled_by(side * side, i => vec3(F64(i % side), F64(i / side), 0.0)), 0.5)
-}
+import ./dig_site { grid }
 
 fn shifted(at: Vector) -> Pose { Pose { turn: Quat.identity(), at } }
 
 test "a floor pairs with one above it, if that's within reach" {
-  floor = level_floor(10)
+  floor = Surface.new(grid(10, 10), 0.5)
   scans = Scans { older: floor, newer: floor, reach: 3.0 }
   pairs = scans.pair_up(shifted(vec3(0.3, 0.0, 2.0)), 1000).all()
   expect pairs.size == 200
@@ -18,7 +15,7 @@ test "a floor pairs with one above it, if that's within reach" {
 }
 
 test "ground beyond the other scan's edge isn't paired" {
-  (close_up, wide) = (level_floor(10), level_floor(30))
+  (close_up, wide) = (Surface.new(grid(10, 10), 0.5), Surface.new(grid(30, 30), 0.5))
   pairing = Scans { older: close_up, newer: wide, reach: 50.0 }.pair_up(
     shifted(vec3(-10.0, -10.0, 0.0)),
     1000,
@@ -29,13 +26,13 @@ test "ground beyond the other scan's edge isn't paired" {
 }
 
 test "a wall isn't paired with the floor that it crosses" {
-  floor = level_floor(10)
+  floor = Surface.new(grid(10, 10), 0.5)
   upright = Pose { turn: Quat.from_rotation_vector(vec3(1.5, 0.0, 0.0)), at: vec3(0.0, 5.0, -5.0) }
   expect Scans { older: floor, newer: floor, reach: 50.0 }.pair_up(upright, 1000).all().is_empty()
 }
 
 test "a sample is spread over the whole scan" {
-  floor = level_floor(40)
+  floor = Surface.new(grid(40, 40), 0.5)
   pairs =
     Scans { older: floor, newer: floor, reach: 3.0 }.pair_up(Pose.identity(), 100).from_newer.pairs
   quarters = pairs.group_by(pair => (pair.newer.center.x < 20.0, pair.newer.center.y < 20.0))

@@ -1,3 +1,5 @@
+import ./dig_site { centered_grid, shifted }
+
 fn pose_of(turn: Vector, at: Vector) -> Pose { Pose { turn: Quat.from_rotation_vector(turn), at } }
 
 test "a quarter turn about z takes x to y, and then the shift is added" {
@@ -36,14 +38,10 @@ test "a rounded matrix keeps a scan at survey coordinates where the viewer showe
   expect (pose.transform_point(scan) - rounded.apply(scan)).length() < 1e-6
 }
 
-// A level square, 2 wide, with a point every 0.2.
-fn square_at(middle: Vector) -> List<Vector> {
-  List.filled_by(121, i => middle + vec3(F64(i % 11 - 5), F64(i / 11 - 5), 0.0) * 0.2)
-}
-
 test "a transform that's already rigid isn't corrected" (x: i8, y: i8, z: i8) {
   transform = Transform.of(pose_of(vec3(F64(x), F64(y), F64(z)) / 40.0, vec3(1.0, -2.0, 3.0)))
-  expect transform.made_rigid(square_at(vec3(4.0, 5.0, 6.0))) == transform
+  scan = shifted(centered_grid(1.0, 0.2), vec3(4.0, 5.0, 6.0))
+  expect transform.made_rigid(scan) == transform
 }
 
 test "a slight scale is taken out, and moves no point by much more than it must" (
@@ -59,8 +57,9 @@ test "a slight scale is taken out, and moves no point by much more than it must"
   scaled.z_axis *= 1.0 + stretch
 
   middle = vec3(40.0, 50.0, 6.0)
-  corrected = scaled.made_rigid(square_at(middle))
-  for point in square_at(middle) {
+  scan = shifted(centered_grid(1.0, 0.2), middle)
+  corrected = scaled.made_rigid(scan)
+  for point in scan {
     span = (point - middle).length()
     expect (corrected.apply(point) - corrected.apply(middle)).length().is_near(span, 1e-13)
     expect (corrected.apply(point) - scaled.apply(point)).length()
@@ -70,7 +69,7 @@ test "a slight scale is taken out, and moves no point by much more than it must"
 
 test "a distant point, at any index, doesn't drag a corrected scan out of place" {
   stretched = Transform { ..Transform.identity(), x_axis: vec3(1.0005, 0.0, 0.0) }
-  ground = square_at(vec3(500_000.0, 4_000_000.0, 300.0))
+  ground = shifted(centered_grid(1.0, 0.2), vec3(500_000.0, 4_000_000.0, 300.0))
   var scan = copy ground
   scan.insert(each(0, 61, 121), Vector.zero())
   corrected = stretched.made_rigid(scan)
@@ -85,7 +84,7 @@ test "any matrix that's nearly rigid can be corrected, right up to the limit" (e
   rough.z_axis += vec3(F64(errors[6]), F64(errors[7]), F64(errors[8])) * step
   if not rough.is_nearly_rigid() { return }
 
-  scan = square_at(vec3(4.0, 5.0, 6.0))
+  scan = shifted(centered_grid(1.0, 0.2), vec3(4.0, 5.0, 6.0))
   corrected = rough.made_rigid(scan)
   expect scan.all(point => (corrected.apply(point) - rough.apply(point)).length() < 0.006)
 }

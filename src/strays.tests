@@ -1,13 +1,8 @@
 import random
 
-const tolerance = 0.005
+import ./dig_site { grid, shifted }
 
-// A level grid, whose first corner is at (left, 0, 0).
-fn grid(columns: Size, rows: Size, spacing: F64, left: F64 = 0.0) -> List<Vector> {
-  List.filled_by(columns * rows, i => {
-    vec3(left + spacing * F64(i % columns), spacing * F64(i / columns), 0.0)
-  })
-}
+const tolerance = 0.005
 
 // This reaches to 0.6 in x and y.
 fn dense_floor() -> List<Vector> { grid(61, 61, 0.01) }
@@ -56,12 +51,13 @@ test "a peg is surface up to its first gap of over 2.5 cm" {
 }
 
 test "a thin fringe of dense ground is surface, however narrow" {
-  expect stray_count(dense_floor() + grid(each(1, 2, 3, 10), 7, 0.1, left: 0.7)) == 0
+  fringe = shifted(grid(each(1, 2, 3, 10), 7, 0.1), vec3(0.7, 0.0, 0.0))
+  expect stray_count(dense_floor() + fringe) == 0
 }
 
 test "thin ground that's apart from the rest is surface once it's five points across" {
   across = each(4, 5)
-  island = grid(across, across, each(0.05, 0.5), left: 10.0)
+  island = shifted(grid(across, across, each(0.05, 0.5)), vec3(10.0, 0.0, 0.0))
   expect stray_count(dense_floor() + island) == if across < 5 { island.size } else { 0 }
 }
 
@@ -91,6 +87,6 @@ test "thin ground under grid strings is surface, but a sheet of dust over the gr
   })
 
   expect stray_count(grid(20, 20, 0.1) + strings) == 0
-  dust = grid(7, 7, 0.1).map(point => point + vec3(0.0, 0.0, 0.1))
+  dust = shifted(grid(7, 7, 0.1), vec3(0.0, 0.0, 0.1))
   expect stray_count(dense_floor() + dust) == dust.size
 }

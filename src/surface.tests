@@ -1,3 +1,5 @@
+import ./dig_site { centered_grid }
+
 // Points on the plane z = x / 2, in `columns` lines that run along y.
 fn ramp(columns: Size, column_gap: F64, rows: Size, row_gap: F64) -> List<Vector> {
   List.filled_by(columns * rows, i => {
@@ -39,7 +41,7 @@ test "the distance to a patch is to its face, or else to its rim" {
 
 test "ground counts by its area up to a spacing of ten cells, and past that by its points" {
   (spacing, area) = each((2.0, 4.0), (5.0, 25.0), (9.0, 81.0), (30.0, 100.0))
-  tree = KdTree.new(List.filled_by(81, i => vec3(F64(i % 9 - 4), F64(i / 9 - 4), 0.0) * spacing))
+  tree = KdTree.new(centered_grid(4.0 * spacing, spacing))
   expect Fit.around(tree, Vector.zero(), 1.0).area.is_near(area, 0.05 * area)
 }
 

@@ -166,7 +166,7 @@ pub fn Job.median_distance(self, is_counted: fn(Vector) -> Bool) -> F64 {
 }
 
 // Counts the distances that are `bound` or more from the `expected` one.
-pub fn misread_count(distances: [F64], expected: F64 = 0.0, bound: F64 = tolerance) -> Size {
+pub fn misread_count(distances: [F64], expected: F64 = 0.0, bound: F64 = 0.005) -> Size {
   distances.count(distance => not (distance - expected).abs() < bound)
 }
 

@@ -4,7 +4,7 @@ import random
 import vectors { vec3 }
 
 import ../digalign { Options, Transform, Vector, identity, max_length }
-import ../src/dig_site { RoughGround, View, inset, level_grid, shifted }
+import ../src/dig_site { RoughGround, View, centered_grid, grid, inset, shifted }
 import ./jobs { Job, Plot, bits_of, colored, dug_bed, positions_in, problem_of, scanner }
 
 // This takes (x, y, z) to (5 - y, x - 3, z + 1.5).
@@ -16,9 +16,7 @@ const quarter_turn = Transform {
 }
 
 // A level slab from 0 to 2 m in x and y, with a point every 2 cm.
-fn slab() -> List<Vector> {
-  List.filled_by(101 * 101, i => vec3(F64(i % 101), F64(i / 101), 0.0) / 50.0)
-}
+fn slab() -> List<Vector> { grid(101, 101, 0.02) }
 
 // The slab before and after its middle square meter is dug. Its first corner is at `corner`.
 fn dug_slab(depth: F64 = 0.1, corner: Vector = Vector.zero()) -> Job {
@@ -169,7 +167,7 @@ test "placing by a slightly stretched transform doesn't stretch the scan, and ca
 
 // A slab 20 m square, which is to be placed on itself by an even scale about its middle.
 fn wide_slab(scale: F64 = 1.0) -> Job {
-  var job = Job.in_place(level_grid(10.0, 0.2), level_grid(10.0, 0.2))
+  var job = Job.in_place(centered_grid(10.0, 0.2), centered_grid(10.0, 0.2))
   job.start.x_axis *= scale
   job.start.y_axis *= scale
   job.start.z_axis *= scale
@@ -197,7 +195,7 @@ test "at any scale, points anywhere are placed and get finite distances" (
   steps: List<(i8, i8, i8)>,
 ) {
   unit = each(1e-300, 1e-160, 1.0, 7e12)
-  ground = List.filled_by(100, i => vec3(F64(i % 10), F64(i / 10), 0.0) * unit)
+  ground = grid(10, 10, unit)
   newer = ground + positions_in(each(unit, 7e12), steps)
   var job = Job.surveyed(ground, newer, Transform { ..quarter_turn, shift: Vector.zero() })
   job.start.x_axis *= each(1.0, 1.0005)

@@ -7,7 +7,7 @@ import vectors { vec3 }
 
 import ../digalign { Vector }
 import ../src/dig_site {
-  Tripod, any_motion, grid_strings, is_in_square, level_grid, peg_at, shifted, square_scan,
+  Tripod, any_motion, centered_grid, grid_strings, is_in_square, peg_at, shifted, square_scan,
   wavy_bed,
 }
 import ../src/rigid { Pose }
@@ -75,7 +75,7 @@ test "any lifted bone of 4 cm or more reads as changed, from whichever side" (se
 
 // The points of an exact grid at z = 0 that are over 3 cm inside a circle around the origin.
 fn inside_rim(radius: F64, spacing: F64) -> List<Vector> {
-  level_grid(radius, spacing).filter(spot => spot.length() < radius - 0.03)
+  centered_grid(radius, spacing).filter(spot => spot.length() < radius - 0.03)
 }
 
 test "any lifted stone of 10 cm or more reads as changed, from whichever side" (seed: Seed) {
@@ -151,10 +151,10 @@ test "from 4 m and 6 m away, most of the smallest bone and hole that README.md g
 
 test "a wall casts no shadow on thin ground that was scanned, on one side of it or both" {
   var rng = random.new(each(0..2))
-  wall = level_grid(0.6, 0.01).filter(p => p.x >= 0.0).map(p => vec3(0.03, p.y, p.x))
+  wall = centered_grid(0.6, 0.01).filter(p => p.x >= 0.0).map(p => vec3(0.03, p.y, p.x))
   last_x = each(0.03, 2.0)
-  older = level_grid(2.0, each(0.06, 0.1, 0.2)).filter(spot => spot.x < last_x) + wall
-  newer = level_grid(0.5, 0.02).filter(spot => spot.x < last_x)
+  older = centered_grid(2.0, each(0.06, 0.1, 0.2)).filter(spot => spot.x < last_x) + wall
+  newer = centered_grid(0.5, 0.02).filter(spot => spot.x < last_x)
   expect share_changed(placed(older, newer, any_motion(edit rng))) == 0.0
 }
 
@@ -188,5 +188,5 @@ test "neither a planning frame nor a short string is taken for a bone" {
   var rng = random.new(1)
   short_string = List.filled_by(100, i => vec3(0.05, 0.005 * F64(i - 50), 0.05))
   older = square_scan(edit rng, 1.5, 0.05, (_, _) => 0.0) + each(frame_strings(0.03), short_string)
-  expect share_changed(placed(older, level_grid(0.4, 0.02), any_motion(edit rng))) == 0.0
+  expect share_changed(placed(older, centered_grid(0.4, 0.02), any_motion(edit rng))) == 0.0
 }
