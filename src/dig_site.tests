@@ -92,61 +92,38 @@ pub fn View.scan(self, edit rng: random.Rng, height: fn(F64, F64) -> F64) -> Lis
 
 data Wave { x_rate: F64, y_rate: F64, phase: F64 }
 
-// Roughness that goes on without end.
-pub type Ripples { waves: List<Wave>, amplitude: F64 }
+// Random waves, which go on without end and don't repeat.
+pub type Roughness { waves: List<Wave>, amplitude: F64 }
 
-// The waves are about `length` long, and `roughness` is the root mean square of their sum.
-pub fn Ripples.new(edit rng: random.Rng, length: F64, roughness: F64) -> Ripples {
+// The waves are about `length` long, and `height` is the root mean square of their sum.
+pub fn Roughness.new(edit rng: random.Rng, length: F64, height: F64) -> Roughness {
   waves = List.filled_by(8, _ => {
     (heading, rate) = (tau * rng.float(), tau / length * (0.5 + rng.float()))
     Wave { x_rate: rate * heading.cos(), y_rate: rate * heading.sin(), phase: tau * rng.float() }
   })
 
-  Ripples { waves, amplitude: roughness / 2.0 }
+  Roughness { waves, amplitude: height / 2.0 }
 }
 
-pub fn Ripples.height(self, x: F64, y: F64) -> F64 {
+pub fn Roughness.height(self, x: F64, y: F64) -> F64 {
   @amplitude * @waves.sum(wave => (wave.x_rate * x + wave.y_rate * y + wave.phase).sin())
 }
 
+pub fn Roughness.highest(self) -> F64 { @amplitude * F64(@waves.size) }
+
 // Ground with waves from 15 cm to 2 m long.
-pub type RoughGround { scales: List<Ripples> }
+pub type RoughGround { scales: List<Roughness> }
 
 // `slope` is the root mean square of the ground's slope.
 pub fn RoughGround.new(edit rng: random.Rng, slope: F64 = 0.3) -> RoughGround {
   lengths = [0.225, 0.47, 1.0]
-  RoughGround { scales: lengths.map(length => Ripples(edit rng, length, slope * length / 11.3)) }
+  RoughGround { scales: lengths.map(length => Roughness(edit rng, length, slope * length / 11.3)) }
 }
 
 pub fn RoughGround.height(self, x: F64, y: F64) -> F64 { @scales.sum(scale => scale.height(x, y)) }
 
-// Scans the ground for about 15 m around a tripod at the origin, with a ray every `angle_step`
-// radians. The points lie in rings that thin out with distance, and each rise casts a shadow.
-pub fn Ripples.scan_from_tripod(self, edit rng: random.Rng, angle_step: F64) -> List<Vector> {
-  scanner = vec3(0.0, 0.0, 1.6)
-  rings = (1.2 / angle_step).to_int() else panic("the step is over 0")
-  rays = (tau / angle_step).to_int() else panic("the step is over 0")
-  List.filled_by(rings * rays, i => {
-    (dip, bearing) = (0.1 + angle_step * F64(i / rays), angle_step * F64(i % rays))
-    ray = vec3(dip.cos() * bearing.cos(), dip.cos() * bearing.sin(), -dip.sin())
-    @first_hit(scanner, ray) + ray * (0.001 * rng.normal())
-  })
-}
-
-// `ray` has a length of 1, and points downward.
-fn Ripples.first_hit(self, from: Vector, ray: Vector) -> Vector {
-  highest = @amplitude * F64(@waves.size)
-  var place = from + ray * ((highest - from.z) / ray.z), step = 0.04
-  while step > 1e-4 {
-    next = place + ray * step
-    if next.z > @height(next.x, next.y) { place = next } else { step /= 2.0 }
-  }
-
-  place
-}
-
 // `distance` is from the middle of the trench to the top of the wall.
-data Wall { distance: F64, face: Ripples }
+data Wall { distance: F64, face: Roughness }
 
 // A trench in a square, level slab. The walls are to the east, north, west and south of
 // the origin, and each comes in by `batter` for every unit that it goes down.
@@ -160,7 +137,7 @@ pub type Trench {
 
 // The trench starts out 1.4 m square.
 pub fn Trench.new(edit rng: random.Rng, roughness: F64) -> Trench {
-  walls = List.filled_by(4, _ => Wall { distance: 0.7, face: Ripples(edit rng, 0.2, roughness) })
+  walls = List.filled_by(4, _ => Wall { distance: 0.7, face: Roughness(edit rng, 0.2, roughness) })
   Trench { walls, roughness }
 }
 
@@ -168,7 +145,10 @@ pub fn Trench.new(edit rng: random.Rng, roughness: F64) -> Trench {
 pub fn Trench.widened(self, edit rng: random.Rng, cuts: [F64; 4]) -> Trench {
   walls = List.filled_by(4, side => {
     if cuts[side] == 0.0 { return @walls[side] }
-    Wall { distance: @walls[side].distance + cuts[side], face: Ripples(edit rng, 0.2, @roughness) }
+    Wall {
+      distance: @walls[side].distance + cuts[side],
+      face: Roughness(edit rng, 0.2, @roughness),
+    }
   })
 
   Trench { ..self, walls }
@@ -215,7 +195,7 @@ fn direction(edit rng: random.Rng) -> Vector {
 }
 
 // Returns a turn about the middle of a bed and a shift, of these sizes and in random directions.
-pub fn error(
+pub fn random_motion(
   edit rng: random.Rng,
   degrees: F64,
   distance: F64,
@@ -223,6 +203,14 @@ pub fn error(
 ) -> Pose {
   turn = Quat.from_rotation_vector(direction(edit rng) * degrees.to_radians())
   Pose { turn, at: middle - turn.rotate(middle) + direction(edit rng) * distance }
+}
+
+// Returns a turn of any size, about the middle of a bed.
+pub fn any_turn(edit rng: random.Rng) -> Pose { random_motion(edit rng, 180.0 * rng.float(), 0.0) }
+
+// Returns any turn, and a shift of up to 100.
+pub fn any_motion(edit rng: random.Rng) -> Pose {
+  random_motion(edit rng, 180.0 * rng.float(), 100.0 * rng.float())
 }
 
 // Returns the furthest that `pose` moves any of the points.
@@ -255,9 +243,20 @@ pub fn square_scan(
 
 pub fn is_in_square(x: F64, y: F64, half_side: F64) -> Bool { max(x.abs(), y.abs()) <= half_side }
 
-// A scanner 1.6 m over (x, y), which casts a ray every `step` radians of bearing and of dip. It
-// keeps what it sees in the square from `-half_side` to `half_side`.
-pub data Tripod { x: F64, y: F64, step: F64, half_side: F64 }
+const tripod_height = 1.6
+
+// A scanner over (x, y), which casts a ray every `step` radians of bearing and of dip. Its points
+// lie in rings that thin out with distance, and each rise casts a shadow. It keeps what it sees in
+// the square from `-half_side` to `half_side`.
+pub data Tripod {
+  x: F64,
+  y: F64,
+  step: F64,
+  half_side: F64,
+  // The dip of the first ring, and how much that changes by the last.
+  first_dip: F64 = 1.35,
+  sweep: F64 = -1.3,
+}
 
 // `is_solid` says whether a place is in the ground, or in something on it. None is over `top`.
 pub fn Tripod.scan(
@@ -267,24 +266,28 @@ pub fn Tripod.scan(
   stride: F64,
   is_solid: fn(Vector) -> Bool,
 ) -> List<Vector> {
-  rings = (1.3 / @step).to_int() else panic("the step is over 0")
+  rings = (@sweep.abs() / @step).to_int() else panic("the step is over 0")
   rays = (tau / @step).to_int() else panic("the step is over 0")
   furthest = (@x.abs() + @half_side).hypot(@y.abs() + @half_side)
   var points = List<Vector>()
-  for i in 0..rings * rays {
-    (dip, bearing) = (1.35 - @step * F64(i / rays), @step * F64(i % rays))
-    ray = vec3(dip.cos() * bearing.cos(), dip.cos() * bearing.sin(), -dip.sin())
-    if (1.6 - top) / dip.tan() > furthest { break }
-    if @looks_away(bearing) { continue }
+  for ring in 0..rings {
+    dip = @first_dip + @step.copysign(@sweep) * F64(ring)
+    if (tripod_height - top) / dip.tan() > furthest { continue }
+    for i in 0..rays {
+      bearing = @step * F64(i)
+      if @looks_away(bearing) { continue }
+      ray = vec3(dip.cos() * bearing.cos(), dip.cos() * bearing.sin(), -dip.sin())
 
-    // The ray can miss anything that's thinner than `stride`.
-    var place = vec3(@x, @y, 1.6) + ray * ((top - 1.6) / ray.z), length = stride
-    while length > 1e-4 {
-      if is_solid(place + ray * length) { length /= 2.0 } else { place += ray * length }
-    }
+      // The ray can miss anything that's thinner than `stride`.
+      var place = vec3(@x, @y, tripod_height) + ray * ((top - tripod_height) / ray.z)
+      var length = stride
+      while length > 1e-4 {
+        if is_solid(place + ray * length) { length /= 2.0 } else { place += ray * length }
+      }
 
-    if is_in_square(place.x, place.y, @half_side) {
-      points.push(place + ray * (0.001 * rng.normal()))
+      if is_in_square(place.x, place.y, @half_side) {
+        points.push(place + ray * (0.001 * rng.normal()))
+      }
     }
   }
 
@@ -295,10 +298,6 @@ pub fn Tripod.scan(
 fn Tripod.looks_away(self, bearing: F64) -> Bool {
   to_closest = max(-(@x * bearing.cos() + @y * bearing.sin()), 0.0)
   (@x + to_closest * bearing.cos()).hypot(@y + to_closest * bearing.sin()) > 1.5 * @half_side
-}
-
-pub fn any_motion(edit rng: random.Rng) -> Pose {
-  error(edit rng, 180.0 * rng.float(), 100.0 * rng.float())
 }
 
 pub fn moved_by(motion: Pose, points: [Vector]) -> List<Vector> {

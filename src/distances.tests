@@ -35,7 +35,7 @@ test "level ground between scan lines reads as untouched" {
 
 test "a tilted surface is measured in coordinates that lay it level" {
   var rng = random.new(each(0..4))
-  axes = dig_site.error(edit rng, 50.0, 1.0)
+  axes = dig_site.random_motion(edit rng, 50.0, 1.0)
   points = moved_by(axes, grid(20, 20))
   turn = leveling(Surface.new(points, 0.5))
   for point in points {
@@ -52,7 +52,8 @@ test "over or on a plane, however it was sampled, a distance is the height" (see
   var rng = random.new(seed)
   spacing = 0.01 + 0.03 * rng.float()
   gap = spacing * (1.0 + 11.0 * rng.float())
-  axes = dig_site.error(edit rng, if seed % 2 == 0 { 0.0 } else { 180.0 * rng.float() }, 1.0)
+  axes =
+    dig_site.random_motion(edit rng, if seed % 2 == 0 { 0.0 } else { 180.0 * rng.float() }, 1.0)
   phases = List.filled_by(9, _ => rng.float())
   points = List.filled_by(9 * 100, i => {
     place = vec3(gap * F64(i % 9), spacing * (F64(i / 9) + phases[i % 9]), 0.0002 * rng.normal())

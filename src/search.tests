@@ -16,7 +16,7 @@ test "two scans of one bed come together" {
   bed = dig_site.bed(edit rng)
   older = View {}.scan(edit rng, (x, y) => bed.height(x, y))
   newer = View { left: 0.4 }.scan(edit rng, (x, y) => bed.height(x, y))
-  expect remaining_error(older, newer, dig_site.error(edit rng, 5.0, 0.08)) < 0.003
+  expect remaining_error(older, newer, dig_site.random_motion(edit rng, 5.0, 0.08)) < 0.003
 }
 
 test "removed earth doesn't pull the scan, even when it's half of the bed" {
@@ -28,7 +28,7 @@ test "removed earth doesn't pull the scan, even when it's half of the bed" {
     edit rng,
     (x, y) => bed.height(x, y) - if x > 0.75 { depth * (1.0 + y) } else { 0.0 },
   )
-  expect remaining_error(older, newer, dig_site.error(edit rng, 3.0, 0.05)) < 0.003
+  expect remaining_error(older, newer, dig_site.random_motion(edit rng, 3.0, 0.05)) < 0.003
 }
 
 test "a few bones on a level floor aren't trimmed away" {
@@ -36,7 +36,7 @@ test "a few bones on a level floor aren't trimmed away" {
   floor = Ground.new(edit rng, 4, 1.5, 0.08, 0.06)
   older = View {}.scan(edit rng, (x, y) => floor.height(x, y))
   newer = View {}.scan(edit rng, (x, y) => floor.height(x, y))
-  expect remaining_error(older, newer, dig_site.error(edit rng, 3.0, 0.07)) < 0.003
+  expect remaining_error(older, newer, dig_site.random_motion(edit rng, 3.0, 0.07)) < 0.003
 }
 
 test "a search that runs out of rounds says so" {
@@ -52,7 +52,7 @@ test "a search that runs out of rounds says so" {
     max_rounds: 1,
   }
 
-  start = dig_site.error(edit rng, 5.0, 0.08)
+  start = dig_site.random_motion(edit rng, 5.0, 0.08)
   expect not stage.run(scans, start).is_settled
   expect Stage { ..stage, max_rounds: 50 }.run(scans, start).is_settled
 }

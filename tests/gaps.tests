@@ -82,7 +82,8 @@ fn expect_true_depth_with(addition: Addition, seed: Seed) {
   jitter = if seed % 2 == 0 { 0.0 } else { spacing }
   ground = centered_grid(max(2.0, 8.0 * spacing), spacing)
     .map(spot => spot + vec3(rng.float(), rng.float(), 0.0) * jitter)
-  motion = dig_site.error(edit rng, if seed % 4 < 2 { 0.0 } else { 180.0 * rng.float() }, 1.0)
+  motion =
+    dig_site.random_motion(edit rng, if seed % 4 < 2 { 0.0 } else { 180.0 * rng.float() }, 1.0)
   depth = if seed % 8 < 4 { 0.0 } else { 0.03 }
   older = ground + addition.points(edit rng)
   newer = shifted(centered_grid(1.0, 0.03), vec3(0.0, 0.0, -depth))

@@ -63,19 +63,19 @@ pub fn Job.new(edit rng: random.Rng, older: [Vector], truth: [Vector]) -> Job {
   Job {
     ..Job.in_place(older, truth),
     newer: colored(moved_by(scanner().inverse(), truth)),
-    start: Transform.of(dig_site.error(edit rng, 3.0, 0.05).times(scanner())),
+    start: Transform.of(dig_site.random_motion(edit rng, 3.0, 0.05).times(scanner())),
   }
 }
 
 // No direction is up, so this turns the older scan's axes any way at all.
 pub fn Job.turned(edit rng: random.Rng, older: [Vector], truth: [Vector]) -> Job {
-  axes = dig_site.error(edit rng, 180.0 * rng.float(), 0.0)
+  axes = dig_site.any_turn(edit rng)
   Job(edit rng, moved_by(axes, older), moved_by(axes, truth))
 }
 
 // Puts the start 5 cm and `degrees` out, about `middle`.
 pub fn Job.start_off(edit self, edit rng: random.Rng, degrees: F64, middle: Vector) {
-  @start = Transform.of(dig_site.error(edit rng, degrees, 0.05, middle).times(scanner()))
+  @start = Transform.of(dig_site.random_motion(edit rng, degrees, 0.05, middle).times(scanner()))
 }
 
 // Marks the points whose true places pass the test.

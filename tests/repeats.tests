@@ -68,7 +68,7 @@ test "a pattern is aligned only where a mound tells its repeats apart, and then 
   (pattern, has_mound, is_dug) = (Pattern.all[seed % 4], seed / 4 % 2 == 0, seed / 8 % 2 == 0)
   (length, other_length) = (0.12 + 0.15 * rng.float(), 0.12 + 0.15 * rng.float())
   width = if seed < 16 { length } else { other_length }
-  axes = dig_site.error(edit rng, 180.0 * rng.float(), 0.0)
+  axes = dig_site.any_turn(edit rng)
   scans = [false, is_dug].map(has_pit => {
     scan = square_scan(edit rng, 0.8, 0.013, (x, y) => {
       if has_pit and x > 0.5 { return wavy_bed(x, y) - 0.15 }

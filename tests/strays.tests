@@ -4,7 +4,7 @@ import random
 import vectors { vec3 }
 
 import ../digalign { Vector }
-import ../src/dig_site { Ripples, View }
+import ../src/dig_site { Roughness, Tripod, View }
 import ./jobs { Job, colored, distances_from, misread_count, problem_of, tolerance }
 
 // How far a place is from (1, 1), in whole centimeters squared, so that a rim is exact.
@@ -186,10 +186,17 @@ test "where steep ground suddenly thins out, nine tenths of its 135 points read 
   expect gaps.size <= 13 and gaps.all(gap => gap > 0.0)
 }
 
+// Scans the ground for about 15 m around a tripod at the origin.
+fn scan_all_round(edit rng: random.Rng, ground: Roughness, step: F64) -> List<Vector> {
+  tripod = Tripod { x: 0.0, y: 0.0, step, half_side: F64.infinity(), first_dip: 0.1, sweep: 1.2 }
+  tripod.scan(edit rng, ground.highest(), 0.04, spot => spot.z <= ground.height(spot.x, spot.y))
+}
+
 // Aligns a scan from a tripod with itself, and returns the distances that read as changed.
 fn misread_from_tripod(seed: Int, roughness: F64, angle_step: F64) -> List<F64> {
   var rng = random.new(seed)
-  scan = Ripples(edit rng, 0.7, roughness).scan_from_tripod(edit rng, angle_step)
+  ground = Roughness(edit rng, 0.7, roughness)
+  scan = scan_all_round(edit rng, ground, angle_step)
   distances_from(:align, scan, scan).filter(distance => distance > tolerance)
 }
 
@@ -214,8 +221,8 @@ test "a scan of 209,400 points from a tripod loses under one in a thousand" {
 test "strays among a tripod's rings and shadows change no distance" {
   set_time_limit(120s)
   var rng = random.new(each(0..3))
-  ground = Ripples(edit rng, 0.7, 0.03)
-  scan = ground.scan_from_tripod(edit rng, 0.012)
+  ground = Roughness(edit rng, 0.7, 0.03)
+  scan = scan_all_round(edit rng, ground, 0.012)
   dust = List.filled_by(50, i => {
     (x, y) = (6.0 * rng.float() - 3.0, 6.0 * rng.float() - 3.0)
     clearance = (0.2 + 0.1 * rng.float()) * if i % 2 == 0 { 1.0 } else { -1.0 }
@@ -229,7 +236,7 @@ test "strays among a tripod's rings and shadows change no distance" {
 }
 
 // The ground is rough for 3 m around the origin, which holds the scan, and level beyond that.
-fn level_far_out(points: [Vector], ground: Ripples) -> List<Vector> {
+fn level_far_out(points: [Vector], ground: Roughness) -> List<Vector> {
   points.map(point => {
     share = (3.0 - point.x.hypot(point.y)).clamp(0.0, 1.0)
     point + vec3(0.0, 0.0, share * ground.height(point.x, point.y))
@@ -239,8 +246,8 @@ fn level_far_out(points: [Vector], ground: Ripples) -> List<Vector> {
 test "level ground between a tripod's far rings reads as untouched" {
   set_time_limit(120s)
   var rng = random.new(1)
-  (ground, level) = (Ripples(edit rng, 0.7, 0.03), Ripples(edit rng, 0.7, 0.0))
-  rings = level.scan_from_tripod(edit rng, 0.012)
+  (ground, level) = (Roughness(edit rng, 0.7, 0.03), Roughness(edit rng, 0.7, 0.0))
+  rings = scan_all_round(edit rng, level, 0.012)
   older = level_far_out(rings, ground)
   newer = level_far_out(rings.map(point => point + vec3(1.5, 1.0, 0.0)), ground)
   distances = distances_from(:align, older, newer)

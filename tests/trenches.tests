@@ -5,7 +5,7 @@ import vectors { vec3 }
 import extra/space { Quat }
 
 import ../digalign { Options, Vector }
-import ../src/dig_site { Ripples, Trench }
+import ../src/dig_site { Roughness, Trench }
 import ./jobs { Job, Seed, problem_of, tolerance }
 
 // Scans a trench, and again once it's been cut back and made 10 cm deeper. The older scan's axes
@@ -78,7 +78,7 @@ test "a widened scrape, with sides of under 10 degrees, could slide" {
 
 test "a widened trench is aligned if the ground around it is rough" {
   var rng = random.new(each(0..2))
-  (trench, ground) = (Trench(edit rng, 0.001), Ripples(edit rng, 0.4, 0.01))
+  (trench, ground) = (Trench(edit rng, 0.001), Roughness(edit rng, 0.4, 0.01))
   older = trench.scan(edit rng).map(point => roughened(point, ground))
   newer = trench.widened(edit rng, [0.05; 4]).scan(edit rng).map(point => roughened(point, ground))
   var job = Job(edit rng, older, newer)
@@ -87,7 +87,7 @@ test "a widened trench is aligned if the ground around it is rough" {
 
 test "walls that were only scraped don't count against rough ground that holds the scan" {
   var rng = random.new(each(0..2))
-  ground = Ripples(edit rng, 0.4, 0.01)
+  ground = Roughness(edit rng, 0.4, 0.01)
   (before, after) = (Trench(edit rng, 0.0), Trench(edit rng, 0.002))
   older = before.scan(edit rng, 0.02).map(point => roughened(point, ground))
   newer = after.scan(edit rng, 0.02).map(point => roughened(point, ground))
@@ -95,7 +95,7 @@ test "walls that were only scraped don't count against rough ground that holds t
   _ = job.align_within(0.003)
 }
 
-fn roughened(point: Vector, ground: Ripples) -> Vector {
+fn roughened(point: Vector, ground: Roughness) -> Vector {
   point + vec3(0.0, 0.0, ground.height(point.x, point.y))
 }
 

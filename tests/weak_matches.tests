@@ -3,7 +3,7 @@
 
 import random
 
-import ../src/dig_site { Dig, DigShape, Ripples, View }
+import ../src/dig_site { Dig, DigShape, Roughness, View }
 import ./jobs { Job, Seed, depth_dug, dug_bed, problem_of, tolerance }
 
 test "a sliver of overlap, or none, is too little" {
@@ -12,7 +12,7 @@ test "a sliver of overlap, or none, is too little" {
 
 // Two scans of a bed, which have `share` of their ground in common.
 fn overlapping(edit rng: random.Rng, share: F64) -> Job {
-  bed = Ripples(edit rng, 0.6, 0.025)
+  bed = Roughness(edit rng, 0.6, 0.025)
   older = View {}.scan(edit rng, (x, y) => bed.height(x, y))
   newer = View { left: 1.5 * (1.0 - share) }.scan(edit rng, (x, y) => bed.height(x, y))
   Job.turned(edit rng, older, newer)
