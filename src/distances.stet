@@ -4,9 +4,9 @@ import extra/space { Mat3 }
 
 import ./gaps/gaps { Gaps }
 import ./kd_tree { KdTree, TurnedBoxes }
-import ./rigid { Vector, vector_of }
+import ./rigid { Vector }
+import ./spreads
 import ./surface { Patch, Surface }
-import ./symmetric { Matrix }
 
 // A Surface has averaged the scan's points, so this keeps them all, for the sake of fine detail.
 pub type Gauge {
@@ -34,14 +34,8 @@ pub fn Gauge.new(surface: Surface, take points: List<Vector>) -> Gauge {
 
 // Returns a turn to coordinates in which most of the surface is level.
 fn leveling(surface: Surface) -> Mat3<F64> {
-  var facing = Matrix<3>.zero()
-  for patch in surface.patches {
-    facing.add_outer([patch.normal.x, patch.normal.y, patch.normal.z], 1.0)
-  }
-
-  [x, y, z] = facing.eigenpairs()
-  axes = Mat3 { x: vector_of(x.direction), y: vector_of(y.direction), z: vector_of(z.direction) }
-  axes.transpose()
+  [x, y, z] = spreads.facing_axes(surface.patches, patch => patch.normal)
+  Mat3 { x, y, z }.transpose()
 }
 
 // Returns the distance to a disc around the scan's nearest point, which lies as the surface does

@@ -7,6 +7,7 @@ import extra/space { Quat }
 
 import ./pairs { Pair }
 import ./rigid { Pose, Vector }
+import ./spreads { Spread }
 import ./symmetric { Matrix }
 
 // Six independent ways for a set of pairs to move: three shifts, and three turns about its
@@ -17,16 +18,8 @@ type Motions { center: Vector, turns: [Vector; 3] }
 // Returns none if the pairs lie along a line, about which they could spin freely.
 fn Motions.of(pairs: [Pair]) -> Motions? {
   origin = (try pairs.first()).newer.center
-  share = 1.0 / F64(pairs.size)
-  var mean = Vector.zero(), spread = Matrix<3>.zero()
-  for pair in pairs {
-    away = pair.newer.center - origin
-    mean += away * share
-    spread.add_outer([away.x, away.y, away.z], share)
-  }
-
-  spread.add_outer([mean.x, mean.y, mean.z], -1.0)
-  [a, b, c] = spread.eigenpairs()
+  spread = Spread.about_mean(pairs, pair => pair.newer.center - origin)
+  [a, b, c] = spread.squares.eigenpairs()
   if b.value <= 1e-12 * c.value { return none }
 
   turns = [
@@ -35,7 +28,7 @@ fn Motions.of(pairs: [Pair]) -> Motions? {
     turn_about(c.direction, a.value + b.value),
   ]
 
-  Motions { center: origin + mean, turns }
+  Motions { center: origin + spread.mean, turns }
 }
 
 fn turn_about(axis: [F64; 3], inertia: F64) -> Vector {
@@ -147,11 +140,7 @@ pub fn Play.of(pairs: [Pair]) -> Play? {
 // Returns how far the surfaces part for each unit that `place` moves, when the scan slides and
 // turns in the way that moves it most easily.
 pub fn Play.firmness_at(self, place: Vector) -> F64 {
-  var spread = Matrix<3>.zero()
-  for twist in @twists {
-    way = twist.shift + twist.turn.cross(place - @center)
-    spread.add_outer([way.x, way.y, way.z], 1.0)
-  }
+  spread = spreads.sum_of_squares(@twists, twist => twist.shift + twist.turn.cross(place - @center))
 
   // This overflows if the place is absurdly far from tiny ground, which doesn't hold it at all.
   if not (spread.rows[0][0] + spread.rows[1][1] + spread.rows[2][2]).is_finite() { return 0.0 }

@@ -2,9 +2,9 @@
 
 import parallel
 
-import ./rigid { Pose, Vector, vector_of }
+import ./rigid { Pose, Vector }
+import ./spreads
 import ./surface { Patch, Surface }
-import ./symmetric { Matrix }
 
 // A patch of each scan, in the older scan's coordinates. The normals point to the same side.
 pub data Pair { older: Patch, newer: Patch }
@@ -23,17 +23,9 @@ pub const flat_cosine = 0.985
 // Whether the pair faces within 10 degrees of `up`, on either side.
 pub fn Pair.is_flat(self, up: Vector) -> Bool { @normal().dot(up).abs() > flat_cosine }
 
-// Returns three directions at right angles. The pairs face the first one least, and the last most.
-// On open ground the last is up or down.
+// The pairs face the first of these least, and the last most.
 pub fn facing_axes(found: [Pair]) -> [Vector; 3] {
-  var spread = Matrix<3>.zero()
-  for pair in found {
-    normal = pair.normal()
-    spread.add_outer([normal.x, normal.y, normal.z], 1.0)
-  }
-
-  [least, middle, most] = spread.eigenpairs()
-  [vector_of(least.direction), vector_of(middle.direction), vector_of(most.direction)]
+  spreads.facing_axes(found, pair => pair.normal())
 }
 
 // Returns `count` of the pairs, at even steps through them.

@@ -7,8 +7,8 @@ import vectors { vec3 }
 import ./cells
 import ./kd_tree { Column, KdTree, Neighbor }
 import ./rigid { Vector, vector_of }
+import ./spreads { Spread }
 import ./surface
-import ./symmetric { Matrix }
 
 // A point is judged by this many others, so a clump needs more than this to be ground by itself.
 const neighbor_count = 16
@@ -120,22 +120,16 @@ data Neighborhood {
 }
 
 fn Neighborhood.of(tree: KdTree, center: Vector, neighbors: [Neighbor]) -> Neighborhood {
-  share = 1.0 / F64(neighbors.size)
-  var lean = Vector.zero(), spread = Matrix<3>.zero()
-  for near in neighbors {
-    way = (tree.points[near.index] - center).normalize_or_zero()
-    lean += way * share
-    spread.add_outer([way.x, way.y, way.z], share)
-  }
-
+  ways =
+    Spread.about_origin(neighbors, near => (tree.points[near.index] - center).normalize_or_zero())
   last = neighbors[neighbors.size - 1]
-  thickness = spread.eigenpairs()[0]
+  thickness = ways.squares.eigenpairs()[0]
   Neighborhood {
     furthest: last.index,
     radius: last.distance_squared.sqrt(),
     is_flat: thickness.value < 0.03,
     normal: vector_of(thickness.direction),
-    is_balanced: lean.length() < 0.3,
+    is_balanced: ways.mean.length() < 0.3,
   }
 }
 

@@ -8,6 +8,7 @@ import ./cells { Cells }
 import ./gaps/coverage { Coverage }
 import ./kd_tree { KdTree, Neighbor }
 import ./rigid { Vector, vector_of }
+import ./spreads { Spread }
 import ./symmetric { Matrix }
 import ./weights { Weights }
 
@@ -182,16 +183,7 @@ pub fn plane_normal(tree: KdTree, center: Vector, neighbors: [Neighbor]) -> Vect
 }
 
 fn spread_of(tree: KdTree, center: Vector, neighbors: [Neighbor]) -> Matrix<3> {
-  share = 1.0 / F64(neighbors.size)
-  var mean = Vector.zero(), spread = Matrix<3>.zero()
-  for near in neighbors {
-    away = tree.points[near.index] - center
-    mean += away * share
-    spread.add_outer([away.x, away.y, away.z], share)
-  }
-
-  spread.add_outer([mean.x, mean.y, mean.z], -1.0)
-  spread
+  Spread.about_mean(neighbors, near => tree.points[near.index] - center).squares
 }
 
 // Points form a line if their variance across it is no more than this share of that along it.
