@@ -66,7 +66,7 @@ const chance_margin = 4.0
 // may be few, so noise could more easily pass for shape. It can't go by their order: a tree may
 // split a wall down the middle, and so sort it by its noise.
 pub fn misfit_facing(candidates: [Pair], axis: Vector) -> F64 {
-  found = candidates.filter(pair => grip(pair, axis) > min_grip)
+  found = candidates.filter(pair => facing_share(pair, axis) > min_facing_share)
   tree = KdTree.new(found.map(pair => pair.older.center))
 
   // This is in the tree's order, and has one pair for each older patch.
@@ -79,18 +79,19 @@ pub fn misfit_facing(candidates: [Pair], axis: Vector) -> F64 {
   products = parallel.map(distinct, pair => {
     nearest = tree.nearest_several(pair.older.center, neighbor_count + 1)
     around = mean_gap_around(pair, nearest.filter_map(near => by_index[near.index]))
-    grip(pair, axis) * pair.gap() * around
+    facing_share(pair, axis) * pair.gap() * around
   })
 
   beyond_chance = products.sum() - chance_margin * products.sum(product => product * product).sqrt()
   if beyond_chance <= 0.0 { return 0.0 }
-  (beyond_chance / distinct.sum(pair => grip(pair, axis))).sqrt()
+  (beyond_chance / distinct.sum(pair => facing_share(pair, axis))).sqrt()
 }
 
-// Flat ground grips by less than this.
-const min_grip = 1.0 - pairs.flat_cosine * pairs.flat_cosine
+// Flat ground faces sideways by less than this share.
+const min_facing_share = 1.0 - pairs.flat_cosine * pairs.flat_cosine
 
-fn grip(pair: Pair, axis: Vector) -> F64 { pair.normal().dot(axis).powi(2) }
+// How squarely the pair faces along `axis`, from 0 to 1.
+fn facing_share(pair: Pair, axis: Vector) -> F64 { pair.normal().dot(axis).powi(2) }
 
 // A neighbor that shares the pair's newer patch shares its noise, so it's left out.
 fn mean_gap_around(pair: Pair, neighbors: [Pair]) -> F64 {

@@ -9,6 +9,7 @@ import ./kd_tree { KdTree }
 import ./level
 import ./pairs { Pair, Scans }
 import ./rigid { Pose, Vector }
+import ./samples
 import ./search
 import ./surface { Surface }
 
@@ -33,7 +34,7 @@ pub fn could_slide(scans: Scans, pose: Pose, held: [Pair], tolerance: F64) -> Bo
 
   back = pose.inverse()
   (older, newer) = (ground_of(scans.older, up), ground_of(scans.newer, back.turn.rotate(up)))
-  votes = parallel.map(pairs.spread_over(walls, min(walls.size, sample_size)), pair => {
+  votes = parallel.map(samples.evenly(walls, min(walls.size, sample_size)), pair => {
     to_older = try way_to(older, pair.older.center)
     to_newer = try way_to(newer, back.transform_point(pair.older.center))
     Vote.of(pair, to_older, pose.turn.rotate(to_newer), up, tolerance)

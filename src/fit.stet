@@ -114,7 +114,7 @@ fn Motions.stiffness(self, pairs: [Pair]) -> Matrix<6> {
 }
 
 // Returns one pair's part in that stiffness, for a shift along `axis`, or 0 if it's only noise.
-pub fn grip_along(pair: Pair, axis: Vector) -> F64 {
+pub fn stiffness_along(pair: Pair, axis: Vector) -> F64 {
   disagreement = (pair.older.normal - pair.newer.normal).dot(axis) * 0.5
   max(pair.normal().dot(axis).powi(2) - disagreement_weight * disagreement.powi(2), 0.0)
 }

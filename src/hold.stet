@@ -7,6 +7,7 @@ import ./cells
 import ./fit { Play }
 import ./pairs { Pair }
 import ./rigid { Vector }
+import ./samples
 import ./surface { Surface }
 
 // Noise averages out by the square root of the number of cells. With this many, the default
@@ -44,8 +45,7 @@ const width_sample = 100
 fn width_of(surface: Surface) -> F64 {
   require not surface.patches.is_empty()
 
-  total = surface.patches.size
-  sample = List.filled_by(width_sample, i => surface.patches[i * total / width_sample].center)
+  sample = samples.evenly(surface.patches, width_sample).map(patch => patch.center)
   spans = sample.flat_map(from => sample.map(to => (to - from).length())).sorted_by(span => span)
   2.0 * spans[spans.size / 2]
 }

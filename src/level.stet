@@ -3,6 +3,7 @@
 
 import ./pairs { Pair }
 import ./rigid { Vector }
+import ./samples
 
 const sample_size = 500
 const trial_count = 32
@@ -13,8 +14,8 @@ pub data Axes { along: Vector, across: Vector, up: Vector }
 // Returns none if there are no pairs.
 pub fn find_axes(found: [Pair]) -> Axes? {
   if found.is_empty() { return none }
-  sample = pairs.spread_over(found, min(found.size, sample_size))
-  trials = pairs.spread_over(found, trial_count).map(pair => pair.normal().normalize_or_zero())
+  sample = samples.evenly(found, min(found.size, sample_size))
+  trials = samples.evenly(found, trial_count).map(pair => pair.normal().normalize_or_zero())
   best = trials.max_by(trial => open_ground(sample, trial)) else panic("there are trials")
   [along, across, up] = pairs.facing_axes(found.filter(pair => pair.is_flat(best)))
   Axes { along, across, up }

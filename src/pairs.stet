@@ -3,6 +3,7 @@
 import parallel
 
 import ./rigid { Pose, Vector }
+import ./samples
 import ./spreads
 import ./surface { Patch, Surface }
 
@@ -26,11 +27,6 @@ pub fn Pair.is_flat(self, up: Vector) -> Bool { @normal().dot(up).abs() > flat_c
 // The pairs face the first of these least, and the last most.
 pub fn facing_axes(found: [Pair]) -> [Vector; 3] {
   spreads.facing_axes(found, pair => pair.normal())
-}
-
-// Returns `count` of the pairs, at even steps through them.
-pub fn spread_over(found: [Pair], count: Size) -> List<Pair> {
-  List.filled_by(count, i => found[i * found.size / count])
 }
 
 // The pairs that were found for a sample of one scan's patches.
@@ -60,7 +56,7 @@ pub type Scans { pub older: read Surface, pub newer: read Surface, pub reach: F6
 // Pairs up to `sample_size` patches of each scan with the nearest patch of the other, once `pose`
 // has moved the newer one. Dense ground has more patches, so it gets more of the pairs.
 pub fn Scans.pair_up(self, pose: Pose, sample_size: Size) -> Pairing {
-  @pair_chosen(pose, evenly(@older, sample_size), evenly(@newer, sample_size))
+  @pair_chosen(pose, by_patch(@older, sample_size), by_patch(@newer, sample_size))
 }
 
 // Like `pair_up`, but ground gets pairs by its area. So a pair on thin ground may be repeated.
@@ -76,7 +72,7 @@ fn Scans.pair_chosen(self, pose: Pose, of_older: [Size], of_newer: [Size]) -> Pa
 }
 
 pub fn Scans.pair_older(self, pose: Pose, sample_size: Size) -> Side {
-  side_of(@older, evenly(@older, sample_size), older => @pair_for(older, pose))
+  side_of(@older, by_patch(@older, sample_size), older => @pair_for(older, pose))
 }
 
 // Pairs one older patch with the nearest of the newer scan, once `pose` has moved that.
@@ -92,10 +88,8 @@ pub fn Scans.pair_for_newer(self, patch: Patch, pose: Pose) -> Pair? {
 }
 
 // The patches are in their tree's order, so even steps through them cover the scan evenly.
-fn evenly(surface: Surface, most: Size) -> List<Size> {
-  total = surface.patches.size
-  count = min(most, total)
-  List.filled_by(count, i => i * total / count)
+fn by_patch(surface: Surface, most: Size) -> List<Size> {
+  samples.indexes(surface.patches.size, min(most, surface.patches.size))
 }
 
 fn by_area(surface: Surface, most: Size) -> List<Size> {

@@ -119,7 +119,7 @@ fn Probes.new(scans: Scans, held: Match, tolerance: F64) -> Probes? {
   if held.agreeing.is_empty() { return none }
   axes = pairs.facing_axes(held.agreeing)
   by_axis = axes.map(axis => {
-    Weights(held.agreeing.map(pair => fit.grip_along(pair, axis))).sample(probe_count / 2)
+    Weights(held.agreeing.map(pair => fit.stiffness_along(pair, axis))).sample(probe_count / 2)
   })
 
   // Strides of 7 spread the first few over the whole scan.
@@ -196,7 +196,8 @@ fn Probes.settle(self, slide: Vector) -> Repeat {
 fn Probes.is_hit(self, index: Size, pose: Pose) -> Bool {
   (probe, axis) = (@pairs[index], @axes[index % 3])
   pair = @pair_again(probe, pose) else return false
-  pair.agrees(@tolerance) and fit.grip_along(pair, axis) > fit.grip_along(probe, axis) / 3.0
+  pair.agrees(@tolerance)
+    and fit.stiffness_along(pair, axis) > fit.stiffness_along(probe, axis) / 3.0
 }
 
 fn Probes.pairs_at(self, pose: Pose) -> List<Pair> {

@@ -10,6 +10,7 @@ import ./fit
 import ./level { Axes }
 import ./pairs { Pair, Scans, Side }
 import ./rigid { Pose, Vector }
+import ./samples
 import ./search
 import ./surface { Surface }
 
@@ -24,9 +25,9 @@ const max_slides = 4
 // A slide begins close to where it will settle.
 const max_rounds = 10
 
-// A rival's walls need only this share of the grip, since a scanner seldom sees both sides of a
-// trench equally well.
-const min_grip_share = 0.25
+// A rival's walls need only this share of the resistance, since a scanner seldom sees both sides of
+// a trench equally well.
+const min_resistance_share = 0.25
 
 // Whether the scan has a rival to `pose`. `from_older` has the pairs of the older scan there.
 pub fn could_slide(
@@ -73,7 +74,8 @@ fn find(scans: Scans, pose: Pose, from_older: Side, tolerance: F64, max_misfit: 
       other = search.refine(scans, start, tolerance, max_rounds)
       gained = walls.pair_older(other, older.patches.size).agreeing(tolerance)
       if gained.is_empty() { continue }
-      if grip(gained, slide) < min_grip_share * patches_per_pair * grip(held, slide) { continue }
+      needed = min_resistance_share * patches_per_pair * resistance(held, slide)
+      if resistance(gained, slide) < needed { continue }
 
       here = Misfits.of(from_older, up, slide, tolerance)
       there = Misfits.of(scans.pair_older(other, from_older.sample_size), up, slide, tolerance)
@@ -132,7 +134,7 @@ fn unmatched_walls(scans: Scans, pose: Pose, track: Track, tolerance: F64) -> Su
 }
 
 // How hard the pairs resist a slide. Noise tilts each scan's patches differently, so it cancels.
-fn grip(found: [Pair], slide: Vector) -> F64 {
+fn resistance(found: [Pair], slide: Vector) -> F64 {
   found.sum(pair => pair.older.normal.dot(slide) * pair.newer.normal.dot(slide))
 }
 
@@ -147,7 +149,7 @@ fn likeliest_slides(found: [Pair], track: Track, tolerance: F64) -> List<Vector>
 
   var slides = List<Vector>()
   while slides.size < max_slides and not votes.is_empty() {
-    trials = List.filled_by(trial_count, i => votes[i * votes.size / trial_count])
+    trials = samples.evenly(votes, trial_count)
     best = trials.max_by(trial => votes.count(vote => is_like(vote, trial, tolerance)))
       else panic("there are trials")
     alike = votes.filter(vote => is_like(vote, best, tolerance))

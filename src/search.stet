@@ -6,6 +6,7 @@ import sorted
 import ./fit
 import ./pairs { Pair, Scans }
 import ./rigid { Pose, Vector }
+import ./samples
 
 // At first a wide gap may be changed ground, or may be just the feature that would pull the scans
 // together. Keeping many pairs finds the features, and keeping few ignores a large dig. So the
@@ -106,9 +107,8 @@ fn Stage.best_regional_fit(self, scans: Scans, pose: Pose) -> Pose {
   found = @pairs(scans, pose)
   if found.is_empty() { return pose }
 
-  motions = parallel.filled_by(region_count, region => {
-    middle = found[region * found.size / region_count].newer.center
-    fit.best_motion(nearest_pairs(found, middle, found.size / 8), scans.reach)
+  motions = parallel.map(samples.evenly(found, region_count), middle => {
+    fit.best_motion(nearest_pairs(found, middle.newer.center, found.size / 8), scans.reach)
   })
 
   best = motions.filter_map(motion => motion).max_by(motion => @agreement(found, motion))
