@@ -4,7 +4,7 @@ import ../digalign { Options, Problem }
 import ./evidence { Evidence }
 import ./faces
 import ./hold { Hold }
-import ./pairs { Scans }
+import ./pairs { Pairing, Scans }
 import ./repeats
 import ./rigid { Pose, Transform, Vector }
 import ./rivals
@@ -27,21 +27,34 @@ pub fn locate(scans: Scans, start: Transform, options: Options) -> Attempt {
   }
 }
 
-// Measures the evidence for `pose`. However firm the ground is there, nothing holds the scan if it
-// could slide until other walls, the other face of a wall or another repeat match.
 fn weigh(scans: Scans, start: Pose, pose: Pose, options: Options) -> Evidence {
-  Options { tolerance, max_misfit, .. } = options
   pairing = scans.pair_up(pose, search.fine_sample)
-  support = Evidence.of(pairing, scans.pair_by_area(pose, search.area_sample), tolerance)
+  support = Evidence.of(pairing, scans.pair_by_area(pose, search.area_sample), options.tolerance)
+  is_loose = could_slide(scans, start, pose, pairing, support, options)
+  if is_loose { Evidence { ..support, firmness: 0.0 } } else { support }
+}
 
-  // A weak match is refused anyway, so only its walls are checked. On ground that isn't firm, every
-  // slide would pass for a repeat.
-  is_weak = support.overlap < options.min_overlap or support.firmness < options.min_firmness
+// However firm the ground is at `pose`, nothing holds the scan if it could slide until other walls,
+// the other face of a wall or another repeat match.
+fn could_slide(
+  scans: Scans,
+  start: Pose,
+  pose: Pose,
+  pairing: Pairing,
+  support: Evidence,
+  options: Options,
+) -> Bool {
+  Options { tolerance, max_misfit, .. } = options
+  if rivals.could_slide(scans, pose, pairing.from_older, tolerance, max_misfit) { return true }
+
+  // These are refused anyway, and on ground that isn't firm, every slide would pass for a repeat.
+  if support.overlap < options.min_overlap or support.firmness < options.min_firmness {
+    return false
+  }
+
   held = pairing.agreeing(tolerance)
-  could_slide = rivals.could_slide(scans, pose, pairing.from_older, tolerance, max_misfit)
-    or (not is_weak and faces.could_slide(scans, pose, held, tolerance))
-    or (not is_weak and repeats.could_slide(scans, start, pose, held, tolerance, max_misfit))
-  if could_slide { Evidence { ..support, firmness: 0.0 } } else { support }
+  faces.could_slide(scans, pose, held, tolerance)
+    or repeats.could_slide(scans, start, pose, held, tolerance, max_misfit)
 }
 
 // Ground that's firm in itself may not hold the unmarked points. The attempt then has the firmness
