@@ -107,8 +107,9 @@ fn Stage.best_regional_fit(self, scans: Scans, pose: Pose) -> Pose {
   found = @pairs(scans, pose)
   if found.is_empty() { return pose }
 
-  motions = parallel.map(samples.evenly(found, region_count), middle => {
-    fit.best_motion(nearest_pairs(found, middle.newer.center, found.size / 8), scans.reach)
+  motions = parallel.filled_by(region_count, region => {
+    middle = found[samples.index_at(region, found.size, region_count)].newer.center
+    fit.best_motion(nearest_pairs(found, middle, found.size / 8), scans.reach)
   })
 
   best = motions.filter_map(motion => motion).max_by(motion => @agreement(found, motion))
